@@ -1,0 +1,123 @@
+// A voyage's word order and inflections, and how a meaning is put into words. Words here are made
+// of what their pieces stand for, and have no spelling yet.
+import random { Rng }
+import ./meaning { Color, Deed, Goods, Meaning, Noun, Person, Verb }
+
+// There's no word for one, since a noun by itself means one.
+pub type Numeral = Int where 2 <= it <= 4
+
+// Nouns fall into two classes, as arbitrary as the genders of French.
+pub type Class = sun | moon
+
+pub type Stem = person(Person) | verb(Verb) | noun(Noun) | color(Color) | number(Numeral)
+
+pub type Ending =
+  | negative      // on a verb
+  | plural        // on a noun
+  | other         // on the person who isn't the doer
+  | doer(Person)  // on a verb
+  | class(Class)  // on a color, to match its noun
+
+pub data Word { stem: Stem, endings: List<Ending> = [] }
+
+type Position = Int where 0 <= it <= 2
+
+// The order of the three words of a deed that don't describe its goods.
+pub table Order   | doer_at: Position | verb_at: Position | other_at: Position {
+  doer_verb_other | 0                 | 1                 | 2
+  doer_other_verb | 0                 | 2                 | 1
+  verb_doer_other | 1                 | 0                 | 2
+  verb_other_doer | 2                 | 0                 | 1
+  other_doer_verb | 1                 | 2                 | 0
+  other_verb_doer | 2                 | 1                 | 0
+}
+
+// How many of those three words come before the goods.
+pub type GoodsPosition = Int where 0 <= it <= 3
+
+pub data Grammar {
+  order: Order,
+  goods_at: GoodsPosition,
+  number_leads: Bool,  // whether the number comes before its noun
+  color_leads: Bool,
+  has_plural: Bool,
+  marks_other: Bool,
+  verb_agrees: Bool,
+  color_agrees: Bool,
+  moon_nouns: List<Noun>,
+}
+
+// Every language has the negative ending, and two or three of the four other inflections.
+pub fn Grammar.generate(edit rng: Rng) -> Grammar {
+  var inflections = [true, true, rng.chance(0.5), false]
+  rng.shuffle(edit inflections)
+
+  Grammar {
+    order: Order.all[rng.below(Order.all.size)],
+    goods_at: rng.below(4),
+    number_leads: rng.chance(0.5),
+    color_leads: rng.chance(0.5),
+    has_plural: inflections[0],
+    marks_other: inflections[1],
+    verb_agrees: inflections[2],
+    color_agrees: inflections[3],
+    moon_nouns: rng.sample(Noun.all, 3),
+  }
+}
+
+pub fn Grammar.class_of(self, noun: Noun) -> Class {
+  if @moon_nouns.has(noun) { :moon } else { :sun }
+}
+
+pub fn Grammar.speak(self, meaning: Meaning) -> List<Word> {
+  match meaning {
+    :naming(goods) => @speak_goods(goods)
+    :deed(deed) => @speak_deed(deed)
+  }
+}
+
+fn ending_if(is_needed: Bool, ending: Ending) -> List<Ending> {
+  if is_needed { [ending] } else { [] }
+}
+
+// When the number and the color are on the same side of the noun, the color is nearer to it.
+fn Grammar.speak_goods(self, goods: Goods) -> List<Word> {
+  plural = ending_if(@has_plural and goods.count > 1, :plural)
+  var words: List<Word> = [Word { stem: :noun(goods.noun), endings: plural }]
+
+  if goods.color is some(color) {
+    class = ending_if(@color_agrees, :class(@class_of(goods.noun)))
+    word = Word { stem: :color(color), endings: class }
+    words = if @color_leads { [word] + words } else { words + [word] }
+  }
+
+  if goods.count > 1 {
+    word = Word { stem: :number(goods.count) }
+    words = if @number_leads { [word] + words } else { words + [word] }
+  }
+
+  words
+}
+
+fn Grammar.speak_core(self, deed: Deed) -> List<Word> {
+  doer = Word { stem: :person(deed.doer) }
+  other = Word { stem: :person(deed.other), endings: ending_if(@marks_other, :other) }
+  verb = Word {
+    stem: :verb(deed.verb),
+    endings: ending_if(@verb_agrees, :doer(deed.doer)) + ending_if(deed.is_negated, :negative),
+  }
+
+  match @order {
+    :doer_verb_other => [doer, verb, other]
+    :doer_other_verb => [doer, other, verb]
+    :verb_doer_other => [verb, doer, other]
+    :verb_other_doer => [verb, other, doer]
+    :other_doer_verb => [other, doer, verb]
+    :other_verb_doer => [other, verb, doer]
+  }
+}
+
+fn Grammar.speak_deed(self, deed: Deed) -> List<Word> {
+  core = @speak_core(deed)
+  core[..@goods_at] + @speak_goods(deed.goods) + core[@goods_at..]
+}

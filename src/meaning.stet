@@ -1,0 +1,27 @@
+// What a sentence can mean. This is the same on every voyage, whatever the language.
+
+// The ship's cat was put ashore with you, and is the only third party that anyone talks about.
+pub type Person = speaker | hearer | cat
+
+// `collect` is "take", which is a reserved word.
+pub type Verb = give | collect | show | cook | lodge | ferry
+
+pub type Noun = shell | fish | egg | lamp | coin | bed | ship
+pub type Color = red | green | blue
+pub type Count = Int where 1 <= it <= 4
+
+// Goods with no color are plain ones, and not ones of any color.
+pub data Goods { noun: Noun, count: Count = 1, color: Color? = none }
+
+// Every verb involves two people and some goods: the doer gives them to the other, takes them from
+// the other, cooks them for the other, lodges the other in them, and so on.
+pub data Deed { doer: Person, verb: Verb, other: Person, goods: Goods, is_negated: Bool = false }
+
+pub type Meaning = naming(Goods) | deed(Deed)
+
+pub fn Meaning.goods(self) -> Goods {
+  match self {
+    :naming(goods) => goods
+    :deed(deed) => deed.goods
+  }
+}
