@@ -81,7 +81,7 @@ fn ending_if(is_needed: Bool, ending: Ending) -> List<Ending> {
 }
 
 // When the number and the color are on the same side of the noun, the color is nearer to it.
-fn Grammar.speak_goods(self, goods: Goods) -> List<Word> {
+pub fn Grammar.speak_goods(self, goods: Goods) -> List<Word> {
   plural = ending_if(@has_plural and goods.count > 1, :plural)
   var words: List<Word> = [Word { stem: :noun(goods.noun), endings: plural }]
 
@@ -99,7 +99,7 @@ fn Grammar.speak_goods(self, goods: Goods) -> List<Word> {
   words
 }
 
-fn Grammar.speak_core(self, deed: Deed) -> List<Word> {
+pub fn Grammar.speak_core(self, deed: Deed) -> List<Word> {
   doer = Word { stem: :person(deed.doer) }
   other = Word { stem: :person(deed.other), endings: ending_if(@marks_other, :other) }
   verb = Word {

@@ -1,0 +1,79 @@
+import random
+import ./glosses { like_english, ornate, sentence }
+
+const two_red_fish = Goods { noun: :fish, count: 2, color: :red }
+
+fn request_for(goods: Goods) -> Hearing {
+  :understood(:deed(Deed { doer: :hearer, verb: :give, other: :speaker, goods }))
+}
+
+fn in_english(glosses: Str) -> Hearing { hear(like_english, sentence(glosses)) }
+fn in_ornate(glosses: Str) -> Hearing { hear(ornate, sentence(glosses)) }
+
+test "a correct sentence is understood" (grammar: Grammar, meaning: Meaning) {
+  expect hear(grammar, grammar.speak(meaning)) == :understood(meaning)
+}
+
+test "swapping the people turns a request into an offer" {
+  expect in_english("you give me 2 red fish") == request_for(two_red_fish)
+  expect in_english("me give you 2 red fish")
+    == :understood(:deed(Deed { doer: :speaker, verb: :give, other: :hearer, goods: two_red_fish }))
+}
+
+test "an ending that marks the other person outranks their order" {
+  expect in_ornate("you fish-s red-moon 2 give-you me-to") == request_for(two_red_fish)
+}
+
+test "a number or a color on the wrong side goes unheard" {
+  expect in_english("you give me red fish 2") == request_for(Goods { noun: :fish, color: :red })
+  expect in_english("you give me 2 fish red") == request_for(Goods { noun: :fish, count: 2 })
+}
+
+test "a missing plural gets one, and a plural with no number gets two" {
+  expect in_ornate("me-to fish 3 give-you you") == request_for(Goods { noun: :fish })
+  expect in_ornate("me-to fish-s give-you you") == request_for(Goods { noun: :fish, count: 2 })
+}
+
+test "a color that doesn't agree goes unheard" {
+  color = each("red", "red-sun", "red-sun-moon")
+  expect in_ornate("me-to fish {color} give-you you") == request_for(Goods { noun: :fish })
+}
+
+test "missing or conflicting endings leave the roles unclear" {
+  glosses = each(
+    "me fish give-you you",
+    "me-to fish give-you you-to",
+    "me-to fish give you",
+    "me-to fish give-me you",
+    "me-to fish give-me-you you",
+  )
+
+  expect in_ornate(glosses) == :confused(:unclear_roles)
+}
+
+test "only the goods are caught in a sentence that's out of order or incomplete" {
+  glosses = each("give you me 2 red fish", "2 red fish you give me", "give me 2 red fish")
+  expect in_english(glosses) == :confused(:jumbled(two_red_fish))
+}
+
+test "an ending on the wrong kind of word is picked out" {
+  expect in_english("you give me fish-not") == :confused(:odd_word(sentence("fish-not")[0]))
+}
+
+test "words that name no one kind of goods are nonsense" {
+  glosses = each("", "you give me", "red", "fish egg", "you give me red blue fish", "2 3 fish")
+  expect in_english(glosses) == :confused(:nonsense)
+}
+
+test "shuffled words are heard as their own verb and goods, or not at all" (
+  grammar: Grammar,
+  deed: Deed,
+  seed: u16,
+) {
+  var words = grammar.speak(:deed(deed)), rng = random.new(seed)
+  rng.shuffle(edit words)
+  :understood(:deed(heard)) = hear(grammar, words) else return
+  expect heard.verb == deed.verb and heard.is_negated == deed.is_negated
+  expect heard.goods.noun == deed.goods.noun and heard.goods.count <= deed.goods.count
+  expect heard.goods.color is none or heard.goods.color == deed.goods.color
+}
