@@ -1,0 +1,110 @@
+// How a voyage's stems and endings are spelled.
+import random { Rng }
+import ./grammar { Class, Ending, Stem, Word }
+import ./meaning { Color, Noun, Person, Verb }
+
+// One entry in the notebook.
+pub type Piece = stem(Stem) | ending(Ending)
+
+pub const all_pieces = list_pieces()
+
+fn list_pieces() -> List<Piece> {
+  var pieces: List<Piece> = [:ending(:negative), :ending(:plural), :ending(:other)]
+  for person in Person.all {
+    pieces.extend([:ending(:doer(person)), :stem(:person(person))])
+  }
+
+  for class in Class.all { pieces.push(:ending(:class(class))) }
+  for verb in Verb.all { pieces.push(:stem(:verb(verb))) }
+  for noun in Noun.all { pieces.push(:stem(:noun(noun))) }
+  for color in Color.all { pieces.push(:stem(:color(color))) }
+  for number in 2..=4 { pieces.push(:stem(:number(number))) }
+  pieces
+}
+
+pub fn pieces_of(words: [Word]) -> List<Piece> {
+  var pieces = List<Piece>()
+  for word in words {
+    pieces.push(:stem(word.stem))
+    for ending in word.endings { pieces.push(:ending(ending)) }
+  }
+
+  pieces
+}
+
+// An ending's spelling begins with its hyphen.
+pub type Lexicon { spellings: Map<Piece, Text> }
+  where spells_each_its_own_way(spellings), "every word needs a spelling of its own"
+
+fn spells_each_its_own_way(spellings: Map<Piece, Text>) -> Bool {
+  all_pieces.all(piece => spellings.has(piece))
+    and Set.of(spellings.values()).size == spellings.size
+}
+
+// The sounds that give a language its character. Each list is separated by spaces, and a sound
+// that's listed twice is twice as common.
+table Accent | onsets: Str              | vowels: Str   | codas: Str {
+  island     | "h k l m n p t v w"      | "a a e i o u" | "a i o u"
+  northern   | "b d f g h k r s t v sk" | "a e i o u y" | "k l m n r s"
+  desert     | "b d h j m n q r s z sh" | "a a i u"     | "b d l m n r"
+  river      | "b d g k l m n s w y z"  | "a e i o u"   | "m n"
+  highland   | "ch k l m p r s t y x"   | "a e i o u"   | "k l n p t"
+}
+
+// A word that's spelled like one of these would pass for a guess, or be rude.
+const english = Set.of(
+  (
+    "red two you bed not give take show four fish hat man men one see has had him her his "
+      + "fuk fuc fag kum cum kok dik tit tits shit rape nazi homo paki dago gay wop fuku niga nigo kike kyke"
+  ).words().list()
+)
+
+fn sound(edit rng: Rng, sounds: Str) -> Text {
+  rng.choice(sounds.words().list()) else panic("an accent has sounds of each kind")
+}
+
+fn invent_spelling(edit rng: Rng, accent: Accent, piece: Piece) -> Text {
+  onset = sound(edit rng, accent.onsets)
+  vowel = sound(edit rng, accent.vowels)
+  if piece is :ending(_) {
+    return if rng.chance(0.7) { "-{onset}{vowel}" } else { "-{vowel}{onset}" }
+  }
+
+  // The commonest words are the shortest, as in any language.
+  if piece is :stem(:person(_)) or rng.chance(0.25) {
+    return "{onset}{vowel}{sound(edit rng, accent.codas)}"
+  }
+
+  "{onset}{vowel}{sound(edit rng, accent.onsets)}{sound(edit rng, accent.vowels)}"
+}
+
+// Two stems differ within their first two letters, or three after a pair such as "sh". That keeps
+// them easy to tell apart and quick to type.
+fn opening(spelling: Str) -> Str {
+  if spelling.starts_with("-") { return spelling }
+  vowel = spelling.bytes[1..].find_where(letter => "aeiouy".has(letter))
+  spelling.first_bytes(2 + (vowel else panic("a stem has a vowel after its onset")))
+}
+
+pub fn Lexicon.generate(edit rng: Rng) -> Lexicon {
+  accent = Accent.all[rng.below(Accent.all.size)]
+  var spellings = Map<Piece, Text>(), openings = Set<Text>()
+  for piece in all_pieces {
+    while not spellings.has(piece) {
+      spelling = invent_spelling(edit rng, accent, piece)
+      if english.has(spelling) or openings.has(opening(spelling)) { continue }
+      openings.add(opening(spelling))
+      spellings[piece] = spelling
+    }
+  }
+
+  Lexicon { spellings }
+}
+
+pub fn Lexicon.spell(self, piece: Piece) -> Str {
+  @spellings.get(piece) else panic("every piece has a spelling")
+}
+
+pub fn Lexicon.write(self, words: [Word]) -> Text {
+  words.map(word => pieces_of([word]).map(piece => Text(@spell(piece))).join("")).join(" ")
+}
