@@ -12,7 +12,7 @@ pub const like_english = Grammar {
   marks_other: false,
   verb_agrees: false,
   color_agrees: false,
-  moon_nouns: [:fish],
+  moon_nouns: [:fish, :coin, :bed],
 }
 
 // Every inflection, and the order of "me-to fish-s red-moon 2 give-you you".
@@ -25,7 +25,7 @@ pub const ornate = Grammar {
   marks_other: true,
   verb_agrees: true,
   color_agrees: true,
-  moon_nouns: [:fish],
+  moon_nouns: [:fish, :coin, :bed],
 }
 
 fn stem_named(name: Str) -> Stem {

@@ -9,6 +9,8 @@ pub type Numeral = Int where 2 <= it <= 4
 // Nouns fall into two classes, as arbitrary as the genders of French.
 pub type Class = sun | moon
 
+pub const moon_noun_count = 3
+
 pub type Stem = person(Person) | verb(Verb) | noun(Noun) | color(Color) | number(Numeral)
 
 pub type Ending =
@@ -61,7 +63,7 @@ pub fn Grammar.generate(edit rng: Rng) -> Grammar {
     marks_other: inflections[1],
     verb_agrees: inflections[2],
     color_agrees: inflections[3],
-    moon_nouns: rng.sample(Noun.all, 3),
+    moon_nouns: rng.sample(Noun.all, moon_noun_count),
   }
 }
 

@@ -1,0 +1,185 @@
+// The townspeople, the scenes that can be watched at their stalls, and the errands that they set.
+import random { Rng }
+import ./evidence
+import ./grammar { Grammar, moon_noun_count }
+import ./meaning { Color, Count, Deed, Goods, Meaning, Noun, Person, Verb }
+
+// These are in order along the quay.
+pub table Place | title: Str   | local: Str      | wares: Noun {
+  beach         | "Beach"      | "the child"     | :shell
+  fish_stall    | "Fish stall" | "the fishwife"  | :fish
+  cookshop      | "Cookshop"   | "the cook"      | :egg
+  lamp_shop     | "Lamp shop"  | "the lampmaker" | :lamp
+  inn           | "Inn"        | "the innkeeper" | :bed
+  bank          | "Bank"       | "the banker"    | :coin
+  pier          | "Pier"       | "the captain"   | :ship
+}
+
+pub table Visitor | title: Str {
+  sailor          | "the sailor"
+  priest          | "the priest"
+  widow           | "the widow"
+  porter          | "the porter"
+  soldier         | "the soldier"
+  poet            | "the poet"
+}
+
+pub type Role = local | visitor
+
+// One of two people says something to the other, and then it visibly happens.
+pub data Scene { place: Place, visitor: Visitor, speaker: Role, meaning: Meaning }
+
+// A local asks for this before they'll serve you. They're the deed's speaker, and you its hearer.
+pub data Errand { place: Place, deed: Deed }
+
+// Ships with sails of the `home` color go to your own country.
+pub data Town { scenes: List<Scene>, errands: List<Errand>, home: Color }
+  where Place.all.all(place => scenes.any(scene => scene.place == place)), "a stall has no scenes"
+
+// How much is said of some goods, besides what they are.
+type Detail = bare | counted | colored | full | random
+
+type Line = names(Detail) | says(Person, Verb, Person) | denies(Person, Verb, Person)
+type Cue = (Role, Line, Noun)
+
+// Nobody here asks to be cooked for, lodged or ferried, so you have to make those sentences up.
+fn script(place: Place) -> List<Cue> {
+  match place {
+    :beach => [
+      (:local, :names(:bare), :shell),
+      (:local, :names(:colored), :shell),
+      (:local, :names(:counted), :shell),
+      (:local, :names(:full), :shell),
+      (:visitor, :says(:hearer, :give, :speaker), :shell),
+      (:local, :says(:speaker, :give, :cat), :shell),
+      (:visitor, :says(:hearer, :show, :cat), :shell),
+    ]
+    :fish_stall => [
+      (:local, :names(:full), :fish),
+      (:local, :says(:speaker, :give, :hearer), :fish),
+      (:visitor, :says(:speaker, :give, :hearer), :shell),
+      (:local, :denies(:speaker, :collect, :hearer), :coin),
+      (:local, :says(:cat, :collect, :speaker), :fish),
+      (:visitor, :says(:hearer, :give, :speaker), :fish),
+    ]
+    :cookshop => [
+      (:local, :names(:full), :egg),
+      (:local, :says(:speaker, :collect, :hearer), :fish),
+      (:local, :says(:speaker, :cook, :hearer), :egg),
+      (:visitor, :says(:hearer, :cook, :cat), :fish),
+      (:local, :denies(:speaker, :cook, :cat), :egg),
+    ]
+    :lamp_shop => [
+      (:local, :names(:full), :lamp),
+      (:visitor, :says(:hearer, :show, :speaker), :lamp),
+      (:local, :denies(:speaker, :give, :hearer), :lamp),
+      (:local, :says(:speaker, :give, :cat), :fish),
+      (:visitor, :says(:cat, :show, :hearer), :shell),
+    ]
+    :inn => [
+      (:local, :names(:full), :bed),
+      (:visitor, :says(:speaker, :give, :hearer), :lamp),
+      (:local, :says(:speaker, :lodge, :hearer), :bed),
+      (:visitor, :says(:speaker, :lodge, :cat), :bed),
+      (:local, :denies(:speaker, :lodge, :cat), :bed),
+    ]
+    :bank => [
+      (:local, :names(:full), :coin),
+      (:visitor, :says(:speaker, :show, :hearer), :egg),
+      (:visitor, :says(:speaker, :collect, :hearer), :coin),
+      (:local, :says(:cat, :collect, :hearer), :coin),
+      (:visitor, :denies(:cat, :give, :speaker), :coin),
+    ]
+    :pier => [
+      (:local, :names(:full), :ship),
+      (:visitor, :says(:hearer, :collect, :speaker), :coin),
+      (:local, :says(:speaker, :ferry, :hearer), :ship),
+      (:local, :denies(:speaker, :ferry, :hearer), :ship),
+      (:local, :says(:speaker, :ferry, :cat), :ship),
+    ]
+  }
+}
+
+fn draw_color(edit rng: Rng) -> Color { Color.all[rng.below(Color.all.size)] }
+
+fn draw_goods(edit rng: Rng, noun: Noun, detail: Detail) -> Goods {
+  is_counted = detail is :counted | :full or (detail is :random and rng.chance(0.6))
+  is_colored = detail is :colored | :full or (detail is :random and rng.chance(0.6))
+  count: Count = if is_counted { 2 + rng.below(3) } else { 1 }
+  Goods { noun, count, color: if is_colored { draw_color(edit rng) } else { none } }
+}
+
+fn draw_meaning(edit rng: Rng, line: Line, noun: Noun) -> Meaning {
+  match line {
+    :names(detail) => :naming(draw_goods(edit rng, noun, detail))
+    :says(doer, verb, other) | :denies(doer, verb, other) => {
+      // Nobody sleeps in two beds, or sails on two ships.
+      goods = draw_goods(edit rng, noun, if noun is :bed | :ship { :colored } else { :random })
+      :deed(Deed { doer, verb, other, goods, is_negated: line is :denies(_, _, _) })
+    }
+  }
+}
+
+fn draw_scenes(edit rng: Rng) -> List<Scene> {
+  var scenes = List<Scene>()
+  for place in Place.all {
+    for (speaker, line, noun) in script(place) {
+      visitor = Visitor.all[rng.below(Visitor.all.size)]
+      scenes.push(Scene { place, visitor, speaker, meaning: draw_meaning(edit rng, line, noun) })
+    }
+  }
+
+  scenes
+}
+
+// Each errand needs only the wares of a stall that's nearer the beach, where shells are free.
+fn draw_errands(edit rng: Rng) -> List<Errand> {
+  no_cats_in_bed = Deed {
+    doer: :hearer,
+    verb: :lodge,
+    other: :cat,
+    goods: draw_goods(edit rng, :bed, :colored),
+    is_negated: true,
+  }
+
+  [
+    draw_errand(edit rng, :fish_stall, :hearer, :give, :speaker, :shell),
+    draw_errand(edit rng, :cookshop, :hearer, :give, :speaker, :fish),
+    draw_errand(edit rng, :lamp_shop, :hearer, :give, :cat, :fish),
+    draw_errand(edit rng, :inn, :hearer, :give, :speaker, :lamp),
+    Errand { place: :inn, deed: no_cats_in_bed },
+    draw_errand(edit rng, :bank, :hearer, :show, :speaker, :egg),
+    draw_errand(edit rng, :pier, :speaker, :collect, :hearer, :coin),
+  ]
+}
+
+fn draw_errand(
+  edit rng: Rng,
+  place: Place,
+  doer: Person,
+  verb: Verb,
+  other: Person,
+  noun: Noun,
+) -> Errand {
+  Errand { place, deed: Deed { doer, verb, other, goods: draw_goods(edit rng, noun, :full) } }
+}
+
+// Scenes are drawn again and again until they give the whole language away.
+pub fn Town.generate(edit rng: Rng, grammar: Grammar) -> Town {
+  // With a class of one noun or none, no scenes might tell its ending from everything else.
+  require Set.of(grammar.moon_nouns).size == moon_noun_count
+  claim evidence.is_deducible(grammar, meanings_of(result.scenes))
+
+  errands = draw_errands(edit rng)
+  home = draw_color(edit rng)
+  loop {
+    scenes = draw_scenes(edit rng)
+    if evidence.is_deducible(grammar, meanings_of(scenes)) { return Town { scenes, errands, home } }
+  }
+}
+
+fn meanings_of(scenes: [Scene]) -> List<Meaning> { scenes.map(scene => scene.meaning) }
+
+pub fn Town.scenes_at(self, place: Place) -> List<Scene> {
+  @scenes.filter(scene => scene.place == place)
+}

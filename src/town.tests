@@ -1,0 +1,46 @@
+import ./glosses { like_english }
+
+fn town_for(seed: Int) -> Town {
+  var rng = random.new(seed)
+  Town.generate(edit rng, like_english)
+}
+
+// Checks the scenes of one town, after `change` has edited or dropped each of them.
+fn is_deducible_after(change: fn(Meaning) -> Meaning?) -> Bool {
+  evidence.is_deducible(like_english, meanings_of(town_for(1).scenes).filter_map(change))
+}
+
+test "a town is found for every grammar" (seed: Int) {
+  var rng = random.new(seed)
+  grammar = Grammar.generate(edit rng)
+  town = Town.generate(edit rng, grammar)
+  expect town.scenes.size == 38 and town.errands.size == 7
+}
+
+test "scenes that never use a word aren't enough" {
+  expect is_deducible_after(scene => scene)
+  expect not is_deducible_after(scene => if scene.goods().count == 3 { none } else { scene })
+}
+
+test "scenes in which two words always go together aren't enough" {
+  // Without the scene that only names some beds, "bed" could as well mean "lodge".
+  expect not is_deducible_after(scene => {
+    if scene is :naming(goods) and goods.noun is :bed { none } else { scene }
+  })
+}
+
+test "scenes that never show a noun's class aren't enough" {
+  expect not is_deducible_after(scene => match scene {
+    _ if scene.goods().noun is not :egg => scene
+    :naming(goods) => :naming(Goods { ..goods, color: none })
+    :deed(deed) => :deed(Deed { ..deed, goods: Goods { ..deed.goods, color: none } })
+  })
+}
+
+test "the requests for supper, a bed and passage can't be copied from a scene" (seed: Int) {
+  for scene in town_for(seed).scenes {
+    if scene.meaning is :deed(deed) and deed.verb is :cook | :lodge | :ferry {
+      expect deed.other is not :speaker
+    }
+  }
+}
