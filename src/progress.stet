@@ -1,0 +1,178 @@
+// How far you've got, and what a local does about a deed that you've put to them. You're the deed's
+// speaker here, and the local is its hearer.
+import ./meaning { Color, Deed, Goods, Noun, Person, Verb }
+import ./town { Errand, Place }
+
+// What you need next.
+pub type Need = supper | bed | passage | nothing
+
+pub type Refusal =
+  | pointless         // The doer and the other are the same person.
+  | absurd            // The verb doesn't go with the goods.
+  | cat_declines      // The cat takes no orders, and owns nothing.
+  | you_cannot        // You have no stove, inn or boat.
+  | you_lack          // The goods aren't in your bag.
+  | unwanted          // The local has no use for your gift.
+  | elsewhere(Place)  // That's the business of another stall.
+  | errand_first
+  | too_hungry
+  | not_tired
+  | no_cats
+  | sails_tomorrow
+  | wrong_ship
+  | cat_left_behind
+
+pub type Outcome =
+  | done  // It happens, or if it's negated, it's agreed that it won't.
+  | errand_done
+  | need_met(Need)
+  | refused(Refusal)
+
+// A kind of thing in your bag.
+pub data Item { noun: Noun, color: Color? }
+
+pub fn item_of(goods: Goods) -> Item { Item { noun: goods.noun, color: goods.color } }
+
+pub type Progress {
+  pub readonly need: Need = :supper,
+  pub readonly errands: List<Errand>,  // those that are still to do
+  pub readonly bag: Map<Item, Size>,
+  pub readonly cat_has_berth: Bool = false,
+  pub readonly home: Color,
+}
+
+// You start with one coin, which is no good here.
+pub fn Progress.new(take errands: List<Errand>, home: Color) -> Progress {
+  claim result.need is :supper and not result.cat_has_berth
+
+  Progress { errands, bag: Map.of_pairs([(Item { noun: :coin, color: none }, 1)]), home }
+}
+
+pub fn Progress.errand_at(self, place: Place) -> Errand? {
+  @errands.first_where(errand => errand.place == place)
+}
+
+pub fn Progress.held(self, item: Item) -> Size { @bag.get(item) else 0 }
+
+// "I take it from you" comes to the same as "you give it to me".
+fn as_giving(deed: Deed) -> Deed {
+  if deed.verb is not :collect { return deed }
+  Deed { ..deed, doer: deed.other, verb: :give, other: deed.doer }
+}
+
+table from_other_side(person: Person) -> Person {
+  :speaker => :hearer
+  :hearer  => :speaker
+  :cat     => :cat
+}
+
+// What you'd say to carry out an errand: "you give me" becomes "I give you".
+pub fn reply_to(errand: Errand) -> Deed {
+  asked = errand.deed
+  Deed { ..asked, doer: from_other_side(asked.doer), other: from_other_side(asked.other) }
+}
+
+fn makes_sense(verb: Verb, goods: Goods) -> Bool {
+  match verb {
+    :give | :collect => goods.noun is not (:bed | :ship)
+    :show => true
+    :cook => goods.noun is :fish | :egg
+    :lodge => goods.noun is :bed and goods.count == 1
+    :ferry => goods.noun is :ship and goods.count == 1
+  }
+}
+
+table seller_of(noun: Noun) -> Place {
+  :shell => :beach
+  :fish  => :fish_stall
+  :egg   => :cookshop
+  :lamp  => :lamp_shop
+  :bed   => :inn
+  :coin  => :bank
+  :ship  => :pier
+}
+
+pub fn Progress.judge(self, place: Place, said: Deed) -> Outcome {
+  deed = as_giving(said)
+  is_errand = @errand_at(place) is some(errand) and as_giving(reply_to(errand)) == deed
+
+  if deed.doer == deed.other { return :refused(:pointless) }
+  if not makes_sense(deed.verb, deed.goods) { return :refused(:absurd) }
+  if deed.is_negated {
+    return if is_errand { :errand_done } else { :done }
+  }
+
+  match deed.doer {
+    :cat => :refused(:cat_declines)
+    :speaker => @judge_offer(deed, is_errand)
+    :hearer => @judge_request(place, deed)
+  }
+}
+
+fn Progress.judge_offer(self, deed: Deed, is_errand: Bool) -> Outcome {
+  if deed.verb is :cook | :lodge | :ferry { return :refused(:you_cannot) }
+  if @held(item_of(deed.goods)) < deed.goods.count { return :refused(:you_lack) }
+  if is_errand { return :errand_done }
+  if deed.verb is :give and deed.other is :hearer { :refused(:unwanted) } else { :done }
+}
+
+// Looking is free. Anything else has to wait for the local's errands, and is free from then on, so
+// whatever you waste can be had again.
+fn Progress.judge_request(self, place: Place, deed: Deed) -> Outcome {
+  right_place: Place = if deed.verb is :cook { :cookshop } else { seller_of(deed.goods.noun) }
+  if place != right_place { return :refused(:elsewhere(right_place)) }
+  if deed.verb is :show { return :done }
+  if @errand_at(place) is not none { return :refused(:errand_first) }
+
+  match deed.verb {
+    :give | :collect | :show => :done
+    :cook => if deed.other is :speaker and @need is :supper { :need_met(:supper) } else { :done }
+    :lodge => if deed.other is :cat { :refused(:no_cats) } else { @judge_lodging() }
+    :ferry => @judge_passage(deed)
+  }
+}
+
+fn Progress.judge_lodging(self) -> Outcome {
+  match @need {
+    :supper => :refused(:too_hungry)
+    :bed => :need_met(:bed)
+    :passage | :nothing => :refused(:not_tired)
+  }
+}
+
+fn Progress.judge_passage(self, deed: Deed) -> Outcome {
+  if @need is :supper | :bed { return :refused(:sails_tomorrow) }
+  if deed.goods.color != @home { return :refused(:wrong_ship) }
+  if deed.other is :cat { return :done }
+  if @cat_has_berth { :need_met(:passage) } else { :refused(:cat_left_behind) }
+}
+
+table need_after(need: Need) -> Need {
+  :supper              => :bed
+  :bed                 => :passage
+  :passage or :nothing => :nothing
+}
+
+pub fn Progress.respond(edit self, place: Place, said: Deed) -> Outcome {
+  outcome = @judge(place, said)
+  match outcome {
+    :refused(_) => return outcome
+    :need_met(need) => @need = need_after(need)
+    :errand_done => {
+      at = @errands.find_where(errand => errand.place == place)
+      _ = @errands.remove(at else panic("an errand was just judged to be done here"))
+    }
+    :done => {}
+  }
+
+  deed = as_giving(said)
+  if deed.is_negated { return outcome }
+  if deed.verb is :ferry and deed.other is :cat { @cat_has_berth = true }
+  if deed.verb is :give {
+    item = item_of(deed.goods)
+    if deed.other is :speaker { @bag[item] = @held(item) + deed.goods.count }
+    if deed.doer is :speaker { @bag[item] = @held(item) - deed.goods.count }
+  }
+
+  outcome
+}
