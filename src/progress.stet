@@ -153,7 +153,44 @@ table need_after(need: Need) -> Need {
   :passage or :nothing => :nothing
 }
 
+// Whether you asked the local to do `verb` for `other`.
+spec fn asks(said: Deed, verb: Verb, other: Person) -> Bool {
+  said.doer is :hearer and said.verb == verb and said.other == other and not said.is_negated
+}
+
+spec fn is_open(progress: Progress, place: Place) -> Bool {
+  every errand in progress.errands { errand.place != place }
+}
+
 pub fn Progress.respond(edit self, place: Place, said: Deed) -> Outcome {
+  // Each need is met in its turn, and only by asking the right local once their errands are done.
+  claim if @need != old @need {
+    is_open(old self, place) and match old @need {
+      :supper => @need is :bed and place is :cookshop and asks(said, :cook, :speaker)
+      :bed => @need is :passage and place is :inn and asks(said, :lodge, :speaker)
+      :passage => place is :pier
+        and asks(said, :ferry, :speaker)
+        and said.goods.color == @home
+        and old @cat_has_berth
+      :nothing => false
+    }
+  }
+
+  // No sentence sets you back, and one that's refused costs nothing.
+  claim @need is not :supper or old @need is :supper
+  claim if old @need is :passage { @need is :passage | :nothing }
+  claim every errand in @errands { (old @errands).has(errand) }
+  claim @home == old @home and (@cat_has_berth or not old @cat_has_berth)
+  claim if result is :refused(_) { identical(self, old self) }
+
+  // An open stall never runs out, and hands over exactly what you asked for.
+  claim if is_open(old self, place)
+      and asks(said, :give, :speaker)
+      and said.goods.noun == place.wares
+      and place is not (:inn | :pier) {
+    @held(item_of(said.goods)) == (old self).held(item_of(said.goods)) + said.goods.count
+  }
+
   outcome = @judge(place, said)
   match outcome {
     :refused(_) => return outcome
