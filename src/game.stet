@@ -1,0 +1,125 @@
+// One voyage: its language and town, where you are, and all that you've heard and written down.
+import random
+import ./grammar { Grammar, Word }
+import ./hearing { Confusion }
+import ./lexicon { Lexicon, Piece, pieces_of }
+import ./meaning { Deed, Goods }
+import ./progress { Outcome, Progress }
+import ./town { Errand, Place, Scene, Town }
+
+// What a local did when you spoke.
+pub type Reaction = named(Goods) | acted(Deed, Outcome) | confused(Confusion)
+
+pub data Attempt { place: Place, words: List<Word>, reaction: Reaction }
+
+// A sentence, and what came of it.
+pub type Entry = overheard(Scene) | asked(Errand) | tried(Attempt)
+
+pub fn Entry.place(self) -> Place {
+  match self {
+    :overheard(scene) => scene.place
+    :asked(errand) => errand.place
+    :tried(attempt) => attempt.place
+  }
+}
+
+pub type Game {
+  pub readonly number: Size,  // the seed of everything that's generated
+  pub readonly grammar: Grammar,
+  pub readonly lexicon: Lexicon,
+  pub readonly town: Town,
+  pub readonly progress: Progress,
+  pub readonly place: Place = :beach,
+  next_turns: Map<Place, Size> = Map(),  // what each stall shows next
+  pub readonly journal: List<Entry> = [],
+  pub readonly met: List<Piece> = [],  // in the order that you first heard them
+  guesses: Map<Piece, Text> = Map(),
+  pub notes: Text = "",
+}
+
+pub fn Game.new(number: Size) -> Game {
+  var rng = random.new(number)
+  grammar = Grammar.generate(edit rng)
+  lexicon = Lexicon.generate(edit rng)
+  town = Town.generate(edit rng, grammar)
+  var game = Game {
+    number,
+    grammar,
+    lexicon,
+    town,
+    progress: Progress.new(town.errands, town.home),
+  }
+
+  game.watch()
+  game
+}
+
+pub fn Game.words_of(self, entry: Entry) -> List<Word> {
+  match entry {
+    :overheard(scene) => @grammar.speak(scene.meaning)
+    :asked(errand) => @grammar.speak(:deed(errand.deed))
+    :tried(attempt) => attempt.words
+  }
+}
+
+// Something that happens again moves to the end, so that comparing sentences shows no repeats.
+fn Game.record(edit self, take entry: Entry) {
+  for piece in pieces_of(@words_of(entry)) { @met.push_unique(piece) }
+  @journal.retain(earlier => earlier != entry)
+  @journal.push(entry)
+}
+
+fn Game.hear_errand(edit self) {
+  if @progress.errand_at(@place) is some(errand) { @record(:asked(errand)) }
+}
+
+// Whether the local has told you of an errand that you haven't done yet.
+pub fn Game.is_awaited_at(self, place: Place) -> Bool {
+  @progress.errand_at(place) is some(errand) and @journal.has(:asked(errand))
+}
+
+pub fn Game.scenes_seen(self, place: Place) -> Int {
+  @journal.count(entry => entry is :overheard(scene) and scene.place == place)
+}
+
+pub fn Game.walk_to(edit self, place: Place) {
+  if place == @place { return }
+  @place = place
+  if not @next_turns.has(place) { @watch() } else if @is_awaited_at(place) { @hear_errand() }
+}
+
+// A stall shows its scenes in turn. Then the local tells you their errand, and it all begins again.
+pub fn Game.watch(edit self) {
+  scenes = @town.scenes_at(@place)
+  turn = @next_turns.get(@place) else 0
+  if turn >= scenes.size and @progress.errand_at(@place) is not none {
+    @hear_errand()
+    @next_turns[@place] = 0
+  } else {
+    @record(:overheard(scenes[turn % scenes.size]))
+    @next_turns[@place] = turn % scenes.size + 1
+  }
+}
+
+pub fn Game.say(edit self, words: [Word]) {
+  require pieces_of(words).all(piece => @met.has(piece))
+
+  reaction: Reaction = match hearing.hear(@grammar, words) {
+    :understood(:naming(goods)) => :named(goods)
+    :understood(:deed(deed)) => :acted(deed, @progress.respond(@place, deed))
+    :confused(confusion) => :confused(confusion)
+  }
+
+  @record(:tried(Attempt { place: @place, words, reaction }))
+  if reaction is :acted(_, :errand_done | :refused(:errand_first | :unwanted)) { @hear_errand() }
+}
+
+pub fn Game.guess(self, piece: Piece) -> Str { @guesses.get(piece) else "" }
+
+pub fn Game.set_guess(edit self, piece: Piece, guess: Str) { @guesses[piece] = guess }
+
+pub fn Game.entries_with(self, piece: Piece) -> List<Entry> {
+  @journal.filter(entry => pieces_of(@words_of(entry)).has(piece))
+}
+
+pub fn Game.entries_here(self) -> List<Entry> { @journal.filter(entry => entry.place() == @place) }

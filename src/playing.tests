@@ -1,0 +1,40 @@
+// Ways for tests to play a game.
+import ./game { Game }
+import ./meaning { Deed, Goods, Person, Verb }
+import ./progress
+import ./town { Place }
+
+pub fn watch_everything(edit played: Game) {
+  for place in Place.all {
+    played.walk_to(place)
+    for _ in played.town.scenes_at(place) { played.watch() }
+  }
+}
+
+pub fn say_at(edit played: Game, place: Place, deed: Deed) {
+  played.walk_to(place)
+  played.say(played.grammar.speak(:deed(deed)))
+}
+
+pub fn request(verb: Verb, other: Person, goods: Goods) -> Deed {
+  Deed { doer: :hearer, verb, other, goods }
+}
+
+// Does everything but ask for your own passage, by looking at the answers.
+pub fn get_ready_to_sail(edit played: Game) {
+  watch_everything(edit played)
+  while played.progress.errands.first() is some(first) {
+    errand = copy first
+    seller = Place.all.first_where(place => place.wares == errand.deed.goods.noun)
+    say_at(edit played, seller else panic("unsold"), request(:give, :speaker, errand.deed.goods))
+    say_at(edit played, errand.place, progress.reply_to(errand))
+  }
+
+  say_at(edit played, :cookshop, request(:cook, :speaker, Goods { noun: :egg }))
+  say_at(edit played, :inn, request(:lodge, :speaker, Goods { noun: :bed }))
+  say_at(edit played, :pier, request(:ferry, :cat, Goods { noun: :ship, color: played.town.home }))
+}
+
+pub fn passage_home(played: Game) -> Deed {
+  request(:ferry, :speaker, Goods { noun: :ship, color: played.town.home })
+}
