@@ -55,7 +55,7 @@ pub fn Progress.errand_at(self, place: Place) -> Errand? {
 pub fn Progress.held(self, item: Item) -> Size { @bag.get(item) else 0 }
 
 // "I take it from you" comes to the same as "you give it to me".
-fn as_giving(deed: Deed) -> Deed {
+pub fn as_giving(deed: Deed) -> Deed {
   if deed.verb is not :collect { return deed }
   Deed { ..deed, doer: deed.other, verb: :give, other: deed.doer }
 }

@@ -1,0 +1,209 @@
+// Says in English what you see happen. It's all that you have to go on, so a scene's caption tells
+// everything that its sentence means.
+import ./game { Attempt, Entry, Game }
+import ./hearing { Confusion }
+import ./meaning { Count, Deed, Goods, Noun, Person, Verb }
+import ./progress { Need, Outcome, Refusal }
+import ./town { Place, Scene }
+
+// `goods` are what to draw beside the action.
+pub data Caption { heading: Text, action: Text, goods: Goods? = none }
+
+// How to refer to someone: "she", "her" and "herself".
+data Name { subject: Str, object: Str, reflexive: Str }
+
+data Cast { speaker: Name, hearer: Name }
+
+const you = Name { subject: "you", object: "you", reflexive: "yourself" }
+const cat = Name { subject: "the cat", object: "the cat", reflexive: "itself" }
+
+fn pronouns(place: Place) -> Name {
+  match place {
+    :fish_stall | :inn | :pier => Name { subject: "she", object: "her", reflexive: "herself" }
+    :beach | :cookshop | :lamp_shop | :bank => Name {
+      subject: "he",
+      object: "him",
+      reflexive: "himself",
+    }
+  }
+}
+
+fn titled(title: Str) -> Name {
+  Name { subject: title, object: title, reflexive: "themself" }
+}
+
+fn Cast.name(self, person: Person) -> Name {
+  match person {
+    :speaker => @speaker
+    :hearer => @hearer
+    :cat => cat
+  }
+}
+
+pub fn capitalized(text: Str) -> Text { "{text[..1].upper_ascii()}{text[1..]}" }
+
+table count_word(count: Count) -> Str {
+  1 => "a"
+  2 => "two"
+  3 => "three"
+  4 => "four"
+}
+
+pub fn noun_word(noun: Noun, count: Int) -> Text {
+  if count == 1 or noun is :fish { noun.name } else { "{noun.name}s" }
+}
+
+fn describe_goods(goods: Goods) -> Text {
+  "{count_word(goods.count)} {goods.color?.name else "plain"} {noun_word(goods.noun, goods.count)}"
+}
+
+// Each verb's forms after "you" and after "she".
+table verb_forms(verb: Verb) -> (Str, Str) {
+  :give    => ("hand", "hands")
+  :collect => ("take", "takes")
+  :show    => ("hold", "holds")
+  :cook    => ("fry", "fries")
+  :lodge   => ("tuck", "tucks")
+  :ferry   => ("row", "rows")
+}
+
+// What follows the verb, as in "two red fish to the sailor".
+fn complement(deed: Deed, cast: Cast) -> Text {
+  goods = describe_goods(deed.goods)
+  name = cast.name(deed.other)
+  other = if deed.other == deed.doer { name.reflexive } else { name.object }
+  match deed.verb {
+    :give => "{goods} to {other}"
+    :collect => "{goods} from {other}"
+    :show => "up {goods} for {other} to see"
+    :cook => "{goods} for {other}"
+    :lodge => "{other} into {goods}"
+    :ferry => "{other} out to {goods}"
+  }
+}
+
+// As in "hand two red fish to the sailor".
+fn infinitive(deed: Deed, cast: Cast) -> Text {
+  "{verb_forms(deed.verb).0} {complement(deed, cast)}"
+}
+
+fn describe_deed(deed: Deed, cast: Cast) -> Text {
+  doer = cast.name(deed.doer)
+  if deed.is_negated {
+    return "{capitalized(doer.subject)} refuses to {infinitive(deed, cast)}."
+  }
+
+  verb = if doer == you { verb_forms(deed.verb).0 } else { verb_forms(deed.verb).1 }
+  "{capitalized(doer.subject)} {verb} {complement(deed, cast)}."
+}
+
+pub fn caption(played: Game, entry: Entry) -> Caption {
+  match entry {
+    :overheard(scene) => scene_caption(scene)
+    :asked(errand) => Caption {
+      heading: "{capitalized(errand.place.local)}, to you:",
+      action: if played.progress.errands.has(errand) {
+        "{capitalized(pronouns(errand.place).subject)} wants this of you, and waits."
+      } else {
+        "You've done this errand."
+      },
+    }
+    :tried(attempt) => attempt_caption(played, attempt)
+  }
+}
+
+fn scene_caption(scene: Scene) -> Caption {
+  (speaker, hearer) = match scene.speaker {
+    :local => (scene.place.local, scene.visitor.title)
+    :visitor => (scene.visitor.title, scene.place.local)
+  }
+
+  action = match scene.meaning {
+    :naming(goods) => "{capitalized(speaker)} points at {describe_goods(goods)}."
+    :deed(deed) => describe_deed(deed, Cast { speaker: titled(speaker), hearer: titled(hearer) })
+  }
+
+  Caption { heading: "{capitalized(speaker)}, to {hearer}:", action, goods: scene.meaning.goods() }
+}
+
+fn attempt_caption(played: Game, attempt: Attempt) -> Caption {
+  local = capitalized(attempt.place.local)
+  (action, goods): (Text, Goods?) = match attempt.reaction {
+    :named(goods) => ("{local} nods, and mimes {describe_goods(goods)}.", goods)
+    :acted(deed, outcome) => (describe_outcome(attempt.place, deed, outcome), deed.goods)
+    :confused(confusion) => ("{local} {describe_confusion(played, confusion)}", none)
+  }
+
+  Caption { heading: "You, to {attempt.place.local}:", action, goods }
+}
+
+fn describe_confusion(played: Game, confusion: Confusion) -> Text {
+  match confusion {
+    :odd_word(word) => "repeats \"{played.lexicon.write([word])}\", and winces at how it ends."
+    :unclear_roles =>
+      "follows most of it, but points from one of you to another: who does it to whom?"
+    :jumbled(goods) => "frowns at the jumble, and catches only {describe_goods(goods)}."
+    :nonsense => "shrugs, and makes nothing of it."
+  }
+}
+
+fn describe_outcome(place: Place, deed: Deed, outcome: Outcome) -> Text {
+  local = capitalized(place.local)
+  cast = Cast { speaker: you, hearer: pronouns(place) }
+  event = if deed.is_negated {
+    "{local} agrees that {cast.name(deed.doer).subject} won't {infinitive(deed, cast)}."
+  } else {
+    describe_deed(deed, Cast { speaker: you, hearer: titled(place.local) })
+  }
+
+  match outcome {
+    :done => "{event}{cat_aside(progress.as_giving(deed))}"
+    :errand_done => "{event} {capitalized(cast.hearer.subject)} beams: that's just what was wanted!"
+    :need_met(need) => "{event} {relief(need)}"
+    :refused(refusal) => "{local} {describe_refusal(refusal, deed, cast)}"
+  }
+}
+
+fn cat_aside(deed: Deed) -> Str {
+  if deed.other is not :cat or deed.is_negated { return "" }
+  match deed.verb {
+    :give | :collect | :cook => if deed.goods.noun is :fish | :egg {
+      " Gone in a gulp."
+    } else {
+      " Splash."
+    }
+    :show | :lodge => " The cat yawns."
+    :ferry => " It picks a berth, and comes back to wait for you."
+  }
+}
+
+table relief(need: Need) -> Str {
+  :supper              => "Supper at last! Now for a bed."
+  :bed                 => "You sleep till dawn. The ships sail today!"
+  :passage or :nothing => "The anchor comes up. You're going home!"
+}
+
+// Even a refusal shows what the local took you to mean, so that you can learn from it.
+fn describe_refusal(refusal: Refusal, said: Deed, cast: Cast) -> Text {
+  goods = describe_goods(said.goods)
+  act = infinitive(progress.as_giving(said), cast)
+  match refusal {
+    :pointless | :absurd => {
+      would = if said.is_negated { "wouldn't" } else { "would" }
+      "laughs at the news that {cast.name(said.doer).subject} {would} {infinitive(said, cast)}."
+    }
+    :cat_declines => "waits for the cat to {act}. The cat washes its ears."
+    :you_cannot => "waits for you to {act}, but you have no way to."
+    :you_lack => "waits for you to {act}, but your bag falls short."
+    :unwanted => "won't take {goods} from you."
+    :elsewhere(place) => "can't {act}, and points to the {place.title.lower_ascii()}."
+    :errand_first => "won't {act} yet, and raises a finger: one thing first."
+    :too_hungry => "starts to {act}, hears your stomach growl, and points to the cookshop."
+    :not_tired => "would {act}, but it's morning, and the ships are sailing."
+    :no_cats => "will never {act}, and shows you the claw marks."
+    :sails_tomorrow => "won't {act} tonight, and mimes eating and sleeping."
+    :wrong_ship => "starts to {act}. You wave frantically: that one isn't bound for home."
+    :cat_left_behind =>
+      "starts to {act}, but the cat wails. You can't leave until it has a passage too."
+  }
+}
