@@ -35,6 +35,7 @@ fn App.explore(edit self, key: Key) -> Bool {
     :char(digit) if digit is '1'..='9' => @walk_to(Int(digit) - Int('1'))
     :left => @walk_to(Int(@game.place) - 1)
     :right => @walk_to(Int(@game.place) + 1)
+    :char(' ') => @game.watch()
     :char('q') => @is_leaving = true
     else => return false
   }

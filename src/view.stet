@@ -2,8 +2,9 @@
 import extra/term_ui as ui
 import extra/tui { Run, Style }
 import ./app { App }
-import ./game { Game }
+import ./game { Entry, Game }
 import ./harbor
+import ./passages
 import ./progress { Need }
 import ./story
 
@@ -18,9 +19,9 @@ pub fn show(edit state: App) {
   if ui.every("waves", wave_time) { state.roll_waves() }
 
   harbor_panel(state)
-  ui.spacer()
+  conversation_panel(state.game)
   status_line(state.game)
-  key_line([("1-7", "walk"), ("q", "quit")])
+  key_line([("1-7", "walk"), ("Space", "watch"), ("q", "quit")])
 }
 
 table time_of_day(need: Need) -> Str {
@@ -34,6 +35,32 @@ fn harbor_panel(state: App) {
   ui.panel(title, height: :fit, () => ui.canvas(height: :fixed(harbor.height), (edit frame) => {
     harbor.draw(edit frame, state.game, state.walker, state.swell)
   }))
+}
+
+fn conversation_panel(played: Game) {
+  place = played.place
+  seen = "{played.scenes_seen(place)} of {played.town.scenes_at(place).size} scenes"
+  ui.panel("{place.title}: {seen}", height: :fill, () => {
+    entries = played.entries_here()
+    entry_list("conversation", played, entries)
+
+    // Something new brings you back from scrolling up.
+    if entries.last() is some(last) and ui.has_changed("latest", "{last}") {
+      ui.scroll_to("conversation", entries.size - 1)
+    }
+  })
+}
+
+fn entry_list(name: Str, played: Game, entries: [Entry]) {
+  ui.with_size((columns, _) => {
+    width = max(columns - 1, 1)  // The last column is the scroll bar's.
+    ui.scroll_list(name, entries.size, follows_end: true, takes_focus: false, at => {
+      if at > 0 { ui.label("") }
+      for row in passages.entry_rows(played, entries[at], none, width) {
+        ui.styled_text(row, wraps: false)
+      }
+    })
+  })
 }
 
 fn status_line(played: Game) {

@@ -2,6 +2,7 @@
 
 const left = "\x1b[D"
 const right = "\x1b[C"
+const page_up = "\x1b[5~"
 
 type Player { state: App, session: ui.Session }
 
@@ -35,4 +36,20 @@ test "digits and arrows walk along the quay, and stop at its ends" {
   }
 
   expect not player.state.is_walking()
+}
+
+// The end of the journal, as it should appear.
+fn Player.latest_action(self) -> Text {
+  played = @state.game
+  story.caption(played, played.journal[played.journal.size - 1]).action
+}
+
+test "Space shows the next scene, even after you've scrolled back" {
+  var player = Player.new(Game.new(1), (120, 24))
+  expect player.press("").contains("Beach: 1 of 7 scenes")
+  expect not player.press("     ").contains("points at a plain shell")
+  expect player.press(page_up.repeat(5)).contains("points at a plain shell")
+
+  screen = player.press(" ")
+  expect screen.contains("Beach: 7 of 7 scenes") and screen.contains(player.latest_action())
 }
