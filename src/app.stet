@@ -2,10 +2,17 @@
 import extra/tui { Event, Key }
 import ./game { Game }
 import ./harbor
+import ./lexicon { Piece, pieces_of }
+import ./notebook
 import ./town { Place }
+
+pub type Screen = exploring | comparing | notes
 
 pub type App {
   pub game: Game,
+  pub readonly screen: Screen = :exploring,
+  pub readonly marked: Piece,  // the notebook's selection
+  pub readonly is_guessing: Bool = false,
   pub readonly walker: Int,  // where you're drawn, which trails behind where you are
   pub readonly swell: u8 = 0,
   pub readonly is_leaving: Bool = false,
@@ -13,7 +20,8 @@ pub type App {
 
 pub fn App.new(take game: Game) -> App {
   walker = harbor.position_of(game.place)
-  App { game, walker }
+  marked = game.met[0]
+  App { game, marked, walker }
 }
 
 pub fn App.is_walking(self) -> Bool { @walker != harbor.position_of(@game.place) }
@@ -27,7 +35,11 @@ pub fn App.roll_waves(edit self) { @swell = (@swell + 1) % harbor.wave_length }
 // Returns false for an event that's left to the widgets.
 pub fn App.handle(edit self, event: Event) -> Bool {
   :key(key, :plain) = event else return false
-  @explore(key)
+  if @is_guessing { return @guess(key) }
+  match @screen {
+    :exploring | :comparing => @explore(key)
+    :notes => @close_at_escape(key)
+  }
 }
 
 fn App.explore(edit self, key: Key) -> Bool {
@@ -35,14 +47,57 @@ fn App.explore(edit self, key: Key) -> Bool {
     :char(digit) if digit is '1'..='9' => @walk_to(Int(digit) - Int('1'))
     :left => @walk_to(Int(@game.place) - 1)
     :right => @walk_to(Int(@game.place) + 1)
-    :char(' ') => @game.watch()
+    :char(' ') => {
+      @screen = :exploring
+      @game.watch()
+    }
+    :up => @mark_by(-1)
+    :down => @mark_by(1)
+    :tab => @mark_next_in_sentence()
+    :enter | :char('g') => @is_guessing = true
+    :char('c') => @screen = if @screen is :comparing { :exploring } else { :comparing }
+    :char('n') => @screen = :notes
     :char('q') => @is_leaving = true
+    else => return @close_at_escape(key)
+  }
+
+  true
+}
+
+// The guess itself is typed straight into the notebook, so there's nothing to confirm or to lose.
+fn App.guess(edit self, key: Key) -> Bool {
+  match key {
+    :up => @mark_by(-1)
+    :down => @mark_by(1)
+    :tab => @mark_next_in_sentence()
+    :enter | :escape => @is_guessing = false
     else => return false
   }
 
   true
 }
 
+fn App.close_at_escape(edit self, key: Key) -> Bool {
+  if key is :escape { @screen = :exploring }
+  key is :escape
+}
+
 fn App.walk_to(edit self, index: Int) {
-  if Place.all.get(index) is some(place) { @game.walk_to(place) }
+  place = Place.all.get(index) else return
+  @screen = :exploring
+  @game.walk_to(place)
+}
+
+fn App.mark_by(edit self, step: Int) {
+  pieces = notebook.index(@game)
+  at = pieces.find(@marked) else panic("the marked piece has been met")
+  @marked = pieces[(at + step).floor_mod(pieces.size)]
+}
+
+// Steps through the words and endings of the latest sentence at this stall.
+fn App.mark_next_in_sentence(edit self) {
+  entries = @game.entries_here()
+  pieces = Set.of(pieces_of(@game.words_of(entries.last() else return))).keys()
+  next = if pieces.find(@marked) is some(at) { (at + 1) % pieces.size } else { 0 }
+  @marked = pieces[next]
 }

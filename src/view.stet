@@ -4,6 +4,8 @@ import extra/tui { Run, Style }
 import ./app { App }
 import ./game { Entry, Game }
 import ./harbor
+import ./lexicon { Piece }
+import ./notebook
 import ./passages
 import ./progress { Need }
 import ./story
@@ -18,10 +20,45 @@ pub fn show(edit state: App) {
   if state.is_walking() and ui.every("stride", stride_time) { state.stride() }
   if ui.every("waves", wave_time) { state.roll_waves() }
 
-  harbor_panel(state)
-  conversation_panel(state.game)
+  ui.row(height: :fill, () => {
+    ui.column(width: :fill, () => main_column(edit state))
+    notebook_panel(state)
+  })
+
   status_line(state.game)
-  key_line([("1-7", "walk"), ("Space", "watch"), ("q", "quit")])
+  key_line(keys_for(state))
+}
+
+fn main_column(edit state: App) {
+  match state.screen {
+    :exploring => {
+      harbor_panel(state)
+      conversation_panel(state.game, state.marked)
+    }
+    :comparing => comparison_panel(state.game, state.marked)
+    :notes => notes_panel(edit state.game)
+  }
+
+  if state.is_guessing { guess_panel(edit state.game, state.marked) }
+}
+
+fn keys_for(state: App) -> List<(Str, Str)> {
+  if state.is_guessing {
+    return [("Enter", "done"), ("Tab", "next in sentence"), ("↑↓", "next in notebook")]
+  }
+
+  match state.screen {
+    :exploring => [
+      ("1-7", "walk"),
+      ("Space", "watch"),
+      ("Tab↑↓", "pick"),
+      ("g", "guess"),
+      ("c", "compare"),
+      ("n", "notes"),
+    ]
+    :comparing => [("↑↓", "pick"), ("PgUp PgDn", "scroll"), ("g", "guess"), ("Esc", "back")]
+    :notes => [("Esc", "back")]
+  }
 }
 
 table time_of_day(need: Need) -> Str {
@@ -37,12 +74,12 @@ fn harbor_panel(state: App) {
   }))
 }
 
-fn conversation_panel(played: Game) {
+fn conversation_panel(played: Game, marked: Piece?) {
   place = played.place
   seen = "{played.scenes_seen(place)} of {played.town.scenes_at(place).size} scenes"
   ui.panel("{place.title}: {seen}", height: :fill, () => {
     entries = played.entries_here()
-    entry_list("conversation", played, entries)
+    entry_list("conversation", played, entries, marked)
 
     // Something new brings you back from scrolling up.
     if entries.last() is some(last) and ui.has_changed("latest", "{last}") {
@@ -51,16 +88,55 @@ fn conversation_panel(played: Game) {
   })
 }
 
-fn entry_list(name: Str, played: Game, entries: [Entry]) {
+fn comparison_panel(played: Game, piece: Piece) {
+  entries = played.entries_with(piece)
+  spelling = played.lexicon.spell(piece)
+  ui.panel(
+    "{entries.size.with_noun("sentence", "sentences")} with {spelling}",
+    height: :fill,
+    () => {
+      entry_list("sentences with {spelling}", played, entries, piece)
+    },
+  )
+}
+
+fn entry_list(name: Str, played: Game, entries: [Entry], marked: Piece?) {
   ui.with_size((columns, _) => {
     width = max(columns - 1, 1)  // The last column is the scroll bar's.
     ui.scroll_list(name, entries.size, follows_end: true, takes_focus: false, at => {
       if at > 0 { ui.label("") }
-      for row in passages.entry_rows(played, entries[at], none, width) {
+      for row in passages.entry_rows(played, entries[at], marked, width) {
         ui.styled_text(row, wraps: false)
       }
     })
   })
+}
+
+fn notebook_panel(state: App) {
+  ui.panel("Notebook", width: :percent(30), () => ui.canvas((edit frame) => {
+    notebook.draw(edit frame, state.game, notebook.index(state.game), state.marked)
+  }))
+}
+
+fn guess_panel(edit played: Game, piece: Piece) {
+  spelling = Text(played.lexicon.spell(piece))
+  ui.panel("I think {spelling} means", height: :fit, () => {
+    var guess = Text(played.guess(piece))
+    _ = ui.text_input("guess at {spelling}", edit guess)
+    if guess != played.guess(piece) { played.set_guess(piece, guess) }
+  })
+}
+
+fn notes_panel(edit played: Game) {
+  ui.panel("Notes", height: :fill, () => ui.with_size((_, rows) => {
+    _ = ui.text_input(
+      "notes",
+      edit played.notes,
+      placeholder: "Word order, endings, who wants what...",
+      max_rows: max(rows, 2),
+      submits_on_enter: false,
+    )
+  }))
 }
 
 fn status_line(played: Game) {

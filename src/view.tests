@@ -1,5 +1,11 @@
 // A Session runs the view with no terminal.
 
+import ./lexicon
+import ./playing { watch_everything }
+
+const escape = "\x1b"
+const up = "\x1b[A"
+const down = "\x1b[B"
 const left = "\x1b[D"
 const right = "\x1b[C"
 const page_up = "\x1b[5~"
@@ -52,4 +58,61 @@ test "Space shows the next scene, even after you've scrolled back" {
 
   screen = player.press(" ")
   expect screen.contains("Beach: 7 of 7 scenes") and screen.contains(player.latest_action())
+}
+
+const shell: Piece = :stem(:noun(:shell))
+
+test "a guess appears in the notebook and beneath its word, and can be changed" {
+  var player = Player.new(Game.new(1))
+  expect player.press("gquahog 1?\r").count("quahog 1?") == 2
+  expect player.state.game.guess(shell) == "quahog 1?" and not player.session.has_quit()
+
+  _ = player.press("g\x15clam{escape}")
+  expect player.state.game.guess(shell) == "clam" and not player.state.is_guessing
+}
+
+test "Tab goes through a sentence, so that each piece can be guessed in turn" {
+  var player = Player.new(Game.new(1))
+  _ = player.press("    ")
+  pieces = lexicon.pieces_of(player.state.game.words_of(player.state.game.journal[4]))
+  while player.state.marked != pieces[0] { _ = player.press("\t") }
+
+  _ = player.press("g{range_of(pieces.size).join("\t")}\r")
+  expect pieces.map(piece => Text(player.state.game.guess(piece))) == range_of(pieces.size)
+}
+
+fn range_of(size: Size) -> List<Text> { List.filled_by(size, number => "{number}") }
+
+test "the arrows reach every entry of a notebook that's longer than the screen" {
+  var played = Game.new(1)
+  watch_everything(edit played)
+  var player = Player.new(played), reached = Set<Piece>()
+  arrow = each(up, down)
+  for _ in played.met {
+    screen = player.press(arrow)
+    reached.add(player.state.marked)
+    expect screen.contains("│{played.lexicon.spell(player.state.marked)} ")
+  }
+
+  expect reached.size == played.met.size
+}
+
+test "comparing shows a word's sentences from every stall" {
+  var played = Game.new(1)
+  watch_everything(edit played)
+  var player = Player.new(played, (120, 80))
+  screen = player.press("c")
+  expect screen.contains("10 sentences with {played.lexicon.spell(shell)}")
+  for entry in played.entries_with(shell) {
+    expect screen.contains(story.caption(played, entry).action)
+  }
+
+  expect player.press(escape).contains("1 Beach")
+}
+
+test "the notes take any keys, on several lines" {
+  var player = Player.new(Game.new(1))
+  _ = player.press("nverb last?\rq 1 é{escape}")
+  expect player.state.game.notes == "verb last?\nq 1 é"
+  expect player.press("n").contains("verb last?")
 }
