@@ -1,18 +1,20 @@
 // What each key does. This module knows nothing about how the screen is drawn.
 import extra/tui { Event, Key }
+import ./draft { Draft }
 import ./game { Game }
 import ./harbor
 import ./lexicon { Piece, pieces_of }
 import ./notebook
 import ./town { Place }
 
-pub type Screen = exploring | comparing | notes
+pub type Screen = exploring | comparing | speaking | notes
 
 pub type App {
   pub game: Game,
   pub readonly screen: Screen = :exploring,
   pub readonly marked: Piece,  // the notebook's selection
   pub readonly is_guessing: Bool = false,
+  pub readonly draft: Draft = Draft.new(),
   pub readonly walker: Int,  // where you're drawn, which trails behind where you are
   pub readonly swell: u8 = 0,
   pub readonly is_leaving: Bool = false,
@@ -34,12 +36,10 @@ pub fn App.roll_waves(edit self) { @swell = (@swell + 1) % harbor.wave_length }
 
 // Returns false for an event that's left to the widgets.
 pub fn App.handle(edit self, event: Event) -> Bool {
+  if @screen is :speaking { return @compose(event) }
   :key(key, :plain) = event else return false
   if @is_guessing { return @guess(key) }
-  match @screen {
-    :exploring | :comparing => @explore(key)
-    :notes => @close_at_escape(key)
-  }
+  if @screen is :notes { @close_at_escape(key) } else { @explore(key) }
 }
 
 fn App.explore(edit self, key: Key) -> Bool {
@@ -56,6 +56,8 @@ fn App.explore(edit self, key: Key) -> Bool {
     :tab => @mark_next_in_sentence()
     :enter | :char('g') => @is_guessing = true
     :char('c') => @screen = if @screen is :comparing { :exploring } else { :comparing }
+    :char('s') => @screen = :speaking
+    :char('r') => @retry()
     :char('n') => @screen = :notes
     :char('q') => @is_leaving = true
     else => return @close_at_escape(key)
@@ -75,6 +77,44 @@ fn App.guess(edit self, key: Key) -> Bool {
   }
 
   true
+}
+
+// Esc keeps the draft, so that you can look something up and come back to it.
+fn App.compose(edit self, event: Event) -> Bool {
+  match event {
+    :key(:char(char), :plain) => @draft.type_char(@game, char)
+    :paste(text) => for char in text.chars {
+      @draft.type_char(@game, if char.is_space() { ' ' } else { char })
+    }
+    :key(:tab, :plain) => _ = @draft.add_choice(@game)
+    :key(:backspace, :plain) => @draft.erase()
+    :key(:char('u'), :ctrl) => @draft = Draft.new()
+    :key(:up, :plain) => @draft.move_choice(-1)
+    :key(:down, :plain) => @draft.move_choice(1)
+    :key(:left, :plain) => @draft.move_cursor(-1)
+    :key(:right, :plain) => @draft.move_cursor(1)
+    :key(:enter, :plain) => @say_draft()
+    :key(:escape, :plain) => @screen = :exploring
+    else => return false
+  }
+
+  true
+}
+
+fn App.say_draft(edit self) {
+  if not @draft.add_choice(@game) or @draft.words.is_empty() { return }
+  @game.say(@draft.words)
+  @draft = Draft.new()
+  @screen = :exploring
+}
+
+// Opens the last thing that you said, to be changed.
+fn App.retry(edit self) {
+  if @game.journal.last_where(entry => entry is :tried(_)) is some(:tried(attempt)) {
+    @draft = Draft.new(attempt.words)
+  }
+
+  @screen = :speaking
 }
 
 fn App.close_at_escape(edit self, key: Key) -> Bool {

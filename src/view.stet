@@ -2,6 +2,7 @@
 import extra/term_ui as ui
 import extra/tui { Run, Style }
 import ./app { App }
+import ./draft { Draft }
 import ./game { Entry, Game }
 import ./harbor
 import ./lexicon { Piece }
@@ -36,6 +37,10 @@ fn main_column(edit state: App) {
       conversation_panel(state.game, state.marked)
     }
     :comparing => comparison_panel(state.game, state.marked)
+    :speaking => {
+      conversation_panel(state.game, none)
+      draft_panel(state.game, state.draft)
+    }
     :notes => notes_panel(edit state.game)
   }
 
@@ -54,9 +59,18 @@ fn keys_for(state: App) -> List<(Str, Str)> {
       ("Tab↑↓", "pick"),
       ("g", "guess"),
       ("c", "compare"),
+      ("s", "speak"),
       ("n", "notes"),
     ]
     :comparing => [("↑↓", "pick"), ("PgUp PgDn", "scroll"), ("g", "guess"), ("Esc", "back")]
+    :speaking => [
+      ("Type or ↑↓", "find"),
+      ("Space", "add"),
+      ("-", "ending"),
+      ("←→", "move"),
+      ("Enter", "say"),
+      ("Esc", "back"),
+    ]
     :notes => [("Esc", "back")]
   }
 }
@@ -112,9 +126,33 @@ fn entry_list(name: Str, played: Game, entries: [Entry], marked: Piece?) {
   })
 }
 
+fn draft_panel(played: Game, sentence: Draft) {
+  ui.panel("Say to {played.place.local}", height: :fit, () => {
+    var cells = sentence.words.map(word => passages.cell(played, word, none))
+    cursor = [Run { text: sentence.typed }, Run { text: " ", style: Style { reverse: true } }]
+    cells.insert(sentence.cursor, passages.Cell { spelling: cursor })
+    ui.with_size(height: :fit, (columns, _) => {
+      for row in passages.sentence_rows(cells, columns) { ui.styled_text(row, wraps: false) }
+    })
+
+    if sentence.problem(played) is some(problem) {
+      ui.text(problem.message, style: Style { color: :red })
+    } else {
+      ui.text("Type a word's spelling, or your guess for it.", style: Style { dim: true })
+    }
+  })
+}
+
+// While you speak, the notebook shows just what matches your typing.
 fn notebook_panel(state: App) {
+  (pieces, marked): (List<Piece>, Piece?) = if state.screen is :speaking {
+    (state.draft.matches(state.game), state.draft.choice(state.game))
+  } else {
+    (notebook.index(state.game), state.marked)
+  }
+
   ui.panel("Notebook", width: :percent(30), () => ui.canvas((edit frame) => {
-    notebook.draw(edit frame, state.game, notebook.index(state.game), state.marked)
+    notebook.draw(edit frame, state.game, pieces, marked)
   }))
 }
 

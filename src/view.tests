@@ -1,7 +1,8 @@
 // A Session runs the view with no terminal.
 
 import ./lexicon
-import ./playing { watch_everything }
+import ./meaning { Deed, Goods }
+import ./playing { request, watch_everything }
 
 const escape = "\x1b"
 const up = "\x1b[A"
@@ -115,4 +116,41 @@ test "the notes take any keys, on several lines" {
   _ = player.press("nverb last?\rq 1 é{escape}")
   expect player.state.game.notes == "verb last?\nq 1 é"
   expect player.press("n").contains("verb last?")
+}
+
+fn Player.spelled(self, deed: Deed) -> Text {
+  @state.game.lexicon.write(@state.game.grammar.speak(:deed(deed)))
+}
+
+const three_blue_shells = Goods { noun: :shell, count: 3, color: :blue }
+
+fn listener() -> Player {
+  var played = Game.new(1)
+  watch_everything(edit played)
+  played.walk_to(:beach)
+  Player.new(played)
+}
+
+test "a request that's typed or pasted is acted on" {
+  var player = listener()
+  text = player.spelled(request(:give, :speaker, three_blue_shells))
+  screen = player.press(each("s{text}\r", "s\x1b[200~{text}\n\x1b[201~\r"))
+  expect screen.contains("The child hands three blue shells to you.")
+  expect screen.contains("3 blue shells")
+
+  expect player.press("r\r").contains("6 blue shells")
+}
+
+test "a draft waits while you look something up" {
+  var player = listener()
+  _ = player.press("s{player.spelled(request(:give, :speaker, three_blue_shells))}{escape}")
+  _ = player.press("c{down}{escape}")
+  expect player.press("s\r").contains("3 blue shells")
+}
+
+test "nothing is said while a word is unknown, or if there are no words" {
+  var player = listener()
+  before = copy player.state.game
+  expect player.press("sqqq\r").contains("Nothing in your notebook")
+  expect player.press("\x15\r").contains("Say to the child") and player.state.game == before
 }
