@@ -11,6 +11,7 @@ pub type Screen = exploring | comparing | speaking | notes
 
 pub type App {
   pub game: Game,
+  pub warning: Text? = none,
   pub readonly screen: Screen = :exploring,
   pub readonly marked: Piece,  // the notebook's selection
   pub readonly is_guessing: Bool = false,

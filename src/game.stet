@@ -1,4 +1,5 @@
 // One voyage: its language and town, where you are, and all that you've heard and written down.
+import json { Json }
 import random
 import ./grammar { Grammar, Word }
 import ./hearing { Confusion }
@@ -35,21 +36,20 @@ pub type Game {
   pub readonly met: List<Piece> = [],  // in the order that you first heard them
   guesses: Map<Piece, Text> = Map(),
   pub notes: Text = "",
-}
+} where not met.is_empty(), "the notebook is empty"
+
+pub Game is Json { is_saved = true }
 
 pub fn Game.new(number: Size) -> Game {
   var rng = random.new(number)
   grammar = Grammar.generate(edit rng)
   lexicon = Lexicon.generate(edit rng)
   town = Town.generate(edit rng, grammar)
-  var game = Game {
-    number,
-    grammar,
-    lexicon,
-    town,
-    progress: Progress.new(town.errands, town.home),
-  }
+  progress = Progress.new(town.errands, town.home)
 
+  // You come ashore just as the beach's first scene is played.
+  met = pieces_of(grammar.speak(town.scenes_at(:beach)[0].meaning))
+  var game = Game { number, grammar, lexicon, town, progress, met }
   game.watch()
   game
 }

@@ -1,4 +1,5 @@
 // How a voyage's stems and endings are spelled.
+import json { Json }
 import random { Rng }
 import ./grammar { Class, Ending, Stem, Word }
 import ./meaning { Color, Noun, Person, Verb }
@@ -35,6 +36,8 @@ pub fn pieces_of(words: [Word]) -> List<Piece> {
 // An ending's spelling begins with its hyphen.
 pub type Lexicon { spellings: Map<Piece, Text> }
   where spells_each_its_own_way(spellings), "every word needs a spelling of its own"
+
+pub Lexicon is Json
 
 fn spells_each_its_own_way(spellings: Map<Piece, Text>) -> Bool {
   all_pieces.all(piece => spellings.has(piece))

@@ -1,6 +1,6 @@
-// stranded
+// stranded [--new | --voyage N] [--folder DIR]
 //
-// Work out the language of a foreign port, and talk your way onto a ship home.
+// Opens a voyage, runs it on the terminal, and saves it as it changes.
 import cli
 import io
 import screen_io { ScreenIo }
@@ -8,37 +8,74 @@ import terminal
 import extra/term_ui as ui
 import ./app { App }
 import ./game { Game }
+import ./saves { Choice, Failure }
 import ./view
 
-// Work out the language of a foreign port, and talk your way onto a ship home.
-data Options is cli.Cli {}
+// Work out the language of a foreign port, and talk your way onto a ship home. With no options,
+// this carries on with your latest voyage.
+data Options {
+  new: Bool,          // begin a voyage with a new language
+  voyage: Size?,      // begin voyage N, or go back to it
+  folder: cli.File?,  // keep saved games here
+} where not (new and voyage is not none), "--new and --voyage can't be used together"
+
+Options is cli.Cli { voyage as "--voyage N", folder as "--folder DIR" }
 
 // How long the program has to finish after a signal such as SIGTERM.
 const time_to_stop = 5s
+const save_interval = 250ms
 
-// Takes over the terminal, runs the view until it ends, and then puts the terminal back.
-fn run_on_screen(edit app: App) -> ui.Ending {
+// `saved` is the game that the file is known to hold.
+type State { app: App, saved: Game? = none }
+
+fn save_changes(path: Path, edit state: State) {
+  if state.saved == state.app.game { return }
+  saves.save(path, state.app.game)
+  state.saved = state.app.game
+}
+
+// Play goes on after a failure, and the save is tried again.
+fn autosave(path: Path, edit state: State) {
+  if not ui.every("save", save_interval) { return }
+  state.app.warning = none
+  save_changes(path, edit state) catch e { state.app.warning = "Not saved: {e}" }
+}
+
+fn play(folder: Path, choice: Choice) -> ui.Ending {
+  (played, path) = saves.open(folder, choice)
+  var state = State { app: App.new(played) }
   (ending, received) = terminal.full_screen(time_to_stop, screen => with ScreenIo = screen.io() {
-    ui.run(
-      edit app,
-      ui.Options { uses_alt: false },
-      (edit draft, edit provider) => with ui.View = edit provider { view.show(edit draft) },
-    )
-  })
+    ui.run(edit state, ui.Options { uses_alt: false }, (edit draft, edit provider) => {
+      with ui.View = edit provider {
+        view.show(edit draft.app)
+        autosave(path, edit draft)
+      }
+    })
+  }) catch e {
+    fail Failure { message: "can't use the terminal: {e}" }
+  }
 
   // If a signal stopped the program, it exits by that signal once main has returned.
   if received is some(signal) { Signals.exit_with_signal(signal) }
+
+  save_changes(path, edit state) catch e {
+    Console.print(saves.encode(state.app.game))
+    fail Failure { message: "can't save, so the file's contents are printed above: {e}" }
+  }
+
   ending
 }
 
-fn main() -> u8 {
-  _ = cli.read<Options>("stranded") catch e { return cli.report(e) }
-  var app = App.new(Game.new(Random.below(1_000_000)))
-  ending = run_on_screen(edit app) catch e {
-    return io.report(1, "stranded: can't use the terminal: {e}")
-  }
+fn run(options: Options) -> ui.Ending {
+  folder = options.folder?.path() else saves.default_folder()
+  _lock = saves.lock(folder)
+  if options.voyage is some(number) { return play(folder, :numbered(number)) }
+  play(folder, if options.new { :new } else { :latest })
+}
 
-  // Save the user's work however it ended, but act on what they chose only after a quit.
+fn main() -> u8 {
+  options = cli.read<Options>("stranded") catch e { return cli.report(e) }
+  ending = run(options) catch failure { return io.report(1, "stranded: {failure.message}") }
   match ending {
     :quit => 0
     :interrupted => 130  // as a shell reports Ctrl-C

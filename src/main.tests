@@ -1,38 +1,157 @@
-// These tests run the real main on a fake terminal. Time is simulated, so waiting takes no time.
-import sockets { FakeSignals }
-import system { FakeEnv, FakeLog, FakeStdin, FakeStdout }
-import unix { FakeTerminal }
+// These tests run the real main on a simulated machine, where waiting takes no time.
+import json
+import tasks
+import extra/tui
+import server/scenarios {
+  HostProcess, becomes_true, read_file, run_command, start_command, write_file,
+}
+import ./playing
 
-with Env = FakeEnv.new(),
-  Log = FakeLog.new(),
-  Signals = FakeSignals.new(),
-  Stdin = FakeStdin { input: [], stays_open: true },
-  Stdout, Console = FakeStdout.new(),
-  Terminal = FakeTerminal.new()
+const first_voyage = "/home/ann/.local/share/stranded/voyage-1.json"
 
-test "q quits, and the terminal is put back" {
-  // If the q were lost, the program would rightly keep running.
-  run_as_written()
-  Stdin.after(1s, "2")
-  Stdin.after(2s, "q")
-  expect main() == 0 and Terminal.mode is :normal
-  expect Stdout.out.contains("Beach")
+fn on_machine(scene: fn()) {
+  scenarios.run(main, autostart: false, settings: ["HOME=/home/ann"], scene)
 }
 
-test "Ctrl-C isn't a success" {
-  run_as_written()
-  Stdin.after(1s, "\x03")
-  expect main() == 130
+fn screen(process: HostProcess) -> Text {
+  var pane = tui.Pane.new(80, 24, 0)
+  _ = pane.push(process.terminal_output().bytes)
+  pane.frame(0).text()
 }
 
-test "the terminal is put back after SIGTERM" {
-  run_as_written()  // If the signal were lost, the program would rightly keep running.
-  Signals.after(1s, :term)
-  _ = main()
-  expect Terminal.mode is :normal and Signals.exit_signal == :term
+// Types the keys, and waits for the screen to show the text.
+fn press(process: HostProcess, keys: Str, expected: Str) {
+  process.type_text(keys)
+  expect becomes_true(2s, () => screen(process).contains(expected))
 }
 
-test "it says so if there's no terminal" {
-  Terminal.attached = false
-  expect main() == 1 and Log.lines.any(line => line.contains("can't use the terminal"))
+fn start(arguments: Str) -> HostProcess {
+  process = start_command(arguments, has_terminal: true)
+  press(process, "", "Notebook")
+  process
+}
+
+fn quit(process: HostProcess) {
+  process.type_text("q")
+  expect process.wait_for_exit(5s) == 0
+}
+
+fn saved_voyage() -> Game {
+  json.decode<Game>(read_file(first_voyage) else panic("it wasn't saved"))
+}
+
+test "the language, the place and every note come back" with scenarios {
+  on_machine(() => {
+    first = start("--voyage 1")
+    press(first, "gclam\r2 nverb \"last\"?\ré", "é")
+    press(first, "\x1b", "Fish stall: 2 of 6")
+    quit(first)
+    expect saved_voyage().lexicon == Game.new(1).lexicon
+    expect saved_voyage().notes == "verb \"last\"?\né"
+
+    second = start("")
+    expect screen(second).contains("Fish stall: 2 of 6") and screen(second).contains("clam")
+    press(second, "n", "verb \"last\"?")
+  })
+}
+
+test "a game reads back the same from any point" (number: Size, guess: Text, notes: Text) {
+  var played = Game.new(number)
+  playing.get_ready_to_sail(edit played)
+  played.set_guess(played.met[5], guess)
+  played.notes = notes
+  expect json.decode_saved<Game>(json.encode(played)) == played
+}
+
+test "a guess that's half typed survives Ctrl-C or a signal" with scenarios {
+  on_machine(() => {
+    process = start("--voyage 1")
+    press(process, "gcla", "cla")
+    if each(true, false) {
+      process.type_text("\x03")
+      expect process.wait_for_exit(5s) == 130
+    } else {
+      process.signal(each(:term, :hup))
+      expect process.wait_for_exit(5s) is not none
+    }
+
+    expect saved_voyage().guess(:stem(:noun(:shell))) == "cla"
+  })
+}
+
+test "notes survive a power cut a moment later" with scenarios {
+  on_machine(() => {
+    press(start("--voyage 1"), "gclam\r", "clam")
+    _ = tasks.sleep(1s)
+    scenarios.power_loss()
+    expect screen(start("")).contains("clam")
+  })
+}
+
+test "a new voyage leaves the old one as it was" with scenarios {
+  on_machine(() => {
+    first = start("--voyage 1")
+    press(first, "gclam\r", "clam")
+    quit(first)
+
+    second = start("--new")
+    expect not screen(second).contains("clam")
+    quit(second)
+    expect screen(start("--voyage 1")).contains("clam")
+  })
+}
+
+test "a second game can't use the same folder at once" with scenarios {
+  on_machine(() => {
+    first = start("--voyage 1")
+    second = run_command("--voyage 1", has_terminal: true)
+    expect second.exit_code == 1 and second.stderr.contains("another game is using")
+
+    elsewhere = start("--voyage 1 --folder other")
+    press(first, "gclam\r", "clam")
+    press(elsewhere, "gwhelk\r", "whelk")
+    quit(first)
+    quit(elsewhere)
+    expect saved_voyage().guess(:stem(:noun(:shell))) == "clam"
+  })
+}
+
+test "a damaged save is reported and left alone" with scenarios {
+  whole = json.encode(Game.new(1))
+  damaged = each(Text("shopping list"), Text(whole[..whole.size / 2]), "\{\"later\":1,{whole[1..]}")
+  on_machine(() => {
+    quit(start("--voyage 1"))
+    write_file(first_voyage, damaged)
+    result = run_command("", has_terminal: true)
+    expect result.exit_code == 1 and result.stderr.contains("left alone")
+    expect read_file(first_voyage) == damaged
+  })
+}
+
+test "a full disk is shown, and the save is tried again" with scenarios {
+  on_machine(() => {
+    process = start("--voyage 1")
+    scenarios.set_disk_fault(:full)
+    press(process, "gclam\r", "Not saved")
+    scenarios.set_disk_fault(:ok)
+    expect becomes_true(2s, () => not screen(process).contains("Not saved"))
+    expect saved_voyage().guess(:stem(:noun(:shell))) == "clam"
+  })
+}
+
+test "a game that can't be saved at the end is printed" with scenarios {
+  on_machine(() => {
+    process = start("--voyage 1")
+    scenarios.set_disk_fault(:full)
+    process.type_text("gclam\rq")
+    expect process.wait_for_exit(5s) == 1 and process.terminal_output().contains(`"clam"`)
+  })
+}
+
+test "it says so if there's no terminal, or an option is wrong" with scenarios {
+  on_machine(() => {
+    result = run_command("")
+    expect result.exit_code == 1 and result.stderr.contains("can't use the terminal")
+    expect run_command(each("--new --voyage 1", "--voyage -1")).exit_code == 2
+  })
 }

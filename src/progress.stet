@@ -1,5 +1,6 @@
 // How far you've got, and what a local does about a deed that you've put to them. You're the deed's
 // speaker here, and the local is its hearer.
+import json { Json }
 import ./meaning { Color, Deed, Goods, Noun, Person, Verb }
 import ./town { Errand, Place }
 
@@ -40,6 +41,8 @@ pub type Progress {
   pub readonly cat_has_berth: Bool = false,
   pub readonly home: Color,
 }
+
+pub Progress is Json
 
 // You start with one coin, which is no good here.
 pub fn Progress.new(take errands: List<Errand>, home: Color) -> Progress {

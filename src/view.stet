@@ -26,6 +26,7 @@ pub fn show(edit state: App) {
     notebook_panel(state)
   })
 
+  if state.warning is some(warning) { ui.text(warning, style: Style { color: :red }) }
   status_line(state.game)
   key_line(keys_for(state))
 }

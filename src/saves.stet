@@ -1,0 +1,96 @@
+// Keeps each voyage in a file of its own, so that beginning one never erases another. The file has
+// the language itself, and not just its seed, so a later generator can't change it.
+import io
+import json
+import settings
+import ./game { Game }
+
+// Short enough to tell a friend.
+const random_voyages = 1_000_000
+
+pub type Choice = latest | new | numbered(Size)
+
+pub type Failure { pub message: LogLine }
+
+pub fn default_folder() -> Path {
+  found = (settings.path("XDG_DATA_HOME/stranded")
+      else settings.path("HOME/.local/share/stranded")) catch e {
+    fail Failure { message: "{e}" }
+  }
+
+  found else fail Failure { message: "HOME isn't set, so use --folder to say where to save" }
+}
+
+// Two games on one folder would overwrite each other's notes. Hold the result while playing.
+pub fn lock(folder: Path) -> io.Lock {
+  {
+    io.make_folders(folder)
+    io.lock("{folder}/", 0s)
+  } catch e {
+    if e.reason is :busy {
+      fail Failure { message: "another game is using {folder.display()}" }
+    }
+
+    fail Failure { message: "can't use the folder for saved games: {e}" }
+  }
+}
+
+fn voyage_file(folder: Path, number: Size) -> Path { "{folder}/voyage-{number}.json" }
+
+fn read_if_present(path: Path) -> List<u8>? {
+  io.read(path) catch e {
+    if e.reason is :missing { return none }
+    fail Failure { message: "can't read a saved game: {e}" }
+  }
+}
+
+fn unused_number(folder: Path) -> Size {
+  var number = 1 + Random.below(random_voyages)
+  while read_if_present(voyage_file(folder, number)) is not none { number += 1 }
+  number
+}
+
+fn latest_number(folder: Path) -> Size? {
+  path: Path = "{folder}/latest"
+  contents = try read_if_present(path)
+  if contents.trim().to_int() is some(number) and Size.of(number) is some(valid) { return valid }
+  fail Failure { message: "{path.display()} is damaged, so choose with --voyage or --new" }
+}
+
+// Returns the voyage and its file, and makes it the one to carry on with next time.
+pub fn open(folder: Path, choice: Choice) -> (Game, Path) {
+  number = match choice {
+    :latest => latest_number(folder) else unused_number(folder)
+    :new => unused_number(folder)
+    :numbered(number) => number
+  }
+
+  path = voyage_file(folder, number)
+  played = if read_if_present(path) is some(contents) {
+    decode(contents) catch e {
+      fail Failure { message: "{path.display()} isn't a saved game, and was left alone: {e}" }
+    }
+  } else {
+    Game.new(number)
+  }
+
+  io.save("{folder}/latest", "{number}\n") catch e { fail Failure { message: "can't save: {e}" } }
+  (played, path)
+}
+
+pub fn save(path: Path, played: Game) { io.save(path, encode(played)) }
+
+pub fn encode(played: Game) -> Text {
+  claim json.spells(result, played)
+
+  json.encode(played)
+}
+
+fn decode(contents: [u8]) -> Game {
+  // Whatever game was written is read back whole: its language, its journal and every note.
+  claim every played: Game {
+    if json.spells(contents, played) { succeeds and result == played }
+  }
+
+  json.decode_saved<Game>(contents)
+}
