@@ -7,7 +7,9 @@ import ./lexicon { Piece, pieces_of }
 import ./notebook
 import ./town { Place }
 
-pub type Screen = exploring | comparing | speaking | notes
+pub type Screen = exploring | comparing | speaking | notes | help | home
+
+pub type Exit = quit | new_voyage
 
 pub type App {
   pub game: Game,
@@ -18,14 +20,21 @@ pub type App {
   pub readonly draft: Draft = Draft.new(),
   pub readonly walker: Int,  // where you're drawn, which trails behind where you are
   pub readonly swell: u8 = 0,
-  pub readonly is_leaving: Bool = false,
+  pub readonly exit: Exit? = none,
 }
 
 pub fn App.new(take game: Game) -> App {
   walker = harbor.position_of(game.place)
   marked = game.met[0]
-  App { game, marked, walker }
+  screen = main_screen(game)
+  App { game, screen, marked, walker }
 }
+
+fn main_screen(game: Game) -> Screen {
+  if game.progress.need is :nothing { :home } else { :exploring }
+}
+
+pub fn App.show_help(edit self) { @screen = :help }
 
 pub fn App.is_walking(self) -> Bool { @walker != harbor.position_of(@game.place) }
 
@@ -37,10 +46,39 @@ pub fn App.roll_waves(edit self) { @swell = (@swell + 1) % harbor.wave_length }
 
 // Returns false for an event that's left to the widgets.
 pub fn App.handle(edit self, event: Event) -> Bool {
-  if @screen is :speaking { return @compose(event) }
-  :key(key, :plain) = event else return false
-  if @is_guessing { return @guess(key) }
-  if @screen is :notes { @close_at_escape(key) } else { @explore(key) }
+  match (@screen, event) {
+    (:speaking, _) => @compose(event)
+    (:exploring | :comparing, :key(key, :plain)) => if @is_guessing {
+      @guess(key)
+    } else {
+      @explore(key)
+    }
+    (:notes, :key(key, :plain)) => @close_at_escape(key)
+    (:help, :key(key, :plain)) => @read_help(key)
+    (:home, :key(key, :plain)) => @sail_home(key)
+    else => false
+  }
+}
+
+fn App.read_help(edit self, key: Key) -> Bool {
+  match key {
+    :char('q') => @exit = :quit
+    :char(_) | :enter | :escape => @screen = main_screen(@game)
+    else => return false
+  }
+
+  true
+}
+
+fn App.sail_home(edit self, key: Key) -> Bool {
+  match key {
+    :char('v') => @exit = :new_voyage
+    :char('n') => @screen = :notes
+    :char('q') => @exit = :quit
+    else => return false
+  }
+
+  true
 }
 
 fn App.explore(edit self, key: Key) -> Bool {
@@ -60,7 +98,8 @@ fn App.explore(edit self, key: Key) -> Bool {
     :char('s') => @screen = :speaking
     :char('r') => @retry()
     :char('n') => @screen = :notes
-    :char('q') => @is_leaving = true
+    :char('q') => @exit = :quit
+    :char('?') => @screen = :help
     else => return @close_at_escape(key)
   }
 
@@ -106,7 +145,7 @@ fn App.say_draft(edit self) {
   if not @draft.add_choice(@game) or @draft.words.is_empty() { return }
   @game.say(@draft.words)
   @draft = Draft.new()
-  @screen = :exploring
+  @screen = main_screen(@game)
 }
 
 // Opens the last thing that you said, to be changed.
@@ -119,7 +158,7 @@ fn App.retry(edit self) {
 }
 
 fn App.close_at_escape(edit self, key: Key) -> Bool {
-  if key is :escape { @screen = :exploring }
+  if key is :escape { @screen = main_screen(@game) }
   key is :escape
 }
 

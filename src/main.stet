@@ -6,7 +6,7 @@ import io
 import screen_io { ScreenIo }
 import terminal
 import extra/term_ui as ui
-import ./app { App }
+import ./app { App, Exit }
 import ./game { Game }
 import ./saves { Choice, Failure }
 import ./view
@@ -41,9 +41,13 @@ fn autosave(path: Path, edit state: State) {
   save_changes(path, edit state) catch e { state.app.warning = "Not saved: {e}" }
 }
 
-fn play(folder: Path, choice: Choice) -> ui.Ending {
+// Returns none if the player was interrupted.
+fn play(folder: Path, choice: Choice) -> Exit? {
   (played, path) = saves.open(folder, choice)
+  is_fresh = played.journal.size == 1
   var state = State { app: App.new(played) }
+  if is_fresh { state.app.show_help() }
+
   (ending, received) = terminal.full_screen(time_to_stop, screen => with ScreenIo = screen.io() {
     ui.run(edit state, ui.Options { uses_alt: false }, (edit draft, edit provider) => {
       with ui.View = edit provider {
@@ -63,21 +67,25 @@ fn play(folder: Path, choice: Choice) -> ui.Ending {
     fail Failure { message: "can't save, so the file's contents are printed above: {e}" }
   }
 
-  ending
+  if ending is :quit { state.app.exit } else { none }
 }
 
-fn run(options: Options) -> ui.Ending {
+fn run(options: Options) -> u8 {
   folder = options.folder?.path() else saves.default_folder()
   _lock = saves.lock(folder)
-  if options.voyage is some(number) { return play(folder, :numbered(number)) }
-  play(folder, if options.new { :new } else { :latest })
+  var choice: Choice = if options.new { :new } else { :latest }
+  if options.voyage is some(number) { choice = :numbered(number) }
+
+  loop {
+    match play(folder, choice) {
+      some(:new_voyage) => choice = :new
+      some(:quit) => return 0
+      none => return 130  // as a shell reports Ctrl-C
+    }
+  }
 }
 
 fn main() -> u8 {
   options = cli.read<Options>("stranded") catch e { return cli.report(e) }
-  ending = run(options) catch failure { return io.report(1, "stranded: {failure.message}") }
-  match ending {
-    :quit => 0
-    :interrupted => 130  // as a shell reports Ctrl-C
-  }
+  run(options) catch failure { io.report(1, "stranded: {failure.message}") }
 }

@@ -27,7 +27,8 @@ fn press(process: HostProcess, keys: Str, expected: Str) {
 
 fn start(arguments: Str) -> HostProcess {
   process = start_command(arguments, has_terminal: true)
-  press(process, "", "Notebook")
+  press(process, "", "Need: ")
+  if screen(process).contains("put ashore") { press(process, " ", "Notebook") }
   process
 }
 
@@ -153,5 +154,31 @@ test "it says so if there's no terminal, or an option is wrong" with scenarios {
     result = run_command("")
     expect result.exit_code == 1 and result.stderr.contains("can't use the terminal")
     expect run_command(each("--new --voyage 1", "--voyage -1")).exit_code == 2
+  })
+}
+
+test "a new voyage opens with help, and one that's under way doesn't" with scenarios {
+  on_machine(() => {
+    first = start_command("", has_terminal: true)
+    press(first, "", "put ashore")
+    press(first, "  ", "2 of 7 scenes")
+    quit(first)
+    press(start_command("", has_terminal: true), "", "2 of 7 scenes")
+  })
+}
+
+test "once you're home, v begins another voyage and keeps the last" with scenarios {
+  var played = Game.new(1)
+  playing.get_ready_to_sail(edit played)
+  request = played.lexicon.write(played.grammar.speak(:deed(playing.passage_home(played))))
+  on_machine(() => {
+    quit(start("--voyage 1"))
+    write_file(first_voyage, saves.encode(played))
+    process = start("")
+    press(process, "s{request}\r", "Homeward bound")
+    press(process, "v", "put ashore")
+    quit(process)
+    expect saved_voyage().progress.need is :nothing
+    expect not screen(start("")).contains("Voyage 1,")
   })
 }

@@ -42,7 +42,7 @@ fn Cast.name(self, person: Person) -> Name {
 
 pub fn capitalized(text: Str) -> Text { "{text[..1].upper_ascii()}{text[1..]}" }
 
-table count_word(count: Count) -> Str {
+pub table count_word(count: Count) -> Str {
   1 => "a"
   2 => "two"
   3 => "three"

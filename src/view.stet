@@ -7,6 +7,7 @@ import ./game { Entry, Game }
 import ./harbor
 import ./lexicon { Piece }
 import ./notebook
+import ./pages
 import ./passages
 import ./progress { Need }
 import ./story
@@ -17,35 +18,40 @@ const wave_time = 700ms
 // This runs again after every key or timer, so it changes the state only inside a handler.
 pub fn show(edit state: App) {
   ui.intercept_keys(event => state.handle(event))
-  if state.is_leaving { ui.quit() }
+  if state.exit is not none { ui.quit() }
   if state.is_walking() and ui.every("stride", stride_time) { state.stride() }
   if ui.every("waves", wave_time) { state.roll_waves() }
 
-  ui.row(height: :fill, () => {
-    ui.column(width: :fill, () => main_column(edit state))
-    notebook_panel(state)
-  })
+  match state.screen {
+    :exploring => beside_notebook(edit state, current => {
+      harbor_panel(current)
+      conversation_panel(current.game, current.marked)
+    })
+    :comparing =>
+      beside_notebook(edit state, current => comparison_panel(current.game, current.marked))
+    :speaking => beside_notebook(edit state, current => {
+      conversation_panel(current.game, none)
+      draft_panel(current.game, current.draft)
+    })
+    :notes => beside_notebook(edit state, (edit current) => notes_panel(edit current.game))
+    :help => pages.help(state.game)
+    :home => pages.homecoming(state.game)
+  }
 
   if state.warning is some(warning) { ui.text(warning, style: Style { color: :red }) }
-  status_line(state.game)
+  if state.screen is not :home { status_line(state.game) }
   key_line(keys_for(state))
 }
 
-fn main_column(edit state: App) {
-  match state.screen {
-    :exploring => {
-      harbor_panel(state)
-      conversation_panel(state.game, state.marked)
-    }
-    :comparing => comparison_panel(state.game, state.marked)
-    :speaking => {
-      conversation_panel(state.game, none)
-      draft_panel(state.game, state.draft)
-    }
-    :notes => notes_panel(edit state.game)
-  }
+fn beside_notebook(edit state: App, panels: fn(edit App)) {
+  ui.row(height: :fill, () => {
+    ui.column(width: :fill, () => {
+      panels(edit state)
+      if state.is_guessing { guess_panel(edit state.game, state.marked) }
+    })
 
-  if state.is_guessing { guess_panel(edit state.game, state.marked) }
+    notebook_panel(state)
+  })
 }
 
 fn keys_for(state: App) -> List<(Str, Str)> {
@@ -61,7 +67,7 @@ fn keys_for(state: App) -> List<(Str, Str)> {
       ("g", "guess"),
       ("c", "compare"),
       ("s", "speak"),
-      ("n", "notes"),
+      ("?", "more"),
     ]
     :comparing => [("↑↓", "pick"), ("PgUp PgDn", "scroll"), ("g", "guess"), ("Esc", "back")]
     :speaking => [
@@ -73,6 +79,8 @@ fn keys_for(state: App) -> List<(Str, Str)> {
       ("Esc", "back"),
     ]
     :notes => [("Esc", "back")]
+    :help => [("Space", "to the quay"), ("q", "quit")]
+    :home => [("↑↓", "scroll"), ("n", "notes"), ("v", "new voyage"), ("q", "quit")]
   }
 }
 

@@ -2,7 +2,7 @@
 
 import ./lexicon
 import ./meaning { Deed, Goods }
-import ./playing { request, watch_everything }
+import ./playing { get_ready_to_sail, passage_home, request, watch_everything }
 
 const escape = "\x1b"
 const up = "\x1b[A"
@@ -153,4 +153,67 @@ test "nothing is said while a word is unknown, or if there are no words" {
   before = copy player.state.game
   expect player.press("sqqq\r").contains("Nothing in your notebook")
   expect player.press("\x15\r").contains("Say to the child") and player.state.game == before
+}
+
+test "the help fits a small terminal, and names the ship home" {
+  var player = Player.new(Game.new(1))
+  screen = player.press("?")
+  expect screen.contains("{player.state.game.town.home} sails") and screen.contains("Quit.")
+  expect player.press(escape).contains("1 Beach")
+}
+
+test "the way home sets the language beside your guesses" {
+  var played = Game.new(1)
+  get_ready_to_sail(edit played)
+  played.set_guess(shell, "clam")
+  var player = Player.new(played, (80, 60))
+  screen = player.press("s{player.spelled(passage_home(played))}\r")
+  expect screen.lines().any(line => line.contains("shell") and line.contains("clam"))
+  expect player.press("n{escape}").contains("Homeward bound")
+}
+
+const some_keys = [
+  "1",
+  "2",
+  "7",
+  " ",
+  " ",
+  "g",
+  "c",
+  "s",
+  "s",
+  "r",
+  "n",
+  "?",
+  "-",
+  "k",
+  "界",
+  "\t",
+  "\r",
+  "\r",
+  "\x7f",
+  escape,
+  escape,
+  up,
+  down,
+  left,
+  right,
+  page_up,
+]
+
+test "no keys at any size panic, or lose a note that isn't being edited" (
+  columns: u8,
+  rows: u8,
+  picks: List<u8>,
+) {
+  var played = Game.new(1)
+  played.set_guess(shell, "clam")
+  played.notes = "verb last"
+  var player = Player.new(played, (columns, rows % 50))
+  for pick in picks.first_items(60) {
+    before = copy player.state
+    _ = player.press(some_keys[pick % some_keys.size])
+    expect before.is_guessing or player.state.game.guess(shell) == before.game.guess(shell)
+    expect before.screen is :notes or player.state.game.notes == before.game.notes
+  }
 }
