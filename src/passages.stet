@@ -14,26 +14,27 @@ pub const guess_style = Style { color: :cyan }
 const indent = "  "
 const word_gap = "  "
 
-// A longer guess is cut short beneath its word, and is whole in the notebook.
+// A longer guess is cut short beneath its word, to keep the sentence on one row.
 const max_gloss_width = 10
 
 // `marked` is the piece to pick out wherever it appears.
 pub fn entry_rows(played: Game, entry: Entry, marked: Piece?, width: Size) -> List<Row> {
   caption = story.caption(played, entry)
   var rows = wrapped(caption.heading, Style { dim: true }, width)
-  rows.append(sentence_rows(played.words_of(entry).map(word => cell(played, word, marked)), width))
-  rows.append(wrapped(caption.action, Style {}, width))
-
   if caption.goods is some(goods) {
+    // The picture shares the heading's row, so that more sentences fit on the screen.
     drawn = picture(goods)
     edit last = rows[rows.size - 1]
-    if tui.row_width(last) + tui.display_width(drawn.text) <= width {
-      last.push(drawn)
+    spare = width - tui.row_width(last) - tui.display_width(drawn.text)
+    if spare >= 0 {
+      last.extend([Run { text: " ".repeat(spare) }, drawn])
     } else {
       rows.push([drawn])
     }
   }
 
+  rows.append(sentence_rows(played.words_of(entry).map(word => cell(played, word, marked)), width))
+  rows.append(wrapped(caption.action, Style {}, width))
   rows
 }
 

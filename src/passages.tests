@@ -16,11 +16,11 @@ test "an entry has its speaker, its words, your guesses, the action and a pictur
   var played = Game.new(1)
   played.set_guess(played.met[0], "some sort of shell")
   rows = lines(entry_rows(played, played.journal[0], none, 50))
-  expect rows[0].starts_with("The child, to the ")
+  expect rows[0].starts_with("The child, to the ") and rows[0].ends_with(" @)")
   expect rows[1..] == [
     "  {played.lexicon.spell(played.met[0])}",
     "  some sort…",
-    "The child points at a plain shell. @)",
+    "The child points at a plain shell.",
   ]
 }
 

@@ -6,7 +6,7 @@ import ./meaning { Count, Deed, Goods, Noun, Person, Verb }
 import ./progress { Need, Outcome, Refusal }
 import ./town { Place, Scene }
 
-// `goods` are what to draw beside the action.
+// `goods` are what to draw beside it.
 pub data Caption { heading: Text, action: Text, goods: Goods? = none }
 
 // How to refer to someone: "she", "her" and "herself".

@@ -68,6 +68,7 @@ fn keys_for(state: App) -> List<(Str, Str)> {
       ("c", "compare"),
       ("s", "speak"),
       ("?", "more"),
+      ("q", "quit"),
     ]
     :comparing => [("↑↓", "pick"), ("PgUp PgDn", "scroll"), ("g", "guess"), ("Esc", "back")]
     :speaking => [
@@ -102,7 +103,7 @@ fn conversation_panel(played: Game, marked: Piece?) {
   seen = "{played.scenes_seen(place)} of {played.town.scenes_at(place).size} scenes"
   ui.panel("{place.title}: {seen}", height: :fill, () => {
     entries = played.entries_here()
-    entry_list("conversation", played, entries, marked)
+    entry_list("conversation", played, entries, marked, is_live: true)
 
     // Something new brings you back from scrolling up.
     if entries.last() is some(last) and ui.has_changed("latest", "{last}") {
@@ -118,16 +119,17 @@ fn comparison_panel(played: Game, piece: Piece) {
     "{entries.size.with_noun("sentence", "sentences")} with {spelling}",
     height: :fill,
     () => {
-      entry_list("sentences with {spelling}", played, entries, piece)
+      entry_list("sentences with {spelling}", played, entries, piece, is_live: false)
     },
   )
 }
 
-fn entry_list(name: Str, played: Game, entries: [Entry], marked: Piece?) {
+// A live list follows its latest entry. Any other starts at the top, and is packed closer.
+fn entry_list(name: Str, played: Game, entries: [Entry], marked: Piece?, is_live: Bool) {
   ui.with_size((columns, _) => {
     width = max(columns - 1, 1)  // The last column is the scroll bar's.
-    ui.scroll_list(name, entries.size, follows_end: true, takes_focus: false, at => {
-      if at > 0 { ui.label("") }
+    ui.scroll_list(name, entries.size, follows_end: is_live, takes_focus: false, at => {
+      if is_live and at > 0 { ui.label("") }
       for row in passages.entry_rows(played, entries[at], marked, width) {
         ui.styled_text(row, wraps: false)
       }
