@@ -143,6 +143,8 @@ fn App.compose(edit self, event: Event) -> Bool {
 
 fn App.say_draft(edit self) {
   if not @draft.add_choice(@game) or @draft.words.is_empty() { return }
+
+  // allow(slow-guard): it's a few words, once for each sentence that's said.
   @game.say(@draft.words)
   @draft = Draft.new()
   @screen = main_screen(@game)

@@ -31,7 +31,11 @@ fn fit(played: Game, piece: Piece, typed: Str) -> Fit? {
   if spelling == typed { return :spelling }
   if guess == wanted and not wanted.is_empty() { return :guess }
   if spelling.starts_with(typed) { return :start_of_spelling }
-  if guess.words().any(word => word.starts_with(wanted)) { :start_of_guess } else { none }
+  if guess.replace("-", " ").words().any(word => word.starts_with(wanted)) {
+    :start_of_guess
+  } else {
+    none
+  }
 }
 
 pub fn Draft.matches(self, played: Game) -> List<Piece> {
@@ -88,8 +92,11 @@ pub fn Draft.add_choice(edit self, played: Game) -> Bool {
 
 // A sentence can be typed just as it's written, with spaces and hyphens.
 pub fn Draft.type_char(edit self, played: Game, char: Char) {
-  if char is ' ' | '-' and not @add_choice(played) { return }
-  if char is ' ' { return }
+  // After a word that you haven't met, keys pile up as they were typed, to be erased one for one.
+  if char is ' ' | '-' and @problem(played) != :unmet {
+    if not @add_choice(played) or char is ' ' { return }
+  }
+
   @typed.add(unicode.lower("{char}"))
   @moves = 0
 }

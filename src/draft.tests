@@ -36,6 +36,19 @@ test "pieces are found by your guesses" {
   expect draft.words == sentence("give-not fish")
 }
 
+test "a guess with a hyphen is found by either half" {
+  var played = with_guesses(), draft = Draft.new()
+  played.set_guess(:ending(:doer(:hearer)), "you-does")
+  draft.type_text(played, each("give-you ", "give-does "))
+  expect draft.words == sentence("give-you")
+}
+
+test "what's typed after an unknown word stays as it was typed" {
+  var draft = Draft.new()
+  draft.type_text(with_guesses(), "give qqq fish-not")
+  expect draft.words == sentence("give") and draft.typed == "qqq fish-not"
+}
+
 test "a spelling outranks a guess that looks like it" {
   var played = with_guesses(), draft = Draft.new()
   spelling = Text(played.lexicon.spell(:stem(:noun(:egg))))
