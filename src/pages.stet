@@ -44,9 +44,10 @@ pub fn help(played: Game) {
 
       ui.label("")
       ui.text(
-        "Locals say a thing and then do it, so watch, guess, and try it yourself. The child gives "
-          + "shells to anyone who asks. Everybody else has an errand for you first (!), and after "
-          + "that is your friend (♥). No mistake can strand you."
+        "Locals say a thing and then do it, and so must you: you act only by speaking. Watch, "
+          + "guess, and try. The child gives shells to anyone who asks. Everybody else has an "
+          + "errand for you first (!). Fetch what it takes and say that you'll do it, and you have "
+          + "a friend (♥). No mistake can strand you."
       )
 
       ui.label("")

@@ -103,7 +103,8 @@ pub fn caption(played: Game, entry: Entry) -> Caption {
     :asked(errand) => Caption {
       heading: "{capitalized(errand.place.local)}, to you:",
       action: if played.progress.errands.has(errand) {
-        "{capitalized(pronouns(errand.place).subject)} wants this of you, and waits."
+        wish = if errand.deed.is_negated { "your word on this" } else { "this of you" }
+        "{capitalized(pronouns(errand.place).subject)} wants {wish}, and waits."
       } else {
         "You've done this errand."
       },

@@ -60,3 +60,10 @@ test "a local shows what they took you to mean" {
 test "every answer to a deed names its goods" (place: Place, deed: Deed, outcome: Outcome) {
   expect describe_outcome(place, deed, outcome).contains(describe_goods(deed.goods))
 }
+
+test "an errand that forbids something asks for your word" {
+  played = Game.new(1)
+  for errand in played.town.errands {
+    expect caption(played, :asked(errand)).action.contains("your word") == errand.deed.is_negated
+  }
+}
