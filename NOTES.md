@@ -1,7 +1,7 @@
 # Notes
 
 ## Open questions
-- SPEC.md doesn't say whether the game should confirm a guess. It never does: only what the locals do tells you whether you were right.
+- SPEC.md doesn't say whether the game should confirm a guess. It doesn't until you're on the way home, when the whole language is shown beside your guesses.
 - SPEC.md doesn't say whether you can lose. You can't, and there's no clock.
 
 ## Rules that must always hold
@@ -12,3 +12,34 @@
 5. I only get home by talking my way there: supper, then a bed, then the right ship.
 6. A saved game brings back the same language and every note, and nothing overwrites it by mistake.
 7. I can only say words and endings that I've met, and comparing one shows every sentence that has it.
+
+## Other rules
+
+These spoil the game.
+
+### The language
+- A sentence names some goods, or is a deed: a doer, a verb, another person and goods. The people are I, you and the cat.
+- One thing has no number word, and goods with no color word are plain ones, not ones of any color.
+- Every language has a negative ending, and two or three of these: a plural, an ending on the person who isn't the doer, a verb ending for the doer, and a color ending for the noun's class.
+
+### Mistakes
+- A number or color on the wrong side of its noun goes unheard, and so does a color with the wrong class ending.
+- Where there's a plural, a noun without it is one thing, and a plural with no number is two.
+- Word order says who does it to whom, unless the language has an ending for that. A missing or conflicting ending of that kind, or on the verb, gets "who does it to whom?".
+- In a sentence that's out of order or incomplete, only the goods are caught, and nothing changes hands.
+- An ending on the wrong kind of word is repeated back. The order of a word's endings doesn't matter.
+
+### The port
+- You start with one plain coin, which nobody wants.
+- The child gives shells freely. Any other local will show their wares, but serves you only after their errands, and then for nothing and without limit.
+- An errand needs its exact number and color. A gift that isn't the errand is handed back, but what's given to the cat is gone.
+- "I take it from you" comes to the same as "you give it to me".
+- One of the innkeeper's errands is a promise, which you make by saying the negative sentence yourself.
+- Supper is any fish or eggs that the cook fries for you, and any single bed will do. The cat needs its passage before you can ask for yours.
+- No scene has the sentences that ask for your supper, bed or passage.
+- A sentence that's heard again with the same result moves to the end of the journal, and isn't listed twice.
+
+### Saving
+- A change is saved within a quarter of a second, and on quitting, Ctrl-C or a signal. A sentence that you haven't said yet isn't saved.
+- A save that fails is shown and tried again. If it still fails at the end, the game is printed and the exit code is 1.
+- A damaged save is reported and left alone, and a second game on the same folder is refused.
