@@ -165,6 +165,28 @@ spec fn is_open(progress: Progress, place: Place) -> Bool {
   every errand in progress.errands { errand.place != place }
 }
 
+// Whether a word of yours and a word of the local's are for the same person.
+spec fn is_same_person(yours: Person, theirs: Person) -> Bool {
+  (yours, theirs) is (:speaker, :hearer) | (:hearer, :speaker) | (:cat, :cat)
+}
+
+// Whether you said what the local asked for, from your own side.
+spec fn answers(said: Deed, asked: Deed) -> Bool {
+  said.goods == asked.goods
+    and said.is_negated == asked.is_negated
+    and if said.verb == asked.verb {
+      is_same_person(said.doer, asked.doer) and is_same_person(said.other, asked.other)
+    } else {
+      (said.verb, asked.verb) is (:give, :collect) | (:collect, :give)
+        and is_same_person(said.doer, asked.other)
+        and is_same_person(said.other, asked.doer)
+    }
+}
+
+spec fn stock(progress: Progress, goods: Goods) -> Int {
+  progress.bag.get(Item { noun: goods.noun, color: goods.color }) else 0
+}
+
 pub fn Progress.respond(edit self, place: Place, said: Deed) -> Outcome {
   // Each need is met in its turn, and only by asking the right local once their errands are done.
   claim if @need != old @need {
@@ -177,6 +199,17 @@ pub fn Progress.respond(edit self, place: Place, said: Deed) -> Outcome {
         and old @cat_has_berth
       :nothing => false
     }
+  }
+
+  // An errand is done only by the sentence that it asks for, said to its own local, and with its
+  // goods in your bag unless it's a promise. No other errand goes with it.
+  claim if result is :errand_done {
+    (old @errands).find_where(errand => errand.place == place) is some(at)
+      and answers(said, (old @errands)[at].deed)
+      and (said.is_negated or stock(old self, said.goods) >= said.goods.count)
+      and @errands == (old @errands).without(at)
+  } else {
+    @errands == old @errands
   }
 
   // No sentence sets you back, and one that's refused costs nothing.

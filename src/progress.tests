@@ -39,6 +39,24 @@ test "repeating an errand word for word asks for the opposite" {
   expect you.say(:fish_stall, "you give me 2 red shell") == :refused(:elsewhere(:beach))
 }
 
+test "a promise takes its own sentence, said to the local who wants it" {
+  promise = Errand { place: :inn, deed: deed_for("you lodge-not cat red bed") }
+  var you = Progress.new([promise], :blue)
+  near_miss = each(
+    "you lodge-not cat red bed",
+    "me lodge-not you red bed",
+    "me show-not cat red bed",
+    "me lodge-not cat blue bed",
+    "me lodge-not cat bed",
+    "me give-not you coin",
+  )
+
+  expect you.say(:inn, near_miss) == :done
+  expect you.say(:inn, "me lodge cat red bed") == :refused(:you_cannot)
+  expect you.say(:bank, "me lodge-not cat red bed") == :done and you.errands == [promise]
+  expect you.say(:inn, "me lodge-not cat red bed") == :errand_done and you.errands.is_empty()
+}
+
 test "showing keeps the goods, and the cat keeps what it's given" {
   var you = newcomer()
   _ = you.say(:beach, "you give me 2 red shell")
