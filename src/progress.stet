@@ -183,22 +183,79 @@ spec fn answers(said: Deed, asked: Deed) -> Bool {
     }
 }
 
-spec fn stock(progress: Progress, goods: Goods) -> Int {
-  progress.bag.get(Item { noun: goods.noun, color: goods.color }) else 0
+// Whether the deed's goods go from one person to the other, by giving or by taking.
+spec fn passes(deed: Deed, from: Person, to: Person) -> Bool {
+  not deed.is_negated and match deed.verb {
+    :give => deed.doer == from and deed.other == to
+    :collect => deed.doer == to and deed.other == from
+    else => false
+  }
+}
+
+spec fn stock(progress: Progress, noun: Noun, color: Color?) -> Int {
+  progress.bag.get(Item { noun, color }) else 0
+}
+
+spec fn has_goods(progress: Progress, goods: Goods) -> Bool {
+  stock(progress, goods.noun, goods.color) >= goods.count
+}
+
+// How many of a sentence's goods go into your bag, or if it's negative, come out.
+spec fn gain(before: Progress, place: Place, said: Deed, outcome: Outcome) -> Int {
+  goods = said.goods
+  if goods.noun is :bed | :ship { return 0 }
+
+  // An open stall never runs out of its own wares.
+  if passes(said, :hearer, :speaker) and goods.noun == place.wares and is_open(before, place) {
+    return goods.count
+  }
+
+  // The cat takes anything that you have, and a local only what their errand is for.
+  if passes(said, :speaker, :cat) and has_goods(before, goods) { return -goods.count }
+  if passes(said, :speaker, :hearer) and outcome is :errand_done { -goods.count } else { 0 }
+}
+
+// Whether you asked the captain, on the morning that the ships sail, to take someone home.
+spec fn books_passage(before: Progress, place: Place, said: Deed, passenger: Person) -> Bool {
+  place is :pier
+    and is_open(before, :pier)
+    and before.need is :passage | :nothing
+    and asks(said, :ferry, passenger)
+    and said.goods == Goods { noun: :ship, count: 1, color: before.home }
+}
+
+// Whether you asked the right local for what you need next, once their errands were done.
+spec fn meets_need(before: Progress, place: Place, said: Deed) -> Bool {
+  is_open(before, place) and match before.need {
+    :supper =>
+      place is :cookshop and asks(said, :cook, :speaker) and said.goods.noun is :fish | :egg
+    :bed => place is :inn
+      and asks(said, :lodge, :speaker)
+      and said.goods.noun is :bed
+      and said.goods.count == 1
+    :passage => books_passage(before, place, said, :speaker) and before.cat_has_berth
+    :nothing => false
+  }
 }
 
 pub fn Progress.respond(edit self, place: Place, said: Deed) -> Outcome {
-  // Each need is met in its turn, and only by asking the right local once their errands are done.
-  claim if @need != old @need {
-    is_open(old self, place) and match old @need {
-      :supper => @need is :bed and place is :cookshop and asks(said, :cook, :speaker)
-      :bed => @need is :passage and place is :inn and asks(said, :lodge, :speaker)
-      :passage => place is :pier
-        and asks(said, :ferry, :speaker)
-        and said.goods.color == @home
-        and old @cat_has_berth
-      :nothing => false
-    }
+  // Each need is met in its turn, just when you ask for it rightly, and the result says so.
+  claim if meets_need(old self, place, said) {
+    result == :need_met(old @need)
+      and (old @need, @need) is (:supper, :bed) | (:bed, :passage) | (:passage, :nothing)
+  } else {
+    @need == old @need
+      and (result is not :need_met(_) or (@need, result) is (:nothing, :need_met(:passage)))
+  }
+
+  // The cat gets its berth just when you ask for that rightly, and then keeps it.
+  claim @cat_has_berth == (old @cat_has_berth or books_passage(old self, place, said, :cat))
+
+  // Just the goods that you named change hands, and just as many.
+  claim every item: Item {
+    is_named = item.noun == said.goods.noun and item.color == said.goods.color
+    stock(self, item.noun, item.color) - stock(old self, item.noun, item.color)
+      == if is_named { gain(old self, place, said, result) } else { 0 }
   }
 
   // An errand is done only by the sentence that it asks for, said to its own local, and with its
@@ -206,7 +263,7 @@ pub fn Progress.respond(edit self, place: Place, said: Deed) -> Outcome {
   claim if result is :errand_done {
     (old @errands).find_where(errand => errand.place == place) is some(at)
       and answers(said, (old @errands)[at].deed)
-      and (said.is_negated or stock(old self, said.goods) >= said.goods.count)
+      and (said.is_negated or has_goods(old self, said.goods))
       and @errands == (old @errands).without(at)
   } else {
     @errands == old @errands
@@ -219,12 +276,15 @@ pub fn Progress.respond(edit self, place: Place, said: Deed) -> Outcome {
   claim @home == old @home and (@cat_has_berth or not old @cat_has_berth)
   claim if result is :refused(_) { identical(self, old self) }
 
-  // An open stall never runs out, and hands over exactly what you asked for.
-  claim if is_open(old self, place)
-      and asks(said, :give, :speaker)
-      and said.goods.noun == place.wares
-      and place is not (:inn | :pier) {
-    @held(item_of(said.goods)) == (old self).held(item_of(said.goods)) + said.goods.count
+  // What you're told was done has happened: nobody is seen to hand over goods that then don't
+  // move, or to row the cat out to a berth that it doesn't get.
+  claim if result is not :refused(_) {
+    moves_goods = passes(said, :hearer, :speaker)
+      or passes(said, :speaker, :hearer)
+      or passes(said, :speaker, :cat)
+    (gain(old self, place, said, result) != 0) == moves_goods
+      and not passes(said, :cat, :speaker)
+      and (@cat_has_berth or not asks(said, :ferry, :cat))
   }
 
   outcome = @judge(place, said)
