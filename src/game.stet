@@ -4,7 +4,7 @@ import random
 import ./grammar { Grammar, Word }
 import ./hearing { Confusion }
 import ./lexicon { Lexicon, Piece, pieces_of }
-import ./meaning { Deed, Goods }
+import ./meaning { Deed, Goods, Meaning }
 import ./progress { Outcome, Progress }
 import ./town { Errand, Place, Scene, Town }
 
@@ -37,6 +37,12 @@ pub type Game {
   guesses: Map<Piece, Text> = Map(),
   pub notes: Text = "",
 } where not met.is_empty(), "the notebook is empty"
+  // Nothing that you do changes the language or the town, or loses what you've heard.
+  claim every method {
+    identical((@number, @grammar, @lexicon, @town), old (@number, @grammar, @lexicon, @town))
+      and (every entry in old @journal { @journal.has(entry) })
+      and (every piece in old @met { @met.has(piece) })
+  }
 
 pub Game is Json { is_saved = true }
 
@@ -64,6 +70,8 @@ pub fn Game.words_of(self, entry: Entry) -> List<Word> {
 
 // Something that happens again moves to the end, so that comparing sentences shows no repeats.
 fn Game.record(edit self, take entry: Entry) {
+  claim @journal == (old @journal).filter(earlier => earlier != old entry) + [old entry]
+
   for piece in pieces_of(@words_of(entry)) { @met.push_unique(piece) }
   @journal.retain(earlier => earlier != entry)
   @journal.push(entry)
@@ -82,7 +90,13 @@ pub fn Game.scenes_seen(self, place: Place) -> Int {
   @journal.count(entry => entry is :overheard(scene) and scene.place == place)
 }
 
+spec fn keeps_notes(before: Game, after: Game) -> Bool {
+  identical(after.guesses, before.guesses) and after.notes == before.notes
+}
+
 pub fn Game.walk_to(edit self, place: Place) {
+  claim @place == place and identical(@progress, old @progress) and keeps_notes(old self, self)
+
   if place == @place { return }
   @place = place
   if not @next_turns.has(place) { @watch() } else if @is_awaited_at(place) { @hear_errand() }
@@ -90,6 +104,8 @@ pub fn Game.walk_to(edit self, place: Place) {
 
 // A stall shows its scenes in turn. Then the local tells you their errand, and it all begins again.
 pub fn Game.watch(edit self) {
+  claim @place == old @place and identical(@progress, old @progress) and keeps_notes(old self, self)
+
   scenes = @town.scenes_at(@place)
   turn = @next_turns.get(@place) else 0
   if turn >= scenes.size and @progress.errand_at(@place) is not none {
@@ -101,8 +117,46 @@ pub fn Game.watch(edit self) {
   }
 }
 
+// Whether the latest thing in the journal, but for the reminder of an errand, is that you said
+// `words` here and got `reaction`.
+spec fn ends_with(game: Game, words: [Word], reaction: Reaction) -> Bool {
+  match game.journal {
+    [.., :tried(attempt)] | [.., :tried(attempt), :asked(_)] =>
+      attempt.place == game.place and attempt.words == words and attempt.reaction == reaction
+    else => false
+  }
+}
+
+// Whether the local did what the port's rules say about `meaning`, and the journal shows that.
+spec fn is_acted_on(before: Game, words: [Word], meaning: Meaning, after: Game) -> Bool {
+  match meaning {
+    :naming(goods) =>
+      identical(after.progress, before.progress) and ends_with(after, words, :named(goods))
+    :deed(deed) => {
+      (progress, outcome) = before.progress.after(before.place, deed)
+      identical(after.progress, progress) and ends_with(after, words, :acted(deed, outcome))
+    }
+  }
+}
+
 pub fn Game.say(edit self, words: [Word]) {
   require pieces_of(words).all(piece => @met.has(piece))
+
+  // A correct sentence is acted on as you meant it.
+  claim every meaning: Meaning {
+    if words == @grammar.speak(meaning) { is_acted_on(old self, words, meaning, self) }
+  } by {
+    hearing.correct_speech_is_understood(@grammar, meaning)
+  }
+
+  // Any other is acted on as it's heard, which depends on nothing but the grammar and the words.
+  claim match hearing.hear(@grammar, words) {
+    :understood(meaning) => is_acted_on(old self, words, meaning, self)
+    :confused(confusion) =>
+      identical(@progress, old @progress) and ends_with(self, words, :confused(confusion))
+  }
+
+  claim @place == old @place and keeps_notes(old self, self)
 
   reaction: Reaction = match hearing.hear(@grammar, words) {
     :understood(:naming(goods)) => :named(goods)

@@ -309,3 +309,10 @@ pub fn Progress.respond(edit self, place: Place, said: Deed) -> Outcome {
 
   outcome
 }
+
+// What `respond` would leave and return, for claims that can't call it.
+pub fn Progress.after(self, place: Place, said: Deed) -> (Progress, Outcome) {
+  var next = copy self
+  outcome = next.respond(place, said)
+  (next, outcome)
+}
