@@ -25,3 +25,13 @@ pub fn Meaning.goods(self) -> Goods {
     :deed(deed) => deed.goods
   }
 }
+
+pub fn makes_sense(verb: Verb, goods: Goods) -> Bool {
+  match verb {
+    :give | :collect => goods.noun is not (:bed | :ship)
+    :show => true
+    :cook => goods.noun is :fish | :egg
+    :lodge => goods.noun is :bed and goods.count == 1
+    :ferry => goods.noun is :ship and goods.count == 1
+  }
+}

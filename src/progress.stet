@@ -41,11 +41,14 @@ pub type Progress {
   pub readonly cat_has_berth: Bool = false,
   pub readonly home: Color,
 }
+  claim every errand in @errands { errand.can_be_done() }
 
 pub Progress is Json
 
 // You start with one coin, which is no good here.
 pub fn Progress.new(take errands: List<Errand>, home: Color) -> Progress {
+  proved require every errand in errands { errand.can_be_done() }
+  claim result.errands == old errands and result.home == home
   claim result.need is :supper and not result.cat_has_berth
 
   Progress { errands, bag: Map.of_pairs([(Item { noun: :coin, color: none }, 1)]), home }
@@ -75,32 +78,12 @@ pub fn reply_to(errand: Errand) -> Deed {
   Deed { ..asked, doer: from_other_side(asked.doer), other: from_other_side(asked.other) }
 }
 
-fn makes_sense(verb: Verb, goods: Goods) -> Bool {
-  match verb {
-    :give | :collect => goods.noun is not (:bed | :ship)
-    :show => true
-    :cook => goods.noun is :fish | :egg
-    :lodge => goods.noun is :bed and goods.count == 1
-    :ferry => goods.noun is :ship and goods.count == 1
-  }
-}
-
-table seller_of(noun: Noun) -> Place {
-  :shell => :beach
-  :fish  => :fish_stall
-  :egg   => :cookshop
-  :lamp  => :lamp_shop
-  :bed   => :inn
-  :coin  => :bank
-  :ship  => :pier
-}
-
 pub fn Progress.judge(self, place: Place, said: Deed) -> Outcome {
   deed = as_giving(said)
   is_errand = @errand_at(place) is some(errand) and as_giving(reply_to(errand)) == deed
 
   if deed.doer == deed.other { return :refused(:pointless) }
-  if not makes_sense(deed.verb, deed.goods) { return :refused(:absurd) }
+  if not meaning.makes_sense(deed.verb, deed.goods) { return :refused(:absurd) }
   if deed.is_negated {
     return if is_errand { :errand_done } else { :done }
   }
@@ -122,7 +105,7 @@ fn Progress.judge_offer(self, deed: Deed, is_errand: Bool) -> Outcome {
 // Looking is free. Anything else has to wait for the local's errands, and is free from then on, so
 // whatever you waste can be had again.
 fn Progress.judge_request(self, place: Place, deed: Deed) -> Outcome {
-  right_place: Place = if deed.verb is :cook { :cookshop } else { seller_of(deed.goods.noun) }
+  right_place: Place = if deed.verb is :cook { :cookshop } else { town.seller_of(deed.goods.noun) }
   if place != right_place { return :refused(:elsewhere(right_place)) }
   if deed.verb is :show { return :done }
   if @errand_at(place) is not none { return :refused(:errand_first) }

@@ -101,7 +101,13 @@ test "supper comes first, then a bed, then the right ship for both of you" {
 fn Progress.advance(edit self) {
   if @errands.first() is some(errand) {
     goods = errand.deed.goods
-    _ = @respond(seller_of(goods.noun), Deed { doer: :hearer, verb: :give, other: :speaker, goods })
+    _ = @respond(town.seller_of(goods.noun), Deed {
+      doer: :hearer,
+      verb: :give,
+      other: :speaker,
+      goods,
+    })
+
     expect @respond(errand.place, reply_to(errand)) == :errand_done
     return
   }

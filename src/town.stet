@@ -32,6 +32,18 @@ pub data Scene { place: Place, visitor: Visitor, speaker: Role, meaning: Meaning
 // A local asks for this before they'll serve you. They're the deed's speaker, and you its hearer.
 pub data Errand { place: Place, deed: Deed }
 
+// Whether the errand is a promise that makes sense, or is to give or show goods that come from a
+// stall nearer the beach. Then no two stalls can wait for each other.
+pub fn Errand.can_be_done(self) -> Bool {
+  Deed { doer, verb, other, goods, is_negated } = @deed
+  if doer == other or not meaning.makes_sense(verb, goods) { return false }
+  if is_negated { return true }
+
+  (doer, verb, other) is (:hearer, :give | :show, _) | (_, :collect, :hearer)
+    and goods.noun is not (:bed | :ship)
+    and Int(seller_of(goods.noun)) < Int(@place)
+}
+
 // Ships with sails of the `home` color go to your own country.
 pub data Town { scenes: List<Scene>, errands: List<Errand>, home: Color }
   where Place.all.all(place => scenes.any(scene => scene.place == place)), "a stall has no scenes"
@@ -132,8 +144,9 @@ fn draw_scenes(edit rng: Rng) -> List<Scene> {
   scenes
 }
 
-// Each errand needs only the wares of a stall that's nearer the beach, where shells are free.
 fn draw_errands(edit rng: Rng) -> List<Errand> {
+  claim every errand in result { errand.can_be_done() }
+
   no_cats_in_bed = Deed {
     doer: :hearer,
     verb: :lodge,
@@ -169,6 +182,7 @@ pub fn Town.generate(edit rng: Rng, grammar: Grammar) -> Town {
   // With a class of one noun or none, no scenes might tell its ending from everything else.
   require Set.of(grammar.moon_nouns).size == moon_noun_count
   claim evidence.is_deducible(grammar, meanings_of(result.scenes))
+  claim every errand in result.errands { errand.can_be_done() }
 
   errands = draw_errands(edit rng)
   home = draw_color(edit rng)
@@ -182,4 +196,14 @@ fn meanings_of(scenes: [Scene]) -> List<Meaning> { scenes.map(scene => scene.mea
 
 pub fn Town.scenes_at(self, place: Place) -> List<Scene> {
   @scenes.filter(scene => scene.place == place)
+}
+
+pub table seller_of(noun: Noun) -> Place {
+  :shell => :beach
+  :fish  => :fish_stall
+  :egg   => :cookshop
+  :lamp  => :lamp_shop
+  :bed   => :inn
+  :coin  => :bank
+  :ship  => :pier
 }
