@@ -1,6 +1,6 @@
 // Whether a set of scenes gives the language away to someone who watches them all.
 import ./grammar { Grammar }
-import ./lexicon { Piece, all_pieces, pieces_of }
+import ./lexicon { Piece, all_pieces, has_piece, pieces_of }
 import ./meaning { Meaning, Noun }
 
 // A watcher tells what a piece means by which scenes it turns up in. So each has to turn up at
@@ -24,6 +24,38 @@ pub fn is_deducible(grammar: Grammar, scenes: [Meaning]) -> Bool {
   patterns.all(pattern => pattern.count(is_there => is_there) >= 2)
     and Set.of(patterns).size == patterns.size
     and Noun.all.all(noun => shows_class(noun, scenes))
+    and shows_every_piece(grammar, scenes)
+}
+
+// Whether you'd have met all that the language has, and so could say anything.
+pub fn shows_every_piece(grammar: Grammar, scenes: [Meaning]) -> Bool {
+  all_pieces.all(piece => {
+    not is_used(grammar, piece) or scenes.any(scene => has_piece(grammar.speak(scene), piece))
+  })
+}
+
+fn is_used(grammar: Grammar, piece: Piece) -> Bool {
+  match piece {
+    :stem(_) | :ending(:negative) => true
+    :ending(:plural) => grammar.has_plural
+    :ending(:other) => grammar.marks_other
+    :ending(:doer(_)) => grammar.verb_agrees
+    :ending(:class(_)) => grammar.color_agrees
+  }
+}
+
+// Then whatever you mean to say, each of its words and endings is in some scene.
+pub proof fn scenes_have_the_pieces(
+  grammar: Grammar,
+  scenes: [Meaning],
+  meaning: Meaning,
+  piece: Piece,
+) {
+  require shows_every_piece(grammar, scenes), has_piece(grammar.speak(meaning), piece)
+  claim any scene in scenes { has_piece(grammar.speak(scene), piece) }
+
+  prove all_pieces.has(piece)
+  prove is_used(grammar, piece)
 }
 
 fn pattern_of(piece: Piece, sentences: [List<Piece>]) -> List<Bool> {

@@ -3,7 +3,7 @@ import json { Json }
 import random
 import ./grammar { Grammar, Word }
 import ./hearing { Confusion }
-import ./lexicon { Lexicon, Piece, pieces_of }
+import ./lexicon { Lexicon, Piece, has_piece, pieces_of }
 import ./meaning { Deed, Goods, Meaning }
 import ./progress { Outcome, Progress }
 import ./town { Errand, Place, Scene, Town }
@@ -173,7 +173,10 @@ pub fn Game.guess(self, piece: Piece) -> Str { @guesses.get(piece) else "" }
 pub fn Game.set_guess(edit self, piece: Piece, guess: Str) { @guesses[piece] = guess }
 
 pub fn Game.entries_with(self, piece: Piece) -> List<Entry> {
-  @journal.filter(entry => pieces_of(@words_of(entry)).has(piece))
+  claim every entry in @journal { result.has(entry) == has_piece(@words_of(entry), piece) }
+  claim every entry in result { @journal.has(entry) }
+
+  @journal.filter(entry => has_piece(@words_of(entry), piece))
 }
 
 pub fn Game.entries_here(self) -> List<Entry> { @journal.filter(entry => entry.place() == @place) }

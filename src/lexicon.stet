@@ -23,7 +23,16 @@ fn list_pieces() -> List<Piece> {
   pieces
 }
 
+pub fn has_piece(words: [Word], piece: Piece) -> Bool {
+  match piece {
+    :stem(stem) => words.any(word => word.stem == stem)
+    :ending(ending) => words.any(word => word.endings.has(ending))
+  }
+}
+
 pub fn pieces_of(words: [Word]) -> List<Piece> {
+  claim every piece: Piece { result.has(piece) == has_piece(words, piece) }
+
   var pieces = List<Piece>()
   for word in words {
     pieces.push(:stem(word.stem))

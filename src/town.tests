@@ -1,4 +1,4 @@
-import ./glosses { like_english }
+import ./glosses { like_english, ornate }
 
 fn town_for(seed: Int) -> Town {
   var rng = random.new(seed)
@@ -20,6 +20,14 @@ test "a town is found for every grammar" (seed: Int) {
 test "scenes that never use a word aren't enough" {
   expect is_deducible_after(scene => scene)
   expect not is_deducible_after(scene => if scene.goods().count == 3 { none } else { scene })
+}
+
+test "scenes have to show just the endings that the language has" {
+  // Nothing is done by the cat here, which only matters where the verb has an ending for that.
+  scenes =
+    meanings_of(town_for(1).scenes).filter(scene => scene is not :deed(Deed { doer: :cat, .. }))
+  expect evidence.shows_every_piece(like_english, scenes)
+  expect not evidence.shows_every_piece(ornate, scenes)
 }
 
 test "scenes in which two words always go together aren't enough" {
