@@ -119,7 +119,13 @@ test "a second game can't use the same folder at once" with scenarios {
 
 test "a damaged save is reported and left alone" with scenarios {
   whole = json.encode(Game.new(1))
-  damaged = each(Text("shopping list"), Text(whole[..whole.size / 2]), "\{\"later\":1,{whole[1..]}")
+  damaged = each(
+    Text("shopping list"),
+    Text(whole[..whole.size / 2]),
+    "\{\"later\":1,{whole[1..]}",
+    whole.replace(`,"notes":""`, ""),
+  )
+
   on_machine(() => {
     quit(start("--voyage 1"))
     write_file(first_voyage, damaged)

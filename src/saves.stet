@@ -67,7 +67,7 @@ pub fn open(folder: Path, choice: Choice) -> (Game, Path) {
 
   path = voyage_file(folder, number)
   played = if read_if_present(path) is some(contents) {
-    decode(contents) catch e {
+    decode_complete(contents) catch e {
       fail Failure { message: "{path.display()} isn't a saved game, and was left alone: {e}" }
     }
   } else {
@@ -93,4 +93,30 @@ fn decode(contents: [u8]) -> Game {
   }
 
   json.decode_saved<Game>(contents)
+}
+
+// The reader gives a missing field its default, and the next save would then hide the loss. So a
+// file needs every field that we'd write. A field that's added to the game later has to be let off.
+fn decode_complete(contents: [u8]) -> Game {
+  played = decode(contents)
+  found = json.parse(contents)
+  written = json.parse(encode(played))
+  check_complete(found.root(), written.root())
+  played
+}
+
+fn check_complete(found: json.Node, written: json.Node) {
+  match written.value() {
+    :object(members) => for member in members {
+      field = found.get(member.name) else fail found.at(member.name).error("is missing")
+      check_complete(field, member.value)
+    }
+    :list(items) => {
+      var found_items = found.items()
+      for item in items {
+        check_complete(found_items.next() else fail found.error("is too short"), item)
+      }
+    }
+    else => {}
+  }
 }
