@@ -1,12 +1,13 @@
 // One voyage: its language and town, where you are, and all that you've heard and written down.
 import json { Json }
 import random
+import ./evidence
 import ./grammar { Grammar, Word }
 import ./hearing { Confusion }
 import ./lexicon { Lexicon, Piece, has_piece, pieces_of }
 import ./meaning { Deed, Goods, Meaning }
 import ./progress { Outcome, Progress }
-import ./town { Errand, Place, Scene, Town }
+import ./town { Errand, Place, Scene, Town, meanings_of }
 
 // What a local did when you spoke.
 pub type Reaction = named(Goods) | acted(Deed, Outcome) | confused(Confusion)
@@ -24,6 +25,36 @@ pub fn Entry.place(self) -> Place {
   }
 }
 
+fn Entry.words(self, grammar: Grammar) -> List<Word> {
+  match self {
+    :overheard(scene) => grammar.speak(scene.meaning)
+    :asked(errand) => grammar.speak(:deed(errand.deed))
+    :tried(attempt) => attempt.words
+  }
+}
+
+fn Entry.could_happen(self, grammar: Grammar, town: Town) -> Bool {
+  match self {
+    :overheard(scene) => town.scenes.has(scene)
+    :asked(errand) => town.errands.has(errand)
+    :tried(attempt) => hearing.hear(grammar, attempt.words) == match attempt.reaction {
+      :named(goods) => :understood(:naming(goods))
+      :acted(deed, _) => :understood(:deed(deed))
+      :confused(confusion) => :confused(confusion)
+    }
+  }
+}
+
+spec fn has_all_of(met: [Piece], words: [Word]) -> Bool {
+  every word in words {
+    met.has(:stem(word.stem)) and every ending in word.endings { met.has(:ending(ending)) }
+  }
+}
+
+fn was_heard(piece: Piece, journal: [Entry], grammar: Grammar) -> Bool {
+  journal.any(entry => has_piece(entry.words(grammar), piece))
+}
+
 pub type Game {
   pub readonly number: Size,  // the seed of everything that's generated
   pub readonly grammar: Grammar,
@@ -37,6 +68,23 @@ pub type Game {
   guesses: Map<Piece, Text> = Map(),
   pub notes: Text = "",
 } where not met.is_empty(), "the notebook is empty"
+  // The claims above `every method` are also tested as a save is read. So one that doesn't hang
+  // together is refused, and the game never comes to write one. They have no messages, since with
+  // those, `stet check` can't compare this type with the one in saved/.
+  claim evidence.shows_every_piece(@grammar, meanings_of(@town.scenes))
+  claim every entry in @journal { entry.could_happen(@grammar, @town) }
+  claim @progress.home == @town.home
+
+  // allow(slow-guard): a town has seven errands.
+  claim every errand in @progress.errands { @town.errands.has(errand) }
+
+  // The notebook has just the words and endings of the journal, once each.
+  // allow(slow-guard): a language has only a few dozen.
+  claim (every entry in @journal { has_all_of(@met, entry.words(@grammar)) })
+    and every piece in @met {
+      @met.count(each => each == piece) == 1 and was_heard(piece, @journal, @grammar)
+    }
+
   // Nothing that you do changes the language or the town, or loses what you've heard.
   claim every method {
     identical((@number, @grammar, @lexicon, @town), old (@number, @grammar, @lexicon, @town))
@@ -54,25 +102,31 @@ pub fn Game.new(number: Size) -> Game {
   progress = Progress.new(town.errands, town.home)
 
   // You come ashore just as the beach's first scene is played.
-  met = pieces_of(grammar.speak(town.scenes_at(:beach)[0].meaning))
-  var game = Game { number, grammar, lexicon, town, progress, met }
-  game.watch()
-  game
+  first: Entry = :overheard(town.scenes_at(:beach)[0])
+  var met = List<Piece>()
+  meet(edit met, first.words(grammar))
+  next_turns = Map<Place, Size>.of_pairs([(:beach, 1)])
+  Game { number, grammar, lexicon, town, progress, next_turns, journal: [first], met }
 }
 
-pub fn Game.words_of(self, entry: Entry) -> List<Word> {
-  match entry {
-    :overheard(scene) => @grammar.speak(scene.meaning)
-    :asked(errand) => @grammar.speak(:deed(errand.deed))
-    :tried(attempt) => attempt.words
+pub fn Game.words_of(self, entry: Entry) -> List<Word> { entry.words(@grammar) }
+
+fn meet(edit met: List<Piece>, words: [Word]) {
+  proved require every piece in met { met.count(each => each == piece) == 1 }
+  claim every piece in met { met.count(each => each == piece) == 1 }
+  claim every piece: Piece {
+    met.has(piece) == ((old met).has(piece) or has_piece(words, piece))
   }
+
+  for piece in pieces_of(words) { met.push_unique(piece) }
 }
 
 // Something that happens again moves to the end, so that comparing sentences shows no repeats.
 fn Game.record(edit self, take entry: Entry) {
+  proved require entry.could_happen(@grammar, @town)
   claim @journal == (old @journal).filter(earlier => earlier != old entry) + [old entry]
 
-  for piece in pieces_of(@words_of(entry)) { @met.push_unique(piece) }
+  meet(edit @met, entry.words(@grammar))
   @journal.retain(earlier => earlier != entry)
   @journal.push(entry)
 }

@@ -54,3 +54,48 @@ test "the report names the missing field" {
   _ = damaged.remove_at(["progress", "cat_has_berth"])
   expect decode_complete(damaged.json()) fails json.Error { path: "progress.cat_has_berth", .. }
 }
+
+// Edits a copy of the first version's save. A step of a path is a name or an index.
+fn with_value(path: Str, value: Str) -> Text {
+  var tree = json.parse(first_version).tree()
+  expect tree.put_at(path.split('.').list(), json.parse(value).tree())
+  tree.json()
+}
+
+fn without(path: Str) -> Text {
+  var tree = json.parse(first_version).tree()
+  expect tree.remove_at(path.split('.').list()) is not none
+  tree.json()
+}
+
+test "a save whose parts disagree is refused" {
+  expect decode_complete(with_value("notes", `"edited by hand"`)).notes == "edited by hand"
+
+  damaged = each(
+    without("met.3"),
+    with_value("met.3", `{"stem":{"noun":"shell"}}`),
+    with_value("journal", "[]"),
+    without("town.scenes.0"),
+    without("town.errands.0"),
+    without("town.errands.6"),
+    without("journal.1.overheard.meaning.naming.color"),
+    with_value("grammar.color_leads", "false"),
+    with_value("progress.home", `"blue"`),
+    with_value("progress.errands.0.deed.goods.count", "1"),
+  )
+
+  expect decode_complete(damaged) fails json.Error { .. }
+}
+
+test "a save that would strand you is refused" {
+  // No scene has the verb for passage.
+  mute = Text(first_version.utf8() else panic("it's text"))
+    .replace(`"verb":"ferry","other"`, `"verb":"show","other"`)
+  expect decode_complete(mute) fails json.Error { .. }
+
+  // The cook wants eggs, which only the cook has.
+  var tree = json.parse(first_version).tree()
+  expect tree.put_at(["town", "errands", "1", "deed", "goods", "noun"], :text("egg"))
+  expect tree.put_at(["progress", "errands", "0", "deed", "goods", "noun"], :text("egg"))
+  expect decode_complete(tree.json()) fails json.Error { .. }
+}

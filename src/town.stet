@@ -192,7 +192,7 @@ pub fn Town.generate(edit rng: Rng, grammar: Grammar) -> Town {
   }
 }
 
-fn meanings_of(scenes: [Scene]) -> List<Meaning> { scenes.map(scene => scene.meaning) }
+pub fn meanings_of(scenes: [Scene]) -> List<Meaning> { scenes.map(scene => scene.meaning) }
 
 pub fn Town.scenes_at(self, place: Place) -> List<Scene> {
   @scenes.filter(scene => scene.place == place)

@@ -39,13 +39,18 @@ def load():
 
 play([("", "ashore"), (" gclam\r", "clam"), ("sclam\r", "mimes")])
 
-# Each added attempt is a different string of the beach's first word, with or without endings.
+# Each added attempt is a different string of the beach's first word, with or without endings. The
+# game refuses a save whose reactions aren't the ones that its words would get.
 game = load()
 attempt = game["journal"][-1]["tried"]
 shell = attempt["words"][0]
-choices = [shell, {**shell, "endings": ["negative"]}]
+odd_shell = {**shell, "endings": ["negative"]}
+choices = [shell, odd_shell]
+game["met"].append({"ending": "negative"})
 for words in itertools.islice(itertools.product(choices, repeat=13), ATTEMPTS):
-    game["journal"].append({"tried": {**attempt, "words": words}})
+    confusion = {"odd_word": odd_shell} if odd_shell in words else "nonsense"
+    reaction = {"confused": confusion}
+    game["journal"].append({"tried": {**attempt, "words": words, "reaction": reaction}})
 game["notes"] = "a long note é\n" * 10_000
 with open(SAVE, "w") as file:
     json.dump(game, file)
