@@ -3,57 +3,12 @@ import json { Json }
 import random
 import ./evidence
 import ./grammar { Grammar, Word }
-import ./hearing { Confusion }
+import ./hearing
+import ./journal { Attempt, Entry, Reaction }
 import ./lexicon { Lexicon, Piece, has_piece, pieces_of }
-import ./meaning { Deed, Goods, Meaning }
-import ./progress { Outcome, Progress }
-import ./town { Errand, Place, Scene, Town, meanings_of }
-
-// What a local did when you spoke.
-pub type Reaction = named(Goods) | acted(Deed, Outcome) | confused(Confusion)
-
-pub data Attempt { place: Place, words: List<Word>, reaction: Reaction }
-
-// A sentence, and what came of it.
-pub type Entry = overheard(Scene) | asked(Errand) | tried(Attempt)
-
-pub fn Entry.place(self) -> Place {
-  match self {
-    :overheard(scene) => scene.place
-    :asked(errand) => errand.place
-    :tried(attempt) => attempt.place
-  }
-}
-
-fn Entry.words(self, grammar: Grammar) -> List<Word> {
-  match self {
-    :overheard(scene) => grammar.speak(scene.meaning)
-    :asked(errand) => grammar.speak(:deed(errand.deed))
-    :tried(attempt) => attempt.words
-  }
-}
-
-fn Entry.could_happen(self, grammar: Grammar, town: Town) -> Bool {
-  match self {
-    :overheard(scene) => town.scenes.has(scene)
-    :asked(errand) => town.errands.has(errand)
-    :tried(attempt) => hearing.hear(grammar, attempt.words) == match attempt.reaction {
-      :named(goods) => :understood(:naming(goods))
-      :acted(deed, _) => :understood(:deed(deed))
-      :confused(confusion) => :confused(confusion)
-    }
-  }
-}
-
-spec fn has_all_of(met: [Piece], words: [Word]) -> Bool {
-  every word in words {
-    met.has(:stem(word.stem)) and every ending in word.endings { met.has(:ending(ending)) }
-  }
-}
-
-fn was_heard(piece: Piece, journal: [Entry], grammar: Grammar) -> Bool {
-  journal.any(entry => has_piece(entry.words(grammar), piece))
-}
+import ./meaning { Meaning }
+import ./progress { Progress }
+import ./town { Place, Town, meanings_of }
 
 pub type Game {
   pub readonly number: Size,  // the seed of everything that's generated
@@ -80,9 +35,9 @@ pub type Game {
 
   // The notebook has just the words and endings of the journal, once each.
   // allow(slow-guard): a language has only a few dozen.
-  claim (every entry in @journal { has_all_of(@met, entry.words(@grammar)) })
+  claim (every entry in @journal { journal.has_all_of(@met, entry.words(@grammar)) })
     and every piece in @met {
-      @met.count(each => each == piece) == 1 and was_heard(piece, @journal, @grammar)
+      @met.count(each => each == piece) == 1 and journal.was_heard(piece, @journal, @grammar)
     }
 
   // Nothing that you do changes the language or the town, or loses what you've heard.
@@ -104,29 +59,19 @@ pub fn Game.new(number: Size) -> Game {
   // You come ashore just as the beach's first scene is played.
   first: Entry = :overheard(town.scenes_at(:beach)[0])
   var met = List<Piece>()
-  meet(edit met, first.words(grammar))
+  journal.meet(edit met, first.words(grammar))
   next_turns = Map<Place, Size>.of_pairs([(:beach, 1)])
   Game { number, grammar, lexicon, town, progress, next_turns, journal: [first], met }
 }
 
 pub fn Game.words_of(self, entry: Entry) -> List<Word> { entry.words(@grammar) }
 
-fn meet(edit met: List<Piece>, words: [Word]) {
-  proved require every piece in met { met.count(each => each == piece) == 1 }
-  claim every piece in met { met.count(each => each == piece) == 1 }
-  claim every piece: Piece {
-    met.has(piece) == ((old met).has(piece) or has_piece(words, piece))
-  }
-
-  for piece in pieces_of(words) { met.push_unique(piece) }
-}
-
 // Something that happens again moves to the end, so that comparing sentences shows no repeats.
 fn Game.record(edit self, take entry: Entry) {
   proved require entry.could_happen(@grammar, @town)
   claim @journal == (old @journal).filter(earlier => earlier != old entry) + [old entry]
 
-  meet(edit @met, entry.words(@grammar))
+  journal.meet(edit @met, entry.words(@grammar))
   @journal.retain(earlier => earlier != entry)
   @journal.push(entry)
 }

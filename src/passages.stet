@@ -1,8 +1,9 @@
 // Lays out a sentence with your guesses beneath its words, and what was then seen to happen.
 import extra/tui { Run, Style }
-import ./game { Entry, Game }
+import ./game { Game }
 import ./grammar { Word }
 import ./harbor
+import ./journal { Entry }
 import ./lexicon { Piece, pieces_of }
 import ./meaning { Goods, Noun }
 import ./story

@@ -1,7 +1,8 @@
 // Says in English what you see happen. It's all that you have to go on, so a scene's caption tells
 // everything that its sentence means.
-import ./game { Attempt, Entry, Game }
+import ./game { Game }
 import ./hearing { Confusion }
+import ./journal { Attempt, Entry }
 import ./meaning { Count, Deed, Goods, Noun, Person, Verb }
 import ./progress { Need, Outcome, Refusal }
 import ./town { Place, Scene }

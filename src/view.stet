@@ -3,8 +3,9 @@ import extra/term_ui as ui
 import extra/tui { Run, Style }
 import ./app { App }
 import ./draft { Draft }
-import ./game { Entry, Game }
+import ./game { Game }
 import ./harbor
+import ./journal { Entry }
 import ./lexicon { Piece }
 import ./notebook
 import ./pages
