@@ -30,15 +30,14 @@ pub type Game {
   claim every entry in @journal { entry.could_happen(@grammar, @town) }
   claim @progress.home == @town.home
 
-  // allow(slow-guard): a town has seven errands.
-  claim every errand in @progress.errands { @town.errands.has(errand) }
+  // allow(slow-guard): a language has only a few dozen pieces.
+  claim journal.is_notebook_of(@met, @journal, @grammar)
 
-  // The notebook has just the words and endings of the journal, once each.
-  // allow(slow-guard): a language has only a few dozen.
-  claim (every entry in @journal { journal.has_all_of(@met, entry.words(@grammar)) })
-    and every piece in @met {
-      @met.count(each => each == piece) == 1 and journal.was_heard(piece, @journal, @grammar)
-    }
+  // allow(slow-guard): a town has seven errands.
+  claim journal.accounts_for(@journal, @progress, @town.errands)
+
+  // allow(slow-guard): likewise.
+  claim every errand in @progress.errands { @town.errands.has(errand) }
 
   // Nothing that you do changes the language or the town, or loses what you've heard.
   claim every method {
@@ -57,27 +56,24 @@ pub fn Game.new(number: Size) -> Game {
   progress = Progress.new(town.errands, town.home)
 
   // You come ashore just as the beach's first scene is played.
-  first: Entry = :overheard(town.scenes_at(:beach)[0])
-  var met = List<Piece>()
-  journal.meet(edit met, first.words(grammar))
+  var entries = List<Entry>(), met = List<Piece>()
+  journal.record(edit entries, edit met, grammar, :overheard(town.scenes_at(:beach)[0]))
   next_turns = Map<Place, Size>.of_pairs([(:beach, 1)])
-  Game { number, grammar, lexicon, town, progress, next_turns, journal: [first], met }
+  Game { number, grammar, lexicon, town, progress, next_turns, journal: entries, met }
 }
 
 pub fn Game.words_of(self, entry: Entry) -> List<Word> { entry.words(@grammar) }
 
-// Something that happens again moves to the end, so that comparing sentences shows no repeats.
-fn Game.record(edit self, take entry: Entry) {
-  proved require entry.could_happen(@grammar, @town)
-  claim @journal == (old @journal).filter(earlier => earlier != old entry) + [old entry]
+// Records what you've watched or been told.
+fn Game.witness(edit self, entry: Entry) {
+  proved require entry is not :tried(_) and entry.could_happen(@grammar, @town)
+  claim @journal == (old @journal).filter(earlier => earlier != entry) + [entry]
 
-  journal.meet(edit @met, entry.words(@grammar))
-  @journal.retain(earlier => earlier != entry)
-  @journal.push(entry)
+  journal.record(edit @journal, edit @met, @grammar, entry)
 }
 
 fn Game.hear_errand(edit self) {
-  if @progress.errand_at(@place) is some(errand) { @record(:asked(errand)) }
+  if @progress.errand_at(@place) is some(errand) { @witness(:asked(errand)) }
 }
 
 // Whether the local has told you of an errand that you haven't done yet.
@@ -111,7 +107,7 @@ pub fn Game.watch(edit self) {
     @hear_errand()
     @next_turns[@place] = 0
   } else {
-    @record(:overheard(scenes[turn % scenes.size]))
+    @witness(:overheard(scenes[turn % scenes.size]))
     @next_turns[@place] = turn % scenes.size + 1
   }
 }
@@ -163,7 +159,8 @@ pub fn Game.say(edit self, words: [Word]) {
     :confused(confusion) => :confused(confusion)
   }
 
-  @record(:tried(Attempt { place: @place, words, reaction }))
+  attempt = Attempt { place: @place, words, reaction }
+  journal.record(edit @journal, edit @met, @grammar, :tried(attempt))
   if reaction is :acted(_, :errand_done | :refused(:errand_first | :unwanted)) { @hear_errand() }
 }
 

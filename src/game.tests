@@ -1,3 +1,4 @@
+import ./meaning { Deed, Goods }
 import ./playing { get_ready_to_sail, passage_home, request, say_at, watch_everything }
 
 test "a voyage begins with one word, and its number decides all of it" (number: Size) {
@@ -27,7 +28,7 @@ test "a stall shows its scenes, then its errand, and then starts again" {
 test "a local who refuses you says what they want first" {
   var game = Game.new(1)
   watch_everything(edit game)
-  say_at(edit game, :fish_stall, request(:give, :speaker, meaning.Goods { noun: :fish }))
+  say_at(edit game, :fish_stall, request(:give, :speaker, Goods { noun: :fish }))
   [.., :tried(attempt), :asked(errand)] = game.journal else panic("no errand followed")
   expect attempt.reaction is :acted(_, :refused(:errand_first)) and errand.place is :fish_stall
 }
@@ -40,7 +41,7 @@ test "correct sentences get you home" (number: Size) {
   expect game.progress.need is :nothing
 }
 
-test "every local takes the same words the same way" (number: Size, deed: meaning.Deed, seed: Int) {
+test "every local takes the same words the same way" (number: Size, deed: Deed, seed: Int) {
   var game = Game.new(number), rng = random.new(seed)
   watch_everything(edit game)
   var words = game.grammar.speak(:deed(deed))

@@ -3,7 +3,7 @@ import ./grammar { Grammar, Word }
 import ./hearing { Confusion }
 import ./lexicon { Piece, has_piece, pieces_of }
 import ./meaning { Deed, Goods }
-import ./progress { Outcome }
+import ./progress { Need, Outcome, Progress }
 import ./town { Errand, Place, Scene, Town }
 
 // What a local did when you spoke.
@@ -42,17 +42,71 @@ pub fn Entry.could_happen(self, grammar: Grammar, town: Town) -> Bool {
   }
 }
 
-pub spec fn has_all_of(met: [Piece], words: [Word]) -> Bool {
+spec fn has_all_of(met: [Piece], words: [Word]) -> Bool {
   every word in words {
     met.has(:stem(word.stem)) and every ending in word.endings { met.has(:ending(ending)) }
   }
 }
 
-pub fn was_heard(piece: Piece, journal: [Entry], grammar: Grammar) -> Bool {
-  journal.any(entry => has_piece(entry.words(grammar), piece))
+fn was_heard(piece: Piece, entries: [Entry], grammar: Grammar) -> Bool {
+  entries.any(entry => has_piece(entry.words(grammar), piece))
 }
 
-pub fn meet(edit met: List<Piece>, words: [Word]) {
+// Whether `met` has just the words and endings of the entries, once each.
+pub spec fn is_notebook_of(met: [Piece], entries: [Entry], grammar: Grammar) -> Bool {
+  (every entry in entries { has_all_of(met, entry.words(grammar)) }) and every piece in met {
+    met.count(each => each == piece) == 1 and was_heard(piece, entries, grammar)
+  }
+}
+
+// Something that you can only bring about by speaking.
+pub type Feat = need(Need) | berth | errand(Errand)
+
+pub spec fn is_feat(entry: Entry, feat: Feat) -> Bool {
+  entry is :tried(attempt) and attempt.reaction is :acted(deed, outcome) and match feat {
+    :need(need) => outcome == :need_met(need)
+    :berth => outcome is not :refused(_) and progress.asks(deed, :ferry, :cat)
+    :errand(errand) => outcome is :errand_done
+      and attempt.place == errand.place
+      and progress.answers(deed, errand.deed)
+  }
+}
+
+pub spec fn shows(entries: [Entry], feat: Feat) -> Bool {
+  any entry in entries { is_feat(entry, feat) }
+}
+
+// Whether you've got just as far as the entries show that you've talked your way.
+pub spec fn accounts_for(entries: [Entry], so_far: Progress, errands: [Errand]) -> Bool {
+  shows(entries, :need(:supper)) == (so_far.need is not :supper)
+    and shows(entries, :need(:bed)) == (so_far.need is :passage | :nothing)
+    and shows(entries, :need(:passage)) == (so_far.need is :nothing)
+    and shows(entries, :berth) == so_far.cat_has_berth
+    and every errand in errands {
+      so_far.errands.has(errand) or shows(entries, :errand(errand))
+    }
+}
+
+// Something that happens again moves to the end, so that comparing sentences shows no repeats.
+pub fn record(edit entries: List<Entry>, edit met: List<Piece>, grammar: Grammar, entry: Entry) {
+  proved require is_notebook_of(met, entries, grammar)
+  claim is_notebook_of(met, entries, grammar)
+  claim entries == (old entries).filter(earlier => earlier != entry) + [entry]
+  claim every other: Entry {
+    entries.has(other) == ((old entries).has(other) or other == entry)
+  }
+
+  claim every piece in old met { met.has(piece) }
+  claim every feat: Feat {
+    shows(entries, feat) == (shows(old entries, feat) or is_feat(entry, feat))
+  }
+
+  meet(edit met, entry.words(grammar))
+  entries.retain(earlier => earlier != entry)
+  entries.push(entry)
+}
+
+fn meet(edit met: List<Piece>, words: [Word]) {
   proved require every piece in met { met.count(each => each == piece) == 1 }
   claim every piece in met { met.count(each => each == piece) == 1 }
   claim every piece: Piece {

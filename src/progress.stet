@@ -140,7 +140,7 @@ table need_after(need: Need) -> Need {
 }
 
 // Whether you asked the local to do `verb` for `other`.
-spec fn asks(said: Deed, verb: Verb, other: Person) -> Bool {
+pub spec fn asks(said: Deed, verb: Verb, other: Person) -> Bool {
   said.doer is :hearer and said.verb == verb and said.other == other and not said.is_negated
 }
 
@@ -154,7 +154,7 @@ spec fn is_same_person(yours: Person, theirs: Person) -> Bool {
 }
 
 // Whether you said what the local asked for, from your own side.
-spec fn answers(said: Deed, asked: Deed) -> Bool {
+pub spec fn answers(said: Deed, asked: Deed) -> Bool {
   said.goods == asked.goods
     and said.is_negated == asked.is_negated
     and if said.verb == asked.verb {

@@ -87,6 +87,25 @@ test "a save whose parts disagree is refused" {
   expect decode_complete(damaged) fails json.Error { .. }
 }
 
+test "a save that's further on than its journal, or further back, is refused" {
+  ahead = each(
+    with_value("progress.need", `"bed"`),
+    with_value("progress.cat_has_berth", "true"),
+    without("progress.errands.0"),
+  )
+
+  expect decode_complete(ahead) fails json.Error { .. }
+
+  var played = Game.new(1)
+  playing.get_ready_to_sail(edit played)
+  behind = each(
+    encode(played).replace(`"need":"passage"`, `"need":"bed"`),
+    encode(played).replace(`"cat_has_berth":true`, `"cat_has_berth":false`),
+  )
+
+  expect decode_complete(behind) fails json.Error { .. }
+}
+
 test "a save that would strand you is refused" {
   // No scene has the verb for passage.
   mute = Text(first_version.utf8() else panic("it's text"))
