@@ -97,12 +97,24 @@ pub fn Game.walk_to(edit self, place: Place) {
   if not @next_turns.has(place) { @watch() } else if @is_awaited_at(place) { @hear_errand() }
 }
 
+pub fn Game.next_turn(self) -> Size { @next_turns.get(@place) else 0 }
+
 // A stall shows its scenes in turn. Then the local tells you their errand, and it all begins again.
 pub fn Game.watch(edit self) {
   claim @place == old @place and identical(@progress, old @progress) and keeps_notes(old self, self)
 
+  // No scene is skipped, and none is gone for good.
+  spec here = old @town.scenes_at(@place)
+  claim if old @next_turn() < here.size {
+    @journal.has(:overheard(here[old @next_turn()])) and @next_turn() == old @next_turn() + 1
+  } else if old @next_turn() == here.size {
+    @next_turn() == 0 or (@journal.has(:overheard(here[0])) and @next_turn() == 1)
+  } else {
+    @next_turn() <= here.size
+  }
+
   scenes = @town.scenes_at(@place)
-  turn = @next_turns.get(@place) else 0
+  turn = @next_turn()
   if turn >= scenes.size and @progress.errand_at(@place) is not none {
     @hear_errand()
     @next_turns[@place] = 0

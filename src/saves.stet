@@ -97,7 +97,7 @@ fn decode(contents: [u8]) -> Game {
 
 // The reader gives a missing field its default, and the next save would then hide the loss. So a
 // file needs every field that we'd write. A field that's added to the game later has to be let off.
-fn decode_complete(contents: [u8]) -> Game {
+pub fn decode_complete(contents: [u8]) -> Game {
   played = decode(contents)
   found = json.parse(contents)
   written = json.parse(encode(played))

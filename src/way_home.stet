@@ -1,8 +1,11 @@
 // Proves that nothing you say can strand you, by giving a way home from wherever you've got to.
 // The game itself never calls this.
-import ./meaning { Deed, Goods, Person, Verb }
+import ./evidence
+import ./game { Game }
+import ./lexicon { Piece, has_piece, pieces_of }
+import ./meaning { Deed, Goods, Meaning, Person, Verb }
 import ./progress { Progress }
-import ./town { Errand, Place }
+import ./town { Errand, Place, Scene }
 
 // Where to go, and what to say there.
 pub data Step { place: Place, deed: Deed }
@@ -64,4 +67,103 @@ pub proof fn each_step_gets_nearer(so_far: Progress) {
   claim if so_far.after(step.place, step.deed) returns (next, _) {
     sentences_left(next) < sentences_left(so_far)
   }
+}
+
+// Takes you home from any game, by walking, watching and saying only what you've met.
+pub fn go_home(edit played: Game) {
+  claim terminates
+  claim played.progress.need is :nothing
+
+  watch_everything(edit played)
+  while played.progress.need is not :nothing {
+    invariant has_seen(played, played.town.scenes)
+    decreases sentences_left(played.progress)
+
+    take_step(edit played)
+  }
+}
+
+spec fn has_seen(played: Game, scenes: [Scene]) -> Bool {
+  every scene in scenes { played.journal.has(:overheard(scene)) }
+}
+
+fn watch_everything(edit played: Game) {
+  claim has_seen(played, played.town.scenes)
+
+  scenes = copy played.town.scenes
+  for at, scene in scenes {
+    invariant played.town.scenes == scenes and has_seen(played, scenes[..at])
+
+    watch_for(edit played, scene)
+  }
+}
+
+fn watch_for(edit played: Game, scene: Scene) {
+  proved require played.town.scenes.has(scene)
+  claim terminates
+  claim played.journal.has(:overheard(scene)) and identical(played.town, old played.town)
+  claim every entry in old played.journal { played.journal.has(entry) }
+
+  played.walk_to(scene.place)
+  spec here = played.town.scenes_at(scene.place)
+  spec at = here.find(scene) else 0
+  while not played.journal.has(:overheard(scene)) {
+    invariant played.place == scene.place and identical(played.town, old played.town)
+    invariant every entry in old played.journal { played.journal.has(entry) }
+    decreases if played.journal.has(:overheard(scene)) {
+      0
+    } else {
+      turns_until(at, played.next_turn(), here.size)
+    }
+
+    played.watch()
+  }
+}
+
+// At most how long a stall with `scenes` scenes takes to get from `turn` round to scene `at`.
+spec fn turns_until(at: Int, turn: Int, scenes: Int) -> Int {
+  if turn <= at {
+    1 + at - turn
+  } else if turn <= scenes {
+    2 + at + scenes - turn
+  } else {
+    3 + 2 * scenes
+  }
+}
+
+// Once you've watched every scene, you have the words and endings for whatever you want to say.
+proof fn anything_can_be_said(played: Game, meaning: Meaning, piece: Piece) {
+  require has_seen(played, played.town.scenes), has_piece(played.grammar.speak(meaning), piece)
+  claim played.met.has(piece)
+
+  spec meanings = town.meanings_of(played.town.scenes)
+  evidence.scenes_have_the_pieces(played.grammar, meanings, meaning, piece)
+  if meanings.find_where(each => has_piece(played.grammar.speak(each), piece)) is some(at) {
+    prove played.journal.has(:overheard(played.town.scenes[at]))
+    prove has_piece(played.words_of(:overheard(played.town.scenes[at])), piece)
+  }
+}
+
+fn take_step(edit played: Game) {
+  proved require played.progress.need is not :nothing and has_seen(played, played.town.scenes)
+  claim has_seen(played, played.town.scenes)
+  claim sentences_left(played.progress) < sentences_left(old played.progress)
+
+  step = next_step(played.progress)
+  played.walk_to(step.place)
+  words = played.grammar.speak(:deed(step.deed))
+  prove has_seen(played, played.town.scenes)
+  prove every piece: Piece {
+    if has_piece(words, piece) { played.met.has(piece) }
+  } by {
+    anything_can_be_said(played, :deed(step.deed), piece)
+  }
+
+  // `say` would panic here, which the claims wouldn't cover. So they have to rule this return out.
+  if not pieces_of(words).all(piece => played.met.has(piece)) { return }
+
+  // The lemma only speaks of a call of `after` that has returned.
+  _ = played.progress.after(step.place, step.deed)
+  proof each_step_gets_nearer(played.progress)
+  played.say(words)
 }

@@ -1,5 +1,7 @@
 import random
 import ./glosses { like_english }
+import ./grammar { Word }
+import ./saves
 import ./town { Town }
 
 // The proof leaves out calls that panic, so this takes the steps.
@@ -18,4 +20,39 @@ test "the way home has no refusals, after any detours" (seed: Int, detours: List
   }
 
   expect you.need is :nothing
+}
+
+type Move = walk(Place) | watch | say(List<Word>) | mean(Deed) | get_nearer
+type Moves = List<Move> where it.size <= 30
+
+fn make_move(edit played: Game, move: Move) {
+  words: List<Word> = match move {
+    :walk(place) => return played.walk_to(place)
+    :watch => return played.watch()
+    :say(any_words) => any_words
+    :mean(deed) => played.grammar.speak(:deed(deed))
+    :get_nearer => {
+      step = next_step(played.progress)
+      played.walk_to(step.place)
+      played.grammar.speak(:deed(step.deed))
+    }
+  }
+
+  if pieces_of(words).all(piece => played.met.has(piece)) { played.say(words) }
+}
+
+test "whatever you've done, the game can be saved, opened and won" (
+  number: Size,
+  has_watched: Bool,
+  moves: Moves,
+) {
+  var played = Game.new(number)
+  if has_watched { watch_everything(edit played) }
+  for move in moves { make_move(edit played, move) }
+
+  var opened = saves.decode_complete(saves.encode(played))
+  expect opened == played
+  go_home(edit opened)
+  expect opened.progress.need is :nothing and opened.progress.errands.is_empty()
+  expect saves.decode_complete(saves.encode(opened)) == opened
 }
