@@ -55,6 +55,10 @@ pub fn noun_word(noun: Noun, count: Int) -> Text {
 }
 
 fn describe_goods(goods: Goods) -> Text {
+  claim result.starts_with(["a ", "two ", "three ", "four "][goods.count - 1])
+  claim result.contains(if goods.color is some(color) { color.name } else { "plain" })
+  claim result.contains(goods.noun.name)
+
   "{count_word(goods.count)} {goods.color?.name else "plain"} {noun_word(goods.noun, goods.count)}"
 }
 
@@ -98,7 +102,23 @@ fn describe_deed(deed: Deed, cast: Cast) -> Text {
   "{capitalized(doer.subject)} {verb} {complement(deed, cast)}."
 }
 
+// The goods that a sentence was heard to be about, unless it's an errand, which you have to read.
+spec fn goods_heard(entry: Entry) -> Goods? {
+  match entry {
+    :overheard(scene) => scene.meaning.goods()
+    :asked(_) => none
+    :tried(attempt) => match attempt.reaction {
+      :named(goods) | :confused(:jumbled(goods)) => goods
+      :acted(deed, _) => deed.goods
+      :confused(_) => none
+    }
+  }
+}
+
 pub fn caption(played: Game, entry: Entry) -> Caption {
+  claim if goods_heard(entry) is some(goods) { result.action.contains(describe_goods(goods)) }
+  claim if result.goods is not none { result.goods == goods_heard(entry) }
+
   match entry {
     :overheard(scene) => scene_caption(scene)
     :asked(errand) => Caption {
