@@ -46,6 +46,11 @@ pub fn App.roll_waves(edit self) { @swell = (@swell + 1) % harbor.wave_length }
 
 // Returns false for an event that's left to the widgets.
 pub fn App.handle(edit self, event: Event) -> Bool {
+  // You act only by speaking, and only the widgets for your notes and guesses change those.
+  claim identical(@game.progress, old @game.progress)
+    or (old @screen is :speaking and event is :key(:enter, :plain))
+  claim game.keeps_notes(old @game, @game)
+
   match (@screen, event) {
     (:speaking, _) => @compose(event)
     (:exploring | :comparing, :key(key, :plain)) => if @is_guessing {

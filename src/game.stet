@@ -85,7 +85,7 @@ pub fn Game.scenes_seen(self, place: Place) -> Int {
   @journal.count(entry => entry is :overheard(scene) and scene.place == place)
 }
 
-spec fn keeps_notes(before: Game, after: Game) -> Bool {
+pub spec fn keeps_notes(before: Game, after: Game) -> Bool {
   identical(after.guesses, before.guesses) and after.notes == before.notes
 }
 

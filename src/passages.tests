@@ -1,3 +1,4 @@
+import ./meaning { Color }
 import ./playing { get_ready_to_sail }
 
 fn lines(rows: [Row]) -> List<Text> {
@@ -30,4 +31,32 @@ test "every entry fits a narrow panel" (number: Size) {
   for entry in played.journal {
     expect entry_rows(played, entry, none, 30).all(row => tui.row_width(row) <= 30)
   }
+}
+
+fn words_in(text: Str) -> List<Text> { text.words().map(word => Text(word)) }
+
+test "an entry shows all of its heading, picture, sentence and caption" (number: Size) {
+  var played = Game.new(number)
+  get_ready_to_sail(edit played)
+  width: Size = each(30, 55)
+  for entry in played.journal {
+    caption = story.caption(played, entry)
+    drawn = if caption.goods is some(goods) { picture(goods).text } else { "" }
+    sentence = played.lexicon.write(played.words_of(entry))
+
+    // With no guesses, the rows beneath the words have only question marks.
+    rows = lines(entry_rows(played, entry, none, width)).filter(row => not row.starts_with("  ?"))
+    expect words_in(rows.join(" "))
+      == words_in("{caption.heading} {drawn} {sentence} {caption.action}")
+  }
+}
+
+test "a picture has as many things as were meant, in their color" {
+  expect picture(Goods { noun: :fish, count: 3 }).text == " ><> ><> ><>"
+  expect Set.of(Noun.all.map(noun => picture(Goods { noun }).text)).size == Noun.all.size
+
+  // These are the terminal's bright red, green and blue.
+  inks = Color.all.map(color => picture(Goods { noun: :egg, color }).style.color)
+  expect inks == [:numbered(9), :numbered(10), :numbered(12)]
+  expect picture(Goods { noun: :egg }).style.color is :usual
 }

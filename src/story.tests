@@ -67,3 +67,28 @@ test "an errand that forbids something asks for your word" {
     expect caption(played, :asked(errand)).action.contains("your word") == errand.deed.is_negated
   }
 }
+
+test "an errand is shown as done once it is, and no other is" {
+  var played = Game.new(1)
+  watch_everything(edit played)
+  first = copy played.town.errands[0]
+  say_at(edit played, :beach, request(:give, :speaker, first.deed.goods))
+  say_at(edit played, first.place, progress.reply_to(first))
+  for errand in played.town.errands {
+    expect caption(played, :asked(errand)).action.contains("You've done") == (errand == first)
+  }
+}
+
+test "each kind of confusion looks different" {
+  var played = Game.new(1)
+  watch_everything(edit played)
+  played.say(sentence("give fish-not"))
+  odd = played.lexicon.write(sentence("fish-not"))
+  expect last_action(played) == "The captain repeats \"{odd}\", and winces at how it ends."
+
+  played.say(sentence("fish me you give"))
+  expect last_action(played).ends_with("who does it to whom?")
+
+  played.say(sentence("give"))
+  expect last_action(played) == "The captain shrugs, and makes nothing of it."
+}

@@ -3,6 +3,8 @@
 import ./lexicon
 import ./meaning { Deed, Goods }
 import ./playing { get_ready_to_sail, passage_home, request, watch_everything }
+import ./town { Place }
+import ./way_home
 
 const escape = "\x1b"
 const up = "\x1b[A"
@@ -170,6 +172,52 @@ test "the way home sets the language beside your guesses" {
   screen = player.press("s{player.spelled(passage_home(played))}\r")
   expect screen.lines().any(line => line.contains("shell") and line.contains("clam"))
   expect player.press("n{escape}").contains("Homeward bound")
+}
+
+test "a whole voyage can be typed, and the screen keeps up with your needs and your bag" {
+  var played = Game.new(each(1..=6))
+  watch_everything(edit played)
+  var player = Player.new(played, (200, 30))
+  for _ in 0..18 {
+    before = copy player.state.game.progress
+    if before.need is :nothing { break }
+
+    step = way_home.next_step(before)
+    screen = player.press("{Int(step.place) + 1}s{player.spelled(step.deed)}\r")
+    after = player.state.game.progress
+    expect after == before.after(step.place, step.deed).0
+    goal = match after.need {
+      :supper => "a cooked supper"
+      :bed => "a bed"
+      :passage => "passage on the {played.town.home} ship"
+      :nothing => continue
+    }
+
+    var status = " Need: {goal}   Bag:"
+    for item, count in after.bag {
+      plural = if count > 1 and item.noun is not :fish { "s" } else { "" }
+      if count > 0 {
+        status.add("  {count} {item.color?.name else "plain"} {item.noun}{plural}")
+      }
+    }
+
+    expect screen.lines().any(line => line.trim_end() == status)
+    expect screen.count("♥") == Place.all.count(place => after.errand_at(place) is none)
+  }
+
+  expect player.press("").contains("Homeward bound")
+}
+
+test "one of a thing shows in the bag" {
+  var player = listener()
+  text = player.spelled(request(:give, :speaker, Goods { noun: :shell, color: :red }))
+  expect player.press("s{text}\r").contains("Bag:  1 plain coin  1 red shell")
+}
+
+test "what you said at one stall can be reworked at another" {
+  var player = listener()
+  _ = player.press("2s{player.spelled(request(:give, :speaker, three_blue_shells))}\r")
+  expect player.press("1r\r").contains("3 blue shells")
 }
 
 const some_keys = [
