@@ -29,7 +29,34 @@ fn has_only(word: Word, expected: Ending) -> Bool {
     and word.endings.all(ending => ending == expected or ending is :negative)
 }
 
+spec fn has_stem(words: [Word], stem: Stem) -> Bool {
+  any word in words { word.stem == stem }
+}
+
+// A plural with no number is heard as two, so that's the one count that needs no word.
+spec fn has_goods(words: [Word], goods: Goods) -> Bool {
+  has_stem(words, :noun(goods.noun))
+    and (if goods.color is some(color) { has_stem(words, :color(color)) } else { true })
+    and (goods.count <= 2 or has_stem(words, :number(goods.count)))
+}
+
+spec fn has_deed(words: [Word], deed: Deed) -> Bool {
+  has_stem(words, :person(deed.doer))
+    and has_stem(words, :person(deed.other))
+    and any word in words {
+      word.stem == :verb(deed.verb) and word.endings.has(:negative) == deed.is_negated
+    }
+}
+
 pub fn hear(grammar: Grammar, words: [Word]) -> Hearing {
+  // However wrong a sentence is, nobody hears a word that you didn't say, or misses a "not".
+  claim match result {
+    :understood(:naming(goods)) | :confused(:jumbled(goods)) => has_goods(words, goods)
+    :understood(:deed(deed)) => has_goods(words, deed.goods) and has_deed(words, deed)
+    :confused(:odd_word(word)) => words.has(word)
+    :confused(_) => true
+  }
+
   if words.first_where(word => is_odd(word)) is some(odd) { return :confused(:odd_word(odd)) }
   if hear_goods(grammar, words) is some(goods) { return :understood(:naming(goods)) }
   if hear_deed(grammar, words) is some(heard) { return heard }
@@ -41,6 +68,8 @@ pub fn hear(grammar: Grammar, words: [Word]) -> Hearing {
 // Reads one noun with at most one number and one color. Either of those goes unheard if it's on the
 // wrong side of the noun.
 fn hear_goods(grammar: Grammar, words: [Word]) -> Goods? {
+  claim if result is some(goods) { has_goods(words, goods) }
+
   if not is_phrase(words) { return none }
   at = try words.find_where(word => word.stem is :noun(_))
   :noun(noun) = words[at].stem else return none

@@ -60,6 +60,31 @@ test "an ending on the wrong kind of word is picked out" {
   expect in_english("you give me fish-not") == :confused(:odd_word(sentence("fish-not")[0]))
 }
 
+test "each kind of word takes only its own endings" {
+  stem = each("me", "give", "fish", "red", "2")
+  ending = each("not", "s", "to", "you", "moon")
+  fits = "{stem}-{ending}" is "me-to" | "give-not" | "give-you" | "fish-s" | "red-moon"
+  expect (in_ornate("{stem}-{ending}") is :confused(:odd_word(_))) == not fits
+}
+
+test "the order of a word's endings doesn't matter" (
+  grammar: Grammar,
+  deed: Deed,
+  extra: Ending,
+  at: u8,
+) {
+  var words = grammar.speak(:deed(deed))
+  if each(false, true) { words[at % words.size].endings.push(extra) }
+  heard = hear(grammar, words)
+
+  for edit word in words { word.endings.reverse() }
+  if heard is :confused(:odd_word(_)) {
+    expect hear(grammar, words) is :confused(:odd_word(_))
+  } else {
+    expect hear(grammar, words) == heard
+  }
+}
+
 test "words that name no one kind of goods are nonsense" {
   glosses = each("", "you give me", "red", "fish egg", "you give me red blue fish", "2 3 fish")
   expect in_english(glosses) == :confused(:nonsense)
