@@ -89,6 +89,18 @@ test "notes survive a power cut a moment later" with scenarios {
   })
 }
 
+test "a change is on the disk within a quarter of a second" with scenarios {
+  on_machine(() => {
+    process = start("--voyage 1")
+    process.type_text("g")
+    for letters in 1..=5 {
+      process.type_text("a")
+      _ = tasks.sleep(270ms)  // The key and the disk take a moment too.
+      expect saved_voyage().guess(:stem(:noun(:shell))).size == letters
+    }
+  })
+}
+
 test "a new voyage leaves the old one as it was" with scenarios {
   on_machine(() => {
     first = start("--voyage 1")

@@ -1,4 +1,9 @@
+import clock { FakeRandom }
+import sim
+import system { FakeDisk }
 import ./playing
+
+with Fs, Disk, FileInfo, FileControl = FakeDisk.new()
 
 // The first version of the game wrote this, just after the fishwife's errand. Never regenerate it.
 const first_version: [u8] = embed "golden/first_version.json"
@@ -117,4 +122,55 @@ test "a save that would strand you is refused" {
   expect tree.put_at(["town", "errands", "1", "deed", "goods", "noun"], :text("egg"))
   expect tree.put_at(["progress", "errands", "0", "deed", "goods", "noun"], :text("egg"))
   expect decode_complete(tree.json()) fails json.Error { .. }
+}
+
+fn save_with_notes(number: Size, notes: Str) {
+  var played = Game.new(number)
+  played.notes = notes
+  io.make_folders("saves")
+  save(voyage_file("saves", number), played)
+}
+
+test "a new voyage never takes the number of one that's saved" {
+  // The same numbers are drawn each time.
+  var numbers = Set<Size>()
+  for _ in 0..3 {
+    with Random = FakeRandom.new() {
+      io.make_folders("saves")
+      (played, _) = open("saves", :new)
+      expect played.notes == ""
+      numbers.add(played.number)
+      save_with_notes(played.number, "mine")
+    }
+  }
+
+  expect numbers.size == 3
+}
+
+test "a save that can't be read isn't taken for a voyage that hasn't begun" {
+  save_with_notes(1, "mine")
+  Fs.denied.push("saves/voyage-1.json")
+  expect open("saves", :numbered(1)) fails Failure { .. }
+}
+
+test "a damaged record of the latest voyage is reported, and the voyage can still be chosen" {
+  save_with_notes(1, "mine")
+  io.save("saves/latest", each("", "one", "-1"))
+  expect open("saves", :latest) fails Failure { .. }
+  expect open("saves", :numbered(1)).0.notes == "mine"
+  expect open("saves", :latest).0.notes == "mine"
+}
+
+test "whatever fails during a save, the file has the old notes or the new ones" {
+  save_with_notes(1, "old")
+  var played = Game.new(1), is_saved = false
+  played.notes = "new"
+  simulate(() => {
+    save(voyage_file("saves", 1), played) catch _ { return }
+    is_saved = true
+  })
+
+  Disk.restart(Sim.below(9))
+  notes = open("saves", :numbered(1)).0.notes
+  expect notes == "new" or (notes == "old" and not is_saved)
 }
