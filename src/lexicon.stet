@@ -44,13 +44,21 @@ pub fn pieces_of(words: [Word]) -> List<Piece> {
 
 // An ending's spelling begins with its hyphen.
 pub type Lexicon { spellings: Map<Piece, Text> }
-  where spells_each_its_own_way(spellings), "every word needs a spelling of its own"
+  where spells_each_its_own_way(spellings), "every word needs a spelling of its own",
+    spellings.all((piece, spelling) => can_be_typed(piece, spelling)), "a spelling is damaged"
 
 pub Lexicon is Json
 
 fn spells_each_its_own_way(spellings: Map<Piece, Text>) -> Bool {
   all_pieces.all(piece => spellings.has(piece))
     and Set.of(spellings.values()).size == spellings.size
+}
+
+fn can_be_typed(piece: Piece, spelling: Str) -> Bool {
+  letters = spelling.trim_prefix("-")
+  spelling.starts_with("-") == (piece is :ending(_))
+    and not letters.is_empty()
+    and letters.bytes.all(letter => letter is 'a'..='z')
 }
 
 // The sounds that give a language its character. Each list is separated by spaces, and a sound

@@ -111,6 +111,15 @@ test "a save that's further on than its journal, or further back, is refused" {
   expect decode_complete(behind) fails json.Error { .. }
 }
 
+test "a save with a word that can't be read or typed is refused" {
+  // This is the spelling of "give".
+  expect decode_complete(with_value("lexicon.spellings.11.1", `"xap"`)).lexicon
+      .spell(:stem(:verb(:give)))
+    == "xap"
+  damaged = with_value("lexicon.spellings.11.1", each(`""`, `"x p"`, `"-xap"`, `"Xap"`, `"pel"`))
+  expect decode_complete(damaged) fails json.Error { .. }
+}
+
 test "a save that would strand you is refused" {
   // No scene has the verb for passage.
   mute = Text(first_version.utf8() else panic("it's text"))
