@@ -1,3 +1,6 @@
+import sim
+import tasks
+import ./glosses { sentence }
 import ./meaning { Deed, Goods }
 import ./playing { get_ready_to_sail, passage_home, request, say_at, watch_everything }
 
@@ -31,6 +34,24 @@ test "a local who refuses you says what they want first" {
   say_at(edit game, :fish_stall, request(:give, :speaker, Goods { noun: :fish }))
   [.., :tried(attempt), :asked(errand)] = game.journal else panic("no errand followed")
   expect attempt.reaction is :acted(_, :refused(:errand_first)) and errand.place is :fish_stall
+}
+
+test "a local who hands back a gift says what they want" {
+  var game = Game.new(1)
+  watch_everything(edit game)
+  gift = Deed { doer: :speaker, verb: :give, other: :hearer, goods: Goods { noun: :coin } }
+  say_at(edit game, :bank, gift)
+  [.., :tried(attempt), :asked(errand)] = game.journal else panic("no errand followed")
+  expect attempt.reaction is :acted(_, :refused(:unwanted)) and errand.place is :bank
+}
+
+test "a word or an ending that you haven't met can't be said" {
+  sim.allow_panics(1)
+  words = sentence(each("fish", "shell-not"))
+  expect tasks.isolated(() => {
+    var game = Game.new(1)
+    game.say(words)
+  }) fails tasks.StopReport { .. }
 }
 
 test "correct sentences get you home" (number: Size) {

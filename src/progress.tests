@@ -65,6 +65,11 @@ test "showing keeps the goods, and the cat keeps what it's given" {
   expect you.say(:inn, "me collect cat red shell") == :refused(:cat_declines)
 }
 
+test "a local shows their wares before their errand is done" {
+  var you = newcomer()
+  expect you.say(:fish_stall, "you show me 2 fish") == :done and you == newcomer()
+}
+
 test "a negated sentence moves nothing" {
   var you = newcomer()
   expect you.say(:beach, "you give-not me red shell") == :done

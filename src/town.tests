@@ -30,6 +30,13 @@ test "scenes have to show just the endings that the language has" {
   expect not evidence.shows_every_piece(ornate, scenes)
 }
 
+test "scenes that use an ending only once aren't enough" {
+  expect not is_deducible_after(scene => match scene {
+    :deed(deed) if deed.verb is not :ferry => :deed(Deed { ..deed, is_negated: false })
+    else => scene
+  })
+}
+
 test "scenes in which two words always go together aren't enough" {
   // Without the scene that only names some beds, "bed" could as well mean "lodge".
   expect not is_deducible_after(scene => {
