@@ -12,6 +12,7 @@
 5. I only get home by talking my way there: supper, then a bed, then the right ship.
 6. A saved game brings back the same language and every note, and nothing overwrites it by mistake.
 7. I can only say words and endings that I've met, and comparing one shows every sentence that has it.
+8. What I'm shown is what the local heard and did.
 
 ## Other rules
 
@@ -34,7 +35,7 @@ These spoil the game.
 - The child gives shells freely. Any other local will show their wares, but serves you only after their errands, and then for nothing and without limit.
 - An errand needs its exact number and color. A gift that isn't the errand is handed back, but what's given to the cat is gone.
 - "I take it from you" comes to the same as "you give it to me".
-- One of the innkeeper's errands is a promise, which you make by saying the negative sentence yourself.
+- The innkeeper's second errand is a promise, which you make by saying the negative sentence yourself. It only counts once the first is done.
 - Supper is any fish or eggs that the cook fries for you, and any single bed will do. The cat needs its passage before you can ask for yours.
 - No scene has the sentences that ask for your supper, bed or passage.
 - A sentence that's heard again with the same result moves to the end of the journal, and isn't listed twice.

@@ -31,20 +31,31 @@ Each voyage is saved as you play, in a file of its own in `$XDG_DATA_HOME/strand
 
 ## What's checked
 **Proved**
-- Under every grammar, any meaning that's put into words as a local would put it is heard as just that meaning. Spelling those words and typing them in are only tested.
-- Supper, a bed and passage come in that order. Each needs a request to the right local, whose errands are done, and passage needs the right ship and a berth for the cat.
-- No sentence undoes a meal, a night's sleep, an errand or the cat's berth, and a refused one costs you nothing. A stall whose errands are done always adds just the shells, fish, eggs, lamps or coins that you ask it for to your bag.
-- The JSON that's written for a game reads back as the same game, with its language and every note.
+
+These cover every call that returns. That none panics is only tested.
+- Under every grammar, a sentence that's put as a local would put it is heard as just what it means, acted on as that, and recorded so in your journal. The proof starts from the chosen words and endings. Spelling them and typing them in are only tested.
+- How any other sentence is heard depends only on the grammar and its words. Nobody hears a noun, color, verb or person that you didn't say, or misses the verb's negative ending in a deed that they understand. A sentence that confuses them, or only names goods, changes nothing but the journal.
+- An errand is done only by the sentence that it asks for, said to its own local, and with its goods in your bag unless it's a promise.
+- Supper, a bed and passage come in that order, each just when you ask the right local for it once their errands are done. The cat's berth and yours both need the ship home, and the cat's comes first.
+- Your bag changes only by the goods that you named. It gains them when you ask a stall whose errands are done for its own wares, which never run out. It loses them when you give them to the cat, or for an errand.
+- No sentence undoes a meal, a night's sleep, an errand or the cat's berth, and a refused one costs you nothing. No key but `Enter`, while you speak, changes any of those.
+- No mistake can strand you. From any game that can be played or opened, watching the scenes and then saying only words and endings that you've met gets you home. The proof's player knows the language, so working it out is only tested.
+- A scene's caption, and the answer to any sentence whose goods were heard, name the number, color and noun of those goods. The rest of the wording, and drawing it, are only tested.
+- Playing never changes the language or the town, or drops a sentence or a word that you've met. Comparing a piece finds just the journal's sentences that have it.
+- A game always hangs together. Its notebook has just the journal's words, its journal has only the town's scenes and errands and what your words were heard as, and it shows each need, berth and errand that you've seen to.
+- The JSON that's written for a game decodes to the same game, with its language and every note. That it then passes the check for missing fields is only tested.
 
 **Checked as the game runs**
-- A voyage's scenes are redrawn until each word and ending turns up at least twice, in a set of scenes that no other shares, and each noun is seen with a color.
+- A voyage's scenes are redrawn until each word and ending turns up at least twice, in a set of scenes that no other shares, and each noun is seen with a color. That such scenes are ever found is only tested.
 - You can only say words and endings that you've met.
+- A save is refused if it lacks a field, doesn't hang together as above, has a spelling that can't be typed, or could strand you. There's no checksum, so an edit that leaves a game that could be played, such as to a note or to what's in your bag, isn't noticed.
 
 **Only tested**
-- That those scenes are enough. A test player that reads only the spelled sentences and the English captions works out generated languages and gets home without a wrong sentence.
-- That you can still get home after any mistakes, and how each kind of mistake is heard.
-- That the save reaches the disk, through signals, a power cut, a full disk and a second copy of the game.
-- The screen, the keys, the notebook and comparing sentences.
+- That the scenes are enough. A test player that reads only the spelled sentences and the English captions works out generated languages and gets home without a wrong sentence.
+- That a caption says who did what to whom, whether it happened, and why not. A test reads every form of answer, at every stall and stage of one voyage, back into the deed that was heard.
+- How each kind of mistake is heard, and which reason a refusal gives.
+- That the save reaches the disk whole and in time, through signals, a power cut, a failing disk and a second copy of the game. That no save is overwritten by mistake, and that one from the first version still opens.
+- The screen, its pictures, and the keys for the notebook and for speaking.
 
 ## The code
-In src/, `meaning`, `grammar`, `hearing` and `lexicon` are the language, `town`, `evidence` and `progress` are the port and its rules, and `game` joins them into a voyage. `story` puts events into English, `app` and `draft` handle keys, `view` and its helpers draw, and `saves` and `main` deal with the disk and the terminal.
+In src/, `meaning`, `grammar`, `hearing` and `lexicon` are the language, `town`, `evidence` and `progress` are the port and its rules, and `game` joins them and the `journal` into a voyage. `story` puts events into English, `app` and `draft` handle keys, `view` and its helpers draw, and `saves` and `main` deal with the disk and the terminal. `way_home` is the proof that you can't be stranded, and isn't part of the built game.
