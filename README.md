@@ -34,14 +34,14 @@ Each voyage is saved as you play, in a file of its own in `$XDG_DATA_HOME/strand
 
 These cover every call that returns. That none panics is only tested.
 - Under every grammar, a sentence that's put as a local would put it is heard as just what it means, acted on as that, and recorded so in your journal. The proof starts from the chosen words and endings. Spelling them and typing them in are only tested.
-- How any other sentence is heard depends only on the grammar and its words. Nobody hears a noun, color, verb or person that you didn't say, or misses the verb's negative ending in a deed that they understand. A sentence that confuses them, or only names goods, changes nothing but the journal.
+- How any other sentence is heard depends only on the grammar and its words. Nobody hears a noun, color, verb or person that you didn't say, or misses the verb's negative ending in a deed that they understand. A sentence that confuses them, or only names goods, neither gains nor costs you anything.
 - An errand is done only by the sentence that it asks for, said to its own local, and with its goods in your bag unless it's a promise.
 - Supper, a bed and passage come in that order, each just when you ask the right local for it once their errands are done. The cat's berth and yours both need the ship home, and the cat's comes first.
 - Your bag changes only by the goods that you named. It gains them when you ask a stall whose errands are done for its own wares, which never run out. It loses them when you give them to the cat, or for an errand.
 - No sentence undoes a meal, a night's sleep, an errand or the cat's berth, and a refused one costs you nothing. No key but `Enter`, while you speak, changes any of those.
 - No mistake can strand you. From any game that can be played or opened, watching the scenes and then saying only words and endings that you've met gets you home. The proof's player knows the language, so working it out is only tested.
 - A scene's caption, and the answer to any sentence whose goods were heard, name the number, color and noun of those goods. The rest of the wording, and drawing it, are only tested.
-- Playing never changes the language or the town, or drops a sentence or a word that you've met. Comparing a piece finds just the journal's sentences that have it.
+- Playing never changes the language or the town, or drops a sentence or a word that you've met. Walking, watching and speaking leave your guesses and notes alone. Comparing a piece finds just the journal's sentences that have it.
 - A game always hangs together. Its notebook has just the journal's words, its journal has only the town's scenes and errands and what your words were heard as, and it shows each need, berth and errand that you've seen to.
 - The JSON that's written for a game decodes to the same game, with its language and every note. That it then passes the check for missing fields is only tested.
 

@@ -149,18 +149,18 @@ spec fn is_acted_on(before: Game, words: [Word], meaning: Meaning, after: Game) 
 pub fn Game.say(edit self, words: [Word]) {
   require pieces_of(words).all(piece => @met.has(piece))
 
-  // A correct sentence is acted on as you meant it.
-  claim every meaning: Meaning {
-    if words == @grammar.speak(meaning) { is_acted_on(old self, words, meaning, self) }
-  } by {
-    hearing.correct_speech_is_understood(@grammar, meaning)
-  }
-
-  // Any other is acted on as it's heard, which depends on nothing but the grammar and the words.
+  // A sentence is acted on as it's heard, which depends on nothing but the grammar and the words.
   claim match hearing.hear(@grammar, words) {
     :understood(meaning) => is_acted_on(old self, words, meaning, self)
     :confused(confusion) =>
       identical(@progress, old @progress) and ends_with(self, words, :confused(confusion))
+  }
+
+  // So a correct one is acted on as you meant it.
+  claim every meaning: Meaning {
+    if words == @grammar.speak(meaning) { is_acted_on(old self, words, meaning, self) }
+  } by {
+    hearing.correct_speech_is_understood(@grammar, meaning)
   }
 
   claim @place == old @place and keeps_notes(old self, self)
@@ -174,11 +174,22 @@ pub fn Game.say(edit self, words: [Word]) {
   attempt = Attempt { place: @place, words, reaction }
   journal.record(edit @journal, edit @met, @grammar, :tried(attempt))
   if reaction is :acted(_, :errand_done | :refused(:errand_first | :unwanted)) { @hear_errand() }
+
+  // The search takes far longer without this step.
+  prove ends_with(self, words, reaction)
 }
 
 pub fn Game.guess(self, piece: Piece) -> Str { @guesses.get(piece) else "" }
 
-pub fn Game.set_guess(edit self, piece: Piece, guess: Str) { @guesses[piece] = guess }
+pub fn Game.set_guess(edit self, piece: Piece, guess: Str) {
+  claim every other: Piece {
+    @guess(other) == if other == piece { guess } else { (old self).guess(other) }
+  }
+
+  claim identical(self, Game { ..old self, guesses: @guesses })
+
+  @guesses[piece] = guess
+}
 
 pub fn Game.entries_with(self, piece: Piece) -> List<Entry> {
   claim every entry in @journal { result.has(entry) == has_piece(@words_of(entry), piece) }
