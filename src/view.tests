@@ -220,6 +220,19 @@ test "what you said at one stall can be reworked at another" {
   expect player.press("1r\r").contains("3 blue shells")
 }
 
+test "the answer is shown after you've scrolled back to copy a sentence" {
+  var player = listener()
+  text = player.spelled(request(:give, :speaker, Goods { noun: :fish }))
+  _ = player.press("2{page_up.repeat(2)}")
+  expect player.press("s{text}\r").contains("The fishwife won't hand a plain fish to you yet")
+}
+
+test "the answer is shown after a sentence that fills the panel" {
+  var player = listener()
+  word = Text(player.state.game.lexicon.spell(shell))
+  expect player.press("s{"{word} ".repeat(45)}\r").contains("The child shrugs")
+}
+
 const some_keys = [
   "1",
   "2",
