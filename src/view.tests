@@ -1,7 +1,7 @@
 // A Session runs the view with no terminal.
 
 import ./lexicon
-import ./meaning { Deed, Goods }
+import ./meaning { Deed, Goods, Noun }
 import ./playing { get_ready_to_sail, passage_home, request, watch_everything }
 import ./town { Place }
 import ./way_home
@@ -231,6 +231,28 @@ test "the answer is shown after a sentence that fills the panel" {
   var player = listener()
   word = Text(player.state.game.lexicon.spell(shell))
   expect player.press("s{"{word} ".repeat(45)}\r").contains("The child shrugs")
+}
+
+type Move = watch | walk | ask(Noun) | repeat
+
+// The screen is wide, so that no caption wraps.
+test "however far you've scrolled back, you see what comes of each move" (moves: List<(u8, Move)>) {
+  var player = Player.new(listener().state.game, (200, 24))
+  _ = player.press("s{player.spelled(request(:give, :speaker, three_blue_shells))}\r")
+  for (pages, move) in moves.first_items(8) {
+    _ = player.press(page_up.repeat(pages % 4))
+    screen = player.press(match move {
+      :watch => " "
+      :walk => if player.state.game.place is :beach { "2" } else { "1" }
+      :ask(noun) => "s{player.spelled(request(:give, :speaker, Goods { noun }))}\r"
+      :repeat => "r\r"
+    })
+
+    played = player.state.game
+    is_spoken = move is :ask(_) | :repeat
+    result = played.entries_here().last_where(entry => not is_spoken or entry is :tried(_))
+    expect screen.contains(story.caption(played, result else panic("nothing happened")).action)
+  }
 }
 
 const some_keys = [
