@@ -20,6 +20,7 @@ pub type App {
   pub readonly draft: Draft = Draft.new(),
   pub readonly walker: Int,  // where you're drawn, which trails behind where you are
   pub readonly swell: u8 = 0,
+  pub readonly moves: Size = 0,  // how many times you've walked, watched or spoken
   pub readonly exit: Exit? = none,
 }
 
@@ -92,8 +93,8 @@ fn App.explore(edit self, key: Key) -> Bool {
     :left => @walk_to(Int(@game.place) - 1)
     :right => @walk_to(Int(@game.place) + 1)
     :char(' ') => {
-      @screen = :exploring
       @game.watch()
+      @show_move()
     }
     :up => @mark_by(-1)
     :down => @mark_by(1)
@@ -152,7 +153,12 @@ fn App.say_draft(edit self) {
   // allow(slow-guard): it's a few words, once for each sentence that's said.
   @game.say(@draft.words)
   @draft = Draft.new()
+  @show_move()
+}
+
+fn App.show_move(edit self) {
   @screen = main_screen(@game)
+  @moves += 1
 }
 
 // Opens the last thing that you said, to be changed.
@@ -171,8 +177,8 @@ fn App.close_at_escape(edit self, key: Key) -> Bool {
 
 fn App.walk_to(edit self, index: Int) {
   place = Place.all.get(index) else return
-  @screen = :exploring
   @game.walk_to(place)
+  @show_move()
 }
 
 fn App.mark_by(edit self, step: Int) {

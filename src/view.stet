@@ -26,12 +26,12 @@ pub fn show(edit state: App) {
   match state.screen {
     :exploring => beside_notebook(edit state, current => {
       harbor_panel(current)
-      conversation_panel(current.game, current.marked)
+      conversation_panel(current, current.marked)
     })
     :comparing =>
       beside_notebook(edit state, current => comparison_panel(current.game, current.marked))
     :speaking => beside_notebook(edit state, current => {
-      conversation_panel(current.game, none)
+      conversation_panel(current, none)
       draft_panel(current.game, current.draft)
     })
     :notes => beside_notebook(edit state, (edit current) => notes_panel(edit current.game))
@@ -99,17 +99,16 @@ fn harbor_panel(state: App) {
   }))
 }
 
-fn conversation_panel(played: Game, marked: Piece?) {
+fn conversation_panel(state: App, marked: Piece?) {
+  played = state.game
   place = played.place
   seen = "{played.scenes_seen(place)} of {played.town.scenes_at(place).size} scenes"
   ui.panel("{place.title}: {seen}", height: :fill, () => {
     entries = played.entries_here()
     entry_list("conversation", played, entries, marked, is_live: true)
 
-    // Something new brings you back from scrolling up.
-    if entries.last() is some(last) and ui.has_changed("latest", "{last}") {
-      ui.scroll_to("conversation", entries.size - 1)
-    }
+    // Each move brings you back from scrolling up, even one that leaves the journal as it was.
+    if ui.has_changed("moves", "{state.moves}") { ui.scroll_to("conversation", entries.size) }
   })
 }
 
