@@ -114,6 +114,17 @@ test "a new voyage leaves the old one as it was" with scenarios {
   })
 }
 
+test "a new voyage that couldn't start isn't the one that you carry on with" with scenarios {
+  on_machine(() => {
+    first = start("--voyage 1")
+    press(first, "gclam\r", "clam")
+    quit(first)
+
+    expect run_command("--new").stderr.contains("can't use the terminal")
+    expect screen(start("")).contains("clam")
+  })
+}
+
 test "a second game can't use the same folder at once" with scenarios {
   on_machine(() => {
     first = start("--voyage 1")
