@@ -7,7 +7,8 @@ import server/scenarios {
 }
 import ./playing
 
-const first_voyage = "/home/ann/.local/share/stranded/voyage-1.json"
+const save_folder = "/home/ann/.local/share/stranded"
+const first_voyage = "{save_folder}/voyage-1.json"
 
 fn on_machine(scene: fn()) {
   scenarios.run(main, autostart: false, settings: ["HOME=/home/ann"], scene)
@@ -122,6 +123,22 @@ test "a new voyage that couldn't start isn't the one that you carry on with" wit
 
     expect run_command("--new").stderr.contains("can't use the terminal")
     expect screen(start("")).contains("clam")
+  })
+}
+
+test "however a run goes wrong, you carry on with a voyage that was saved" with scenarios {
+  on_machine(() => {
+    quit(start("--voyage 1"))
+    fault: scenarios.DiskFault = each(:ok, :full, :error_after(each(0..4)))
+    scenarios.set_disk_fault(fault, optional: true)
+    process = start_command(each("--new", "--voyage 2"), has_terminal: each(true, false))
+    _ = tasks.sleep(each(100ms, 1s))
+    if process.exit_code() is none { process.signal(:kill) }
+    _ = process.wait_for_exit(5s)
+    scenarios.set_disk_fault(:ok)
+
+    number = read_file("{save_folder}/latest") else panic("the record is gone")
+    expect read_file("{save_folder}/voyage-{number.trim()}.json") is not none
   })
 }
 
