@@ -8,7 +8,7 @@ import terminal
 import extra/term_ui as ui
 import ./app { App, Exit }
 import ./game { Game }
-import ./saves { Choice, Failure }
+import ./saves { Choice, Failure, Slot }
 import ./view
 
 // Work out the language of a foreign port, and talk your way onto a ship home. With no options,
@@ -28,22 +28,23 @@ const save_interval = 250ms
 // `saved` is the game that the file is known to hold.
 type State { app: App, saved: Game? = none }
 
-fn save_changes(path: Path, edit state: State) {
+fn save_changes(slot: Slot, edit state: State) {
   if state.saved == state.app.game { return }
-  saves.save(path, state.app.game)
+  saves.save(slot, state.app.game)
+  if state.saved is none { saves.make_latest(slot) }
   state.saved = state.app.game
 }
 
 // Play goes on after a failure, and the save is tried again.
-fn autosave(path: Path, edit state: State) {
+fn autosave(slot: Slot, edit state: State) {
   if not ui.every("save", save_interval) { return }
   state.app.warning = none
-  save_changes(path, edit state) catch e { state.app.warning = "Not saved: {e}" }
+  save_changes(slot, edit state) catch e { state.app.warning = "Not saved: {e}" }
 }
 
 // Returns none if the player was interrupted.
 fn play(folder: Path, choice: Choice) -> Exit? {
-  (played, path) = saves.open(folder, choice)
+  (played, slot) = saves.open(folder, choice)
   is_fresh = played.journal.size == 1
   var state = State { app: App.new(played) }
   if is_fresh { state.app.show_help() }
@@ -52,7 +53,7 @@ fn play(folder: Path, choice: Choice) -> Exit? {
     ui.run(edit state, ui.Options { uses_alt: false }, (edit draft, edit provider) => {
       with ui.View = edit provider {
         view.show(edit draft.app)
-        autosave(path, edit draft)
+        autosave(slot, edit draft)
       }
     })
   }) catch e {
@@ -62,7 +63,7 @@ fn play(folder: Path, choice: Choice) -> Exit? {
   // If a signal stopped the program, it exits by that signal once main has returned.
   if received is some(signal) { Signals.exit_with_signal(signal) }
 
-  save_changes(path, edit state) catch e {
+  save_changes(slot, edit state) catch e {
     Console.print(saves.encode(state.app.game))
     fail Failure { message: "can't save, so the file's contents are printed above: {e}" }
   }

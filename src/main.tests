@@ -186,6 +186,25 @@ test "a full disk is shown, and the save is tried again" with scenarios {
   })
 }
 
+test "a voyage that's begun on a full disk becomes the latest once it's saved" with scenarios {
+  on_machine(() => {
+    quit(start("--voyage 2"))
+    scenarios.set_disk_fault(:full)
+    process = start("--voyage 1")
+    press(process, "gclam\r", "Not saved")
+    scenarios.set_disk_fault(:ok)
+    quit(process)
+    expect screen(start("")).contains("clam")
+  })
+}
+
+test "going back to a voyage makes it the latest, even if nothing changes" with scenarios {
+  on_machine(() => {
+    for number in [1, 2, 1] { quit(start("--voyage {number}")) }
+    expect screen(start("")).contains("Voyage 1,")
+  })
+}
+
 test "a game that can't be saved at the end is printed" with scenarios {
   on_machine(() => {
     process = start("--voyage 1")

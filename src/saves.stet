@@ -10,6 +10,9 @@ const random_voyages = 1_000_000
 
 pub type Choice = latest | new | numbered(Size)
 
+// Where a voyage is kept.
+pub type Slot { folder: Path, number: Size }
+
 pub type Failure { pub message: LogLine }
 
 pub fn default_folder() -> Path {
@@ -57,8 +60,7 @@ fn latest_number(folder: Path) -> Size? {
   fail Failure { message: "{path.display()} is damaged, so choose with --voyage or --new" }
 }
 
-// Returns the voyage and its file, and makes it the one to carry on with next time.
-pub fn open(folder: Path, choice: Choice) -> (Game, Path) {
+pub fn open(folder: Path, choice: Choice) -> (Game, Slot) {
   number = match choice {
     :latest => latest_number(folder) else unused_number(folder)
     :new => unused_number(folder)
@@ -74,11 +76,15 @@ pub fn open(folder: Path, choice: Choice) -> (Game, Path) {
     Game.new(number)
   }
 
-  io.save("{folder}/latest", "{number}\n") catch e { fail Failure { message: "can't save: {e}" } }
-  (played, path)
+  (played, Slot { folder, number })
 }
 
-pub fn save(path: Path, played: Game) { io.save(path, encode(played)) }
+pub fn save(slot: Slot, played: Game) {
+  io.save(voyage_file(slot.folder, slot.number), encode(played))
+}
+
+// Makes a voyage that's been saved the one to carry on with next time.
+pub fn make_latest(slot: Slot) { io.save("{slot.folder}/latest", "{slot.number}\n") }
 
 pub fn encode(played: Game) -> Text {
   claim json.spells(result, played)

@@ -137,7 +137,7 @@ fn save_with_notes(number: Size, notes: Str) {
   var played = Game.new(number)
   played.notes = notes
   io.make_folders("saves")
-  save(voyage_file("saves", number), played)
+  save(Slot { folder: "saves", number }, played)
 }
 
 test "a new voyage never takes the number of one that's saved" {
@@ -166,7 +166,10 @@ test "a damaged record of the latest voyage is reported, and the voyage can stil
   save_with_notes(1, "mine")
   io.save("saves/latest", each("", "one", "-1"))
   expect open("saves", :latest) fails Failure { .. }
-  expect open("saves", :numbered(1)).0.notes == "mine"
+
+  (played, slot) = open("saves", :numbered(1))
+  expect played.notes == "mine"
+  make_latest(slot)
   expect open("saves", :latest).0.notes == "mine"
 }
 
@@ -175,7 +178,7 @@ test "whatever fails during a save, the file has the old notes or the new ones" 
   var played = Game.new(1), is_saved = false
   played.notes = "new"
   simulate(() => {
-    save(voyage_file("saves", 1), played) catch _ { return }
+    save(Slot { folder: "saves", number: 1 }, played) catch _ { return }
     is_saved = true
   })
 
