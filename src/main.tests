@@ -81,6 +81,15 @@ test "a guess that's half typed survives Ctrl-C or a signal" with scenarios {
   })
 }
 
+test "a guess is saved while the game is suspended" with scenarios {
+  on_machine(() => {
+    process = start("--voyage 1")
+    process.type_text("gclam\x1a")
+    _ = tasks.sleep(1s)
+    expect saved_voyage().guess(:stem(:noun(:shell))) == "clam"
+  })
+}
+
 test "notes survive a power cut a moment later" with scenarios {
   on_machine(() => {
     press(start("--voyage 1"), "gclam\r", "clam")
