@@ -111,6 +111,16 @@ test "a change is on the disk within a quarter of a second" with scenarios {
   })
 }
 
+test "no control key keeps a change off the disk" with scenarios {
+  on_machine(() => {
+    process = start("--voyage 1")
+    control = Char(u8(each(0..32)))
+    process.type_text("gclam\r{control}")
+    _ = tasks.sleep(270ms)
+    expect saved_voyage().guess(:stem(:noun(:shell))) == "clam"
+  })
+}
+
 test "a new voyage leaves the old one as it was" with scenarios {
   on_machine(() => {
     first = start("--voyage 1")
