@@ -41,7 +41,7 @@ These spoil the game.
 - A sentence that's heard again with the same result moves to the end of the journal, and isn't listed twice.
 
 ### Saving
-- A change is saved within a quarter of a second, and on quitting, Ctrl-C or a signal. A sentence that you haven't said yet isn't saved.
+- A change is saved within a quarter of a second, and on quitting, Ctrl-C, Ctrl-Z, closing the terminal, SIGTERM, SIGINT or SIGQUIT. A sentence that you haven't said yet isn't saved.
 - A voyage becomes your latest when it's first saved in a run, so one that never starts doesn't.
 - A save that fails is shown and tried again. If it still fails at the end, the game is printed and the exit code is 1.
 - A damaged save is reported and left alone. That includes one that lacks a field, or whose parts disagree.

@@ -37,7 +37,15 @@ fn save_changes(slot: Slot, edit state: State) {
 
 // Play goes on after a failure, and the save is tried again.
 fn autosave(slot: Slot, edit state: State) {
-  if not ui.every("save", save_interval) { return }
+  var is_due = ui.every("save", save_interval)
+
+  // Ctrl-Z stops the timer along with the game, so save now, and then pass the key on.
+  ui.intercept_keys(event => {
+    if event is :key(:char('z'), :ctrl) { is_due = true }
+    false
+  })
+
+  if not is_due { return }
   state.app.warning = none
   save_changes(slot, edit state) catch e { state.app.warning = "Not saved: {e}" }
 }
