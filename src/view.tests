@@ -74,6 +74,16 @@ test "a guess appears in the notebook and beneath its word, and can be changed" 
   expect player.state.game.guess(shell) == "clam" and not player.state.is_guessing
 }
 
+test "a guess that's pasted with a tab leaves the next guess beneath its word" {
+  var played = Game.new(1)
+  played.set_guess(:stem(:person(:speaker)), "me")
+  for _ in 0..4 { played.watch() }
+  var player = Player.new(played)
+  rows = player.press("g\x1b[200~a\tb\x1b[201~\r").lines()
+  at = rows.find_last_where(row => row.contains(" pel-cha ")) else panic("it isn't shown")
+  expect rows[at + 1].find_bytes(" me-? ") == rows[at].find_bytes(" pel-cha ")
+}
+
 test "Tab goes through a sentence, so that each piece can be guessed in turn" {
   var player = Player.new(Game.new(1))
   _ = player.press("    ")
