@@ -84,6 +84,27 @@ test "a guess that's pasted with a tab leaves the next guess beneath its word" {
   expect rows[at + 1].find_bytes(" me-? ") == rows[at].find_bytes(" pel-cha ")
 }
 
+// The column at which `text` last appears in a row of the screen.
+fn column_of(text: Str, row: Str) -> Size {
+  tui.display_width(row[..row.find_last_bytes(text) else panic("no {text} in {row}")])
+}
+
+test "whatever one guess is, the next is beneath its own word" (guess: Text) {
+  // Drawn text seldom has a control character early enough to be shown, so each is tried too.
+  var played = Game.new(1)
+  played.set_guess(shell, each(guess, "a{Char(u8(each(0..32)))}b{guess}"))
+  played.set_guess(:stem(:person(:speaker)), "me")
+  scene = played.town.scenes_at(:beach)[4]  // "suk mire pel-cha chun xip-oy"
+  var session = ui.Session.new((80, 4))
+  frame = session.render((edit provider) => with ui.View = edit provider {
+    entry_list("scene", played, [:overheard(scene)], none, is_live: false)
+  })
+
+  screen = frame.text()
+  rows = screen.lines()
+  expect column_of("me-?", rows[2]) == column_of("pel-cha", rows[1])
+}
+
 test "Tab goes through a sentence, so that each piece can be guessed in turn" {
   var player = Player.new(Game.new(1))
   _ = player.press("    ")
