@@ -71,7 +71,8 @@ pub fn cell(played: Game, word: Word, marked: Piece?) -> Cell {
   })
 
   glosses = pieces.map(piece => {
-    guess = played.guess(piece).trim()
+    // A tab has no width of its own, so nothing after it could be lined up.
+    guess = played.guess(piece).trim().replace("\t", " ")
     if guess.is_empty() { Text("?") } else { tui.truncate(guess, max_gloss_width) }
   })
 
