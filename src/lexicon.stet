@@ -76,6 +76,7 @@ const english = Set.of(
   (
     "red two you bed not give take show four fish hat man men one see has had him her his "
       + "fuk fuc fag kum cum kok dik tit tits shit rape nazi homo paki dago gay wop fuku niga nigo kike kyke"
+      + " dike dyke"
   ).words().list()
 )
 
