@@ -35,7 +35,7 @@ Each voyage is saved as you play, in a file of its own in `$XDG_DATA_HOME/strand
 These cover every call that returns. That none panics is only tested.
 - Under every grammar, a sentence that's put as a local would put it is heard as just what it means, acted on as that, and recorded so in your journal. The proof starts from the chosen words and endings. Spelling them and typing them in are only tested.
 - How any other sentence is heard depends only on the grammar and its words. Nobody hears a noun, color, verb or person that you didn't say, or misses the verb's negative ending in a deed that they understand. A sentence that confuses them, or only names goods, neither gains nor costs you anything.
-- An errand is done only by the sentence that it asks for, said to its own local, and with its goods in your bag unless it's a promise.
+- A local's next errand is done just when you say to them the sentence that it asks for, with its goods in your bag unless it's a promise. A gift can be put as giving or as taking.
 - Supper, a bed and passage come in that order, each just when you ask the right local for it once their errands are done. The cat's berth and yours both need the ship home, and the cat's comes first.
 - Your bag changes only by the goods that you named. It gains them when you ask a stall whose errands are done for its own wares, which never run out. It loses them when you give them to the cat, or for an errand.
 - No sentence undoes a meal, a night's sleep, an errand or the cat's berth, and a refused one costs you nothing. No key but `Enter`, while you speak, changes any of those.

@@ -252,6 +252,13 @@ pub fn Progress.respond(edit self, place: Place, said: Deed) -> Outcome {
     @errands == old @errands
   }
 
+  // And that sentence always does it, whether you put it as giving or as taking.
+  claim if (old @errands).first_where(errand => errand.place == place) is some(errand)
+      and answers(said, errand.deed)
+      and (said.is_negated or has_goods(old self, said.goods)) {
+    result is :errand_done
+  }
+
   // No sentence sets you back, and one that's refused costs nothing.
   claim @need is not :supper or old @need is :supper
   claim if old @need is :passage { @need is :passage | :nothing }
