@@ -1,8 +1,14 @@
 # Notes
 
 ## Open questions
-- SPEC.md doesn't say whether the game should confirm a guess. It doesn't until you're on the way home, when the whole language is shown beside your guesses.
+- SPEC.md doesn't say whether the game should confirm a guess. It doesn't until you're on the way home, when every word and ending that you've met is explained beside your guess.
 - SPEC.md doesn't say whether you can lose. You can't, and there's no clock.
+- Should a guess of several words be typed whole when you speak? `Space` adds a word at once, so typing "the cat" adds it twice. Waiting for the rest would make `Space` depend on your other guesses.
+- Should your guess outrank a spelling? It doesn't, so in the one language in 18 with an ending spelled "-to", typing that gives it, and not the ending that you guessed as "to". The arrows choose the other.
+- Should the innkeeper's promise count before her first errand? She's seen to agree, but you have to say it again afterward.
+- Should a save have a checksum? Without one you can edit your own notes, but other damage can get through. Two spellings that are swapped, or a color that's lost from the bag, open without a warning. A sentence of yours with no words left in it opens too, and `Tab` then shows an error.
+- Should the game notice a save that's replaced or deleted while you play? It doesn't, and writes its own at the next change, so quit before you restore a backup.
+- Should it list your voyages? To go back to one after `--new`, you need its number, which is in its file's name.
 
 ## Rules that must always hold
 1. A correct sentence is understood as I meant it, even if no local has ever said it.
@@ -38,11 +44,12 @@ These spoil the game.
 - The innkeeper's second errand is a promise, which you make by saying the negative sentence yourself. It only counts once the first is done.
 - Supper is any fish or eggs that the cook fries for you, and any single bed will do. The cat needs its passage before you can ask for yours.
 - No scene has the sentences that ask for your supper, bed or passage.
+- Walking, watching or speaking brings you back from scrolling up.
 - A sentence that's heard again with the same result moves to the end of the journal, and isn't listed twice.
 
 ### Saving
 - A change is saved within a quarter of a second, and on quitting, Ctrl-C, Ctrl-Z, closing the terminal, SIGTERM, SIGINT or SIGQUIT. A sentence that you haven't said yet isn't saved.
 - A voyage becomes your latest when it's first saved in a run, so one that never starts doesn't.
 - A save that fails is shown and tried again. If it still fails at the end, the game is printed and the exit code is 1.
-- A damaged save is reported and left alone. That includes one that lacks a field, or whose parts disagree.
+- A damaged save is reported and left alone. That includes one whose parts disagree, or that lacks a field other than the color of some goods, which plain ones don't have.
 - A second game on the same folder is refused.

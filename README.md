@@ -48,13 +48,13 @@ These cover every call that returns. That none panics is only tested.
 **Checked as the game runs**
 - A voyage's scenes are redrawn until each word and ending turns up at least twice, in a set of scenes that no other shares, and each noun is seen with a color. That such scenes are ever found is only tested.
 - You can only say words and endings that you've met.
-- A save is refused if it lacks a field, doesn't hang together as above, has a spelling that can't be typed, or could strand you. There's no checksum, so an edit that leaves a game that could be played, such as to a note or to what's in your bag, isn't noticed.
+- A save is refused if it lacks a field, doesn't hang together as above, has a spelling that can't be typed, or could strand you. There's no checksum, so an edit that leaves a game that could be played, such as to a note, a spelling or what's in your bag, isn't noticed.
 
 **Only tested**
 - That the scenes are enough. A test player that reads only the spelled sentences and the English captions works out generated languages and gets home without a wrong sentence.
 - That a caption says who did what to whom, whether it happened, and why not. A test reads every form of answer, at every stall and stage of one voyage, back into the deed that was heard.
 - How each kind of mistake is heard, and which reason a refusal gives.
-- That the save reaches the disk whole and in time, through signals, a power cut, a failing disk and a second copy of the game. That no save is overwritten by mistake, and that one from the first version still opens.
+- That the save reaches the disk whole and in time, through signals, Ctrl-Z, a power cut, a failing disk and a second copy of the game. That no save is overwritten by mistake, that the voyage you carry on with is one that was saved, and that one from the first version still opens.
 - The screen, its pictures, and the keys for the notebook and for speaking.
 
 ## The code
