@@ -38,3 +38,31 @@ pub fn get_ready_to_sail(edit played: Game) {
 pub fn passage_home(played: Game) -> Deed {
   request(:ferry, :speaker, Goods { noun: :ship, color: played.town.home })
 }
+
+// A voyage with every scene watched, and a guess at each of these spellings. You're at the beach.
+pub fn guessing(number: Size, guesses: [(Str, Str)]) -> Game {
+  var played = Game.new(number)
+  watch_everything(edit played)
+  played.walk_to(:beach)
+  for (spelling, guess) in guesses {
+    piece = played.met.first_where(each => played.lexicon.spell(each) == spelling)
+    played.set_guess(piece else panic("nothing is spelled {spelling}"), guess)
+  }
+
+  played
+}
+
+const usual_guesses: List<(Str, Str)> = [
+  ("loo", "sea shell"),
+  ("wiu", "the cat"),
+  ("mei", "hand over"),
+  ("puo", "I/me"),
+  ("wai", "you"),
+  ("-ik", "to"),
+  ("-wu", "by you"),
+  ("-al", "by me"),
+]
+
+pub fn voyage_77(more_guesses: [(Str, Str)] = []) -> Game {
+  guessing(77, usual_guesses + more_guesses)
+}

@@ -2,7 +2,7 @@
 
 import ./lexicon
 import ./meaning { Deed, Goods, Noun }
-import ./playing { get_ready_to_sail, passage_home, request, watch_everything }
+import ./playing { get_ready_to_sail, passage_home, request, voyage_77, watch_everything }
 import ./town { Place }
 import ./way_home
 
@@ -186,6 +186,77 @@ test "nothing is said while a word is unknown, or if there are no words" {
   before = copy player.state.game
   expect player.press("sqqq\r").contains("Nothing in your notebook")
   expect player.press("\x15\r").contains("Say to the child") and player.state.game == before
+}
+
+fn Player.drafted(self) -> Text { @state.game.lexicon.write(@state.draft.words) }
+
+fn Player.last_said(self) -> Text {
+  some(:tried(attempt)) = @state.game.journal.last() else panic("nothing was said")
+  @state.game.lexicon.write(attempt.words)
+}
+
+test "guesses of several words can be typed or pasted whole" {
+  var player = Player.new(voyage_77())
+  text = "sea shell hand over-by you you me-to"
+  screen = player.press(each("s{text}\r", "s\x1b[200~{text}\x1b[201~\r"))
+  expect player.last_said() == "loo mei-wu wai puo-ik"
+  expect screen.contains("The child hands a plain shell to you.")
+}
+
+test "Space waits for the rest of a guess, and shows what's typed and the choice" {
+  var player = Player.new(voyage_77())
+  screen = player.press("sthe ")
+  expect player.drafted() == "" and screen.contains("│  the ") and screen.contains("│wiu ")
+  expect player.state.draft.choice(player.state.game) == :stem(:person(:cat))
+
+  expect not player.press(each("cat ", " ", "\t")).contains("│  the  ")
+  expect player.drafted() == "wiu"
+}
+
+test "Backspace takes back a space that's waiting" {
+  var player = Player.new(voyage_77())
+  before = player.press("sthe")
+  expect player.press(" \x7f") == before
+  expect player.drafted() == "" and player.state.draft.typed == "the"
+}
+
+test "a hyphen or Enter adds the waiting choice, and goes on" {
+  var player = Player.new(voyage_77())
+  _ = player.press("shand -to the \r")
+  expect player.last_said() == "mei-ik wiu"
+}
+
+test "a word that doesn't carry on the guess begins the next search" {
+  var player = Player.new(voyage_77())
+  _ = player.press("shand you ")
+  expect player.drafted() == "mei wai"
+}
+
+test "Space doesn't wait after a whole guess, a whole part or the arrows" {
+  played = voyage_77([("hika", "take"), ("have", "take away"), ("lawi", "Show,  to hold up")])
+  (keys, expected) = each(
+    ("take ", "hika"),
+    ("take\x1b[B ", "have"),
+    ("show ", "lawi"),
+    ("hold up ", "lawi"),
+    ("mei-by\x1b[B you ", "mei-wu wai"),
+  )
+
+  var player = Player.new(played)
+  _ = player.press("s{keys}")
+  expect player.drafted() == expected
+}
+
+test "a guess that's made of spellings doesn't take their place" {
+  var player = Player.new(voyage_77([("lewa", "loo mei")]))
+  _ = player.press("sloo mei-wu wai puo-ik\r")
+  expect player.last_said() == "loo mei-wu wai puo-ik"
+}
+
+test "an ending's spelling outranks a guess, which the arrows reach" {
+  var player = Player.new(playing.guessing(46, [("-ah", "to")]))
+  _ = player.press("svei-to vei-to{down} ")
+  expect player.drafted() == "vei-to vei-ah"
 }
 
 test "the help fits a small terminal, and names the ship home" {
