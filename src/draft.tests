@@ -1,3 +1,5 @@
+import random { Rng }
+import unicode
 import ./glosses { sentence }
 import ./lexicon
 import ./meaning { Meaning }
@@ -89,6 +91,80 @@ test "a sentence can be mended in the middle" {
   draft.erase()
   draft.type_text(with_guesses(), "coin ")
   expect draft.words == sentence("you coin me fish")
+}
+
+// There are few, so that guesses overlap. Some are voyage 77's spellings, or the start of one.
+const vocabulary = "the them cat by me I take away? loo look mei ik ΟΔΟΣ".words().list()
+const joints: List<Str> = [" ", " ", " ", " ", "/", " / ", ",", ", "]
+
+// A guess, and each way to type it whole: all of it, or one part.
+data Guessed { piece: Piece, phrases: List<Text> }
+
+fn pick(edit rng: Rng, choices: [Str]) -> Text { choices[rng.below(choices.size)] }
+
+// Guesses at some pieces, and writes them down with stray capitals and spaces.
+fn guess_wildly(edit played: Game, seed: Int) -> List<Guessed> {
+  var rng = random.new(seed), guesses = List<Guessed>()
+  for piece in rng.sample(played.met, 1 + rng.below(8)) {
+    var guess = pick(edit rng, vocabulary)
+    for _ in 0..rng.below(5) {
+      guess.add(pick(edit rng, joints) + pick(edit rng, vocabulary))
+    }
+
+    written = " {guess} ".replace(" ", pick(edit rng, [" ", "  ", "\t", "\u{a0}"]))
+    played.set_guess(piece, if rng.chance(0.3) { unicode.upper(written) } else { written })
+
+    parts = guess.replace("/", ",").split(',').map(part => Text(part.trim()))
+    guesses.push(Guessed { piece, phrases: parts + [guess] })
+  }
+
+  guesses
+}
+
+test "whatever you've guessed, a sentence can be typed as it's spelled" (
+  seed: Int,
+  meaning: Meaning,
+) {
+  var played = well_traveled(77), draft = Draft.new()
+  _ = guess_wildly(edit played, seed)
+  words = played.grammar.speak(meaning)
+  spelled = played.lexicon.write(words)
+  played.set_guess(played.met[seed.floor_mod(played.met.size)], "{spelled} again")
+  draft.type_text(played, "{spelled} ")
+  expect draft == Draft.new(words)
+}
+
+// Whether the phrase, or its first words, are a spelling or another piece's guess.
+fn is_taken(played: Game, guesses: [Guessed], piece: Piece, phrase: Str) -> Bool {
+  words = phrase.words().list()
+  starts = List.filled_by(words.size, last => tight(words[..last + 1].join(" ")))
+  played.met.any(other => starts.has(played.lexicon.spell(other).trim_prefix("-")))
+    or guesses.any(
+      other => other.piece != piece and other.phrases.any(theirs => starts.has(tight(theirs)))
+    )
+}
+
+fn tight(phrase: Str) -> Text { phrase.replace(" / ", "/").replace(", ", ",") }
+
+test "a guess that's typed whole adds its own piece, once" (seed: Int) {
+  var played = well_traveled(77)
+  guesses = guess_wildly(edit played, seed)
+  for Guessed { piece, phrases } in guesses {
+    (hyphen, expected): (Str, List<Word>) = match piece {
+      :stem(stem) => ("", sentence("fish") + [Word { stem }])
+      :ending(ending) => ("-", [Word { stem: :noun(:fish), endings: [ending] }])
+    }
+
+    for phrase in phrases {
+      if is_taken(played, guesses, piece, phrase) { continue }
+      for last_key in ["", " "] {
+        var draft = Draft.new(sentence("fish"))
+        draft.type_text(played, "{hyphen}{phrase}{last_key}")
+        if last_key.is_empty() { expect draft.add_choice(played) }
+        expect (phrase, draft.words) == (phrase, expected)
+      }
+    }
+  }
 }
 
 type Edit = letter(Char) | add | erase | choose(i8) | step(i8)
