@@ -3,7 +3,6 @@
 ## Open questions
 - SPEC.md doesn't say whether the game should confirm a guess. It doesn't until you're on the way home, when every word and ending that you've met is explained beside your guess.
 - SPEC.md doesn't say whether you can lose. You can't, and there's no clock.
-- Should a guess of several words be typed whole when you speak? `Space` adds a word at once, so typing "the cat" adds it twice. Waiting for the rest would make `Space` depend on your other guesses.
 - Should your guess outrank a spelling? It doesn't, so in the one language in 18 with an ending spelled "-to", typing that gives it, and not the ending that you guessed as "to". The arrows choose the other.
 - Should the innkeeper's promise count before her first errand? She's seen to agree, but you have to say it again afterward.
 - Should a save have a checksum? Without one you can edit your own notes, but other damage can get through. Two spellings that are swapped, or a color that's lost from the bag, open without a warning. A sentence of yours with no words left in it opens too, and `Tab` then shows an error.
@@ -19,6 +18,8 @@
 6. A saved game brings back the same language and every note, and nothing overwrites it by mistake.
 7. I can only say words and endings that I've met, and comparing one shows every sentence that has it.
 8. What I'm shown is what the local heard and did.
+9. A sentence of words and endings that I've met, typed just as it's spelled, comes out as that sentence, whatever my guesses are.
+10. A guess that I type whole adds its own word or ending, once, unless it or its first words are also a spelling or another piece's guess, or it has a hyphen inside it.
 
 ## Other rules
 
@@ -46,6 +47,15 @@ These spoil the game.
 - No scene has the sentences that ask for your supper, bed or passage.
 - Walking, watching or speaking brings you back from scrolling up.
 - A sentence that's heard again with the same result moves to the end of the journal, and isn't listed twice.
+
+### Speaking
+- `Space` waits after whole words of a guess that has more words after them, even words from its middle. The screen goes on showing what you've typed, and the same choice.
+- While it waits, a second `Space`, `Tab`, a hyphen or `Enter` adds the choice, and the last two then start an ending or say the sentence. `Backspace` takes back the space.
+- If the next word doesn't carry on any such guess, the waiting choice is added once, and that word begins the next search. A word that's cut short carries it on, as in "sea sh", unless it's itself a spelling or a word of some guess.
+- A part of a guess counts as a whole guess. If it's also all of another piece's guess, that piece comes first.
+- A part adds its piece at once, and typing on through that same guess adds nothing more. So with the guess "take, take away", typing "take away" gives one word. `Tab` between them makes two searches.
+- Capitals, extra spaces and spaces around "/" or "," don't matter in a guess, which is shown and saved as you wrote it. Type one space between its words, since a second adds the choice.
+- A hyphen always starts an ending, even one at either end of a word's guess. A word takes each ending only once.
 
 ### Saving
 - A change is saved within a quarter of a second, and on quitting, Ctrl-C, Ctrl-Z, closing the terminal, SIGTERM, SIGINT or SIGQUIT. A sentence that you haven't said yet isn't saved.

@@ -27,6 +27,8 @@ It needs a terminal of 80 by 24 or more.
 
 To speak, type the start of a word's spelling or of your own guess for it, or choose it with `↑` `↓`. `Space` adds it, `-` starts an ending, `←` `→` and `Backspace` mend the sentence, and `Enter` says it. Begin by asking the child for shells.
 
+A guess of several words, such as "sea shell", can be typed whole. `Space` waits for the rest of it, and a second `Space` or `Tab` adds the choice at once. In a guess such as "I/me" or "show, hold up", each part will do. `Space` never waits after a whole spelling or a whole guess, or once you've chosen with the arrows. So with the guesses "take" and "take away", it adds the first, and the arrows reach the other.
+
 Each voyage is saved as you play, in a file of its own in `$XDG_DATA_HOME/stranded` or `~/.local/share/stranded`. `--folder DIR` keeps them elsewhere.
 
 ## What's checked

@@ -129,9 +129,7 @@ fn App.guess(edit self, key: Key) -> Bool {
 fn App.compose(edit self, event: Event) -> Bool {
   match event {
     :key(:char(char), :plain) => @draft.type_char(@game, char)
-    :paste(text) => for char in text.chars {
-      @draft.type_char(@game, if char.is_space() { ' ' } else { char })
-    }
+    :paste(text) => for char in text.chars { @draft.type_char(@game, char) }
     :key(:tab, :plain) => _ = @draft.add_choice(@game)
     :key(:backspace, :plain) => @draft.erase()
     :key(:char('u'), :ctrl) => @draft = Draft.new()

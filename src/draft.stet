@@ -3,14 +3,22 @@
 import unicode
 import ./game { Game }
 import ./grammar { Word }
+import ./guesses { Extent }
 import ./lexicon { Piece }
 import ./notebook
+
+// What you'd typed when you pressed Space, and the choice then.
+data Pause { typed: Text, choice: Piece }
 
 pub type Draft {
   pub readonly words: List<Word> = [],
   pub readonly cursor: Size = 0,  // how many words come before it
-  pub readonly typed: Text = "",
-  moves: Int = 0,  // how far the arrows have moved the choice
+  waiting: List<Pause> = [],      // each word of a guess after which Space has waited
+  pub readonly typed: Text = "",  // what you've typed since those
+  moves: Int = 0,                 // how far the arrows have moved the choice
+
+  // Space adds "take, take away" at "take". This is kept so that "away" doesn't add it again.
+  added: Pause? = none,
 } where cursor <= words.size
 
 pub fn Draft.new(take words: List<Word> = []) -> Draft {
@@ -18,46 +26,72 @@ pub fn Draft.new(take words: List<Word> = []) -> Draft {
   Draft { words, cursor }
 }
 
+// All that you've typed and that hasn't been added yet.
+pub fn Draft.search(self) -> Text { @waiting.map(pause => "{pause.typed} ").join("") + @typed }
+
+fn Draft.is_blank(self) -> Bool { @waiting.is_empty() and @typed.is_empty() }
+
+// How far the search carries on the guess by which `piece` has just been added, if it does.
+fn Draft.extent_of_added(self, played: Game, piece: Piece) -> Extent? {
+  added = try @added
+  if added.choice != piece or @is_blank() { return none }
+  guesses.extent(played.guess(piece), "{added.typed} {@search()}")
+}
+
 // The best kind comes first.
-type Fit = spelling | guess | start_of_spelling | start_of_guess
+type Fit = rest_of_added | spelling | guess | part_of_guess | start_of_spelling | within_guess
+
+data Match { piece: Piece, fit: Fit, extent: Extent? }
+
+fn Match.is_by_whole_words(self) -> Bool {
+  @fit is :spelling or @extent is not (none | some(:letters))
+}
 
 // A hyphen searches only the endings.
-fn fit(played: Game, piece: Piece, typed: Str) -> Fit? {
-  if typed.starts_with("-") and piece is :stem(_) { return none }
+fn match_of(played: Game, piece: Piece, search: Str) -> Match? {
+  if search.starts_with("-") and piece is :stem(_) { return none }
   spelling = played.lexicon.spell(piece)
-  guess = unicode.lower(played.guess(piece).trim().trim_prefix("-"))
-  wanted = typed.trim_prefix("-")
+  extent = guesses.extent(played.guess(piece), search)
 
-  if spelling == typed { return :spelling }
-  if guess == wanted and not wanted.is_empty() { return :guess }
-  if spelling.starts_with(typed) { return :start_of_spelling }
-  if guess.replace("-", " ").words().any(word => word.starts_with(wanted)) {
-    :start_of_guess
-  } else {
-    none
+  fit: Fit = match extent {
+    _ if spelling == search => :spelling
+    some(:whole) => :guess
+    some(:part) => :part_of_guess
+    _ if spelling.starts_with(search) => :start_of_spelling
+    some(_) => :within_guess
+    none => return none
   }
+
+  Match { piece, fit, extent }
 }
 
-pub fn Draft.matches(self, played: Game) -> List<Piece> {
-  var fits =
-    notebook.index(played).filter_map(piece => (Int(try fit(played, piece, @typed)), piece))
-  fits.sort_by(((rank, _)) => rank)
-  fits.map(((_, piece)) => piece)
+fn Draft.ranked(self, played: Game) -> List<Match> {
+  var search = @search()
+  if @typed.is_empty() { _ = search.pop() }  // A waiting space doesn't change the choice.
+  var found = notebook.index(played).filter_map(piece => match @extent_of_added(played, piece) {
+    none | some(:letters) => match_of(played, piece, search)
+    extent => Match { piece, fit: :rest_of_added, extent }
+  })
+
+  found.sort_by(each => Int(each.fit))
+  found
 }
 
-// The piece that would be added now. There's none until you type or use the arrows, so a second
-// Space adds nothing.
+pub fn Draft.matches(self, played: Game) -> List<Piece> { @ranked(played).map(each => each.piece) }
+
+// The piece that would be added now. There's none until you type or use the arrows, so a Space
+// after a word has been added adds nothing.
 pub fn Draft.choice(self, played: Game) -> Piece? {
   matches = @matches(played)
-  if matches.is_empty() or (@typed.is_empty() and @moves == 0) { return none }
-  steps = if @typed.is_empty() and @moves > 0 { @moves - 1 } else { @moves }
+  if matches.is_empty() or (@is_blank() and @moves == 0) { return none }
+  steps = if @is_blank() and @moves > 0 { @moves - 1 } else { @moves }
   matches[steps.floor_mod(matches.size)]
 }
 
 pub fn Draft.move_choice(edit self, step: Int) { @moves += step }
 
 pub fn Draft.move_cursor(edit self, step: Int) {
-  if 0 <= @cursor + step <= @words.size { @cursor += step }
+  if 0 <= @cursor + step <= @words.size { (@cursor, @added) = (@cursor + step, none) }
 }
 
 // Why what you've typed can't be added.
@@ -68,44 +102,117 @@ pub table Problem | message: Str {
 
 pub fn Draft.problem(self, played: Game) -> Problem? {
   match @choice(played) {
-    none => if @typed.is_empty() { none } else { :unmet }
+    none => if @is_blank() { none } else { :unmet }
     some(:ending(_)) if @cursor == 0 => :no_word
     some(_) => none
   }
 }
 
-// Adds the choice, if there is one. Returns false if there's a problem with it.
-pub fn Draft.add_choice(edit self, played: Game) -> Bool {
-  if @problem(played) is not none { return false }
-  match @choice(played) {
-    none => {}
-    some(:ending(ending)) => @words[@cursor - 1].endings.push_unique(ending)
-    some(:stem(stem)) => {
+// Returns false for an ending with no word before it.
+fn Draft.insert(edit self, piece: Piece) -> Bool {
+  match piece {
+    :ending(_) if @cursor == 0 => return false
+    :ending(ending) => @words[@cursor - 1].endings.push_unique(ending)
+    :stem(stem) => {
       @words.insert(@cursor, Word { stem })
       @cursor += 1
     }
   }
 
-  (@typed, @moves) = ("", 0)
   true
+}
+
+// Adds the waiting choice, so that what you've typed since begins the next search.
+fn Draft.stop_waiting(edit self) {
+  choice = @waiting.last()?.choice else return
+  if @insert(choice) { @waiting.clear() }
+}
+
+// "sea sh" is short for "sea shell". But if "she" is a word of yours, "sea she" is two searches.
+fn Draft.end_word(edit self, played: Game) {
+  if @waiting.is_empty() or @moves != 0 { return }
+  carries_on = @ranked(played).any(each => each.is_by_whole_words())
+  stands_alone = played.met
+    .filter_map(piece => match_of(played, piece, @typed))
+    .any(each => each.is_by_whole_words())
+  if stands_alone and not carries_on { @stop_waiting() }
+}
+
+// Adds the choice, if there is one. Returns false if there's a problem with it.
+pub fn Draft.add_choice(edit self, played: Game) -> Bool {
+  @end_word(played)
+  match @choice(played) {
+    none => if not @is_blank() { return false }
+    some(piece) => if @extent_of_added(played, piece) is none and not @insert(piece) {
+      return false
+    }
+  }
+
+  (@waiting, @typed, @moves, @added) = ([], "", 0, none)
+  true
+}
+
+// Waits if there's more of a guess to come, and otherwise adds the choice.
+fn Draft.type_space(edit self, played: Game) {
+  if @moves != 0 {
+    _ = @add_choice(played)
+    return
+  }
+
+  @end_word(played)
+  if @is_blank() { return }
+  ranked = @ranked(played)
+  best = ranked.first() else panic("Space only piles up after a search with no match")
+  is_whole = best.fit is :rest_of_added | :spelling | :guess | :part_of_guess
+  has_more = ranked.any(each => each.extent == :earlier_words)
+  is_second_space = @typed.is_empty()
+  if has_more and not is_whole and not is_second_space {
+    @waiting.push(Pause { typed: @typed, choice: best.piece })
+    (@typed, @added) = ("", none)
+    return
+  }
+
+  // If that was only a part of the guess, the rest may follow.
+  var typed = @search()
+  if best.fit is :rest_of_added and @added is some(added) { typed = "{added.typed} {typed}" }
+  may_go_on = best.fit is :rest_of_added | :part_of_guess or guesses.ends_with_divider(typed)
+  if @add_choice(played) and may_go_on { @added = Pause { typed, choice: best.piece } }
+}
+
+fn Draft.type_letter(edit self, played: Game, letter: Char) {
+  // The arrows may have changed the choice that's waiting.
+  if @typed.is_empty() and not @waiting.is_empty() and @choice(played) is some(choice) {
+    @waiting[@waiting.size - 1].choice = choice
+  }
+
+  @typed.add(unicode.lower("{letter}"))
+  @moves = 0
+  if not @waiting.is_empty() and @ranked(played).is_empty() { @stop_waiting() }
 }
 
 // A sentence can be typed just as it's written, with spaces and hyphens.
 pub fn Draft.type_char(edit self, played: Game, char: Char) {
-  // After a word that you haven't met, keys pile up as they were typed, to be erased one for one.
-  if char is ' ' | '-' and @problem(played) != :unmet {
-    if not @add_choice(played) or char is ' ' { return }
+  key = if char.is_space() { ' ' } else { char }
+  match key {
+    // After a word that you haven't met, keys pile up as they were typed, to be erased one for one.
+    ' ' | '-' if @problem(played) == :unmet => @type_letter(played, key)
+    ' ' => @type_space(played)
+    '-' => if @add_choice(played) { @type_letter(played, key) }
+    else => @type_letter(played, key)
   }
-
-  @typed.add(unicode.lower("{char}"))
-  @moves = 0
 }
 
-// Removes a typed letter, or else the ending or the word before the cursor.
+// Removes a typed letter or a waiting space, or else the ending or the word before the cursor.
 pub fn Draft.erase(edit self) {
   @moves = 0
-  if @typed.pop() is not none or @cursor == 0 { return }
-  if @words[@cursor - 1].endings.pop() is not none { return }
+  if @typed.pop() is not none { return }
+  if @waiting.pop() is some(pause) {
+    @typed = pause.typed
+    return
+  }
+
+  @added = none
+  if @cursor == 0 or @words[@cursor - 1].endings.pop() is not none { return }
   @cursor -= 1
   _ = @words.remove(@cursor)
 }

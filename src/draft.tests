@@ -3,7 +3,7 @@ import unicode
 import ./glosses { sentence }
 import ./lexicon
 import ./meaning { Meaning }
-import ./playing { watch_everything }
+import ./playing { voyage_77, watch_everything }
 
 fn well_traveled(number: Size) -> Game {
   var played = Game.new(number)
@@ -34,7 +34,7 @@ test "any sentence can be typed as it's spelled" (number: Size, meaning: Meaning
 
 test "pieces are found by your guesses" {
   var draft = Draft.new()
-  draft.type_text(with_guesses(), each("give-not fish ", "GIVE not fish ", "give -not maybe "))
+  draft.type_text(with_guesses(), each("give-not fish ", "GIVE not fish ", "give -not maybe  "))
   expect draft.words == sentence("give-not fish")
 }
 
@@ -91,6 +91,84 @@ test "a sentence can be mended in the middle" {
   draft.erase()
   draft.type_text(with_guesses(), "coin ")
   expect draft.words == sentence("you coin me fish")
+}
+
+// The sentence as it's spelled, and the search after it. `<` is Backspace, and `>` the down arrow.
+fn after_keys(played: Game, keys: Str) -> Text {
+  var draft = Draft.new()
+  for key in keys.chars {
+    match key {
+      '<' => draft.erase()
+      '>' => draft.move_choice(1)
+      '\t' => _ = draft.add_choice(played)
+      else => draft.type_char(played, key)
+    }
+  }
+
+  "{played.lexicon.write(draft.words)}|{draft.search()}"
+}
+
+test "the word after a waiting space carries on the guess, or begins the next search" {
+  played = voyage_77([
+    ("lawi", "to hold up"),
+    ("hika", "go look"),
+    ("have", "ha ha"),
+    ("lua", "one big ship"),
+  ])
+  (keys, expected) = each(
+    ("sea sh", "|sea sh"),
+    ("sea sh ", "loo|"),
+    ("sea y", "loo|y"),
+    ("sea qq q", "loo|qq q"),
+    ("sea the cat ", "loo wiu|"),
+    ("sea sea shell ", "loo loo|"),
+    ("ha ha ", "have|"),
+    ("go loo ", "hika loo|"),
+    ("go loo-to ", "hika loo-ik|"),
+    ("mei-by mei ", "mei-al mei|"),
+    ("mei-by  me ", "mei-al puo|"),
+    ("mei-by >loo ", "mei-wu loo|"),
+    ("one big s<<<<<you ", "lua wai|"),
+    ("one big <<<<<", "|one"),
+  )
+
+  expect after_keys(played, keys) == expected
+}
+
+test "an ending that's waiting can't begin a sentence, and doesn't hide a word's guess" {
+  played = voyage_77([("lua", "by sea")])
+  expect after_keys(played, "by sea ") == "lua|"
+  expect after_keys(played, "-by  ") == "|-by "
+  expect after_keys(played, "-by loo mei") == "|-by loo mei"
+}
+
+test "a part adds its word at once, and the rest of that guess adds nothing" {
+  played = voyage_77([("hika", "take, take away"), ("have", "away"), ("lawi", "Show,  to hold up")])
+  (keys, expected) = each(
+    ("take ", "hika|"),
+    ("take away ", "hika|"),
+    ("Show,  to hold up ", "lawi|"),
+    ("take away away ", "hika have|"),
+    ("take take ", "hika hika|"),
+    ("take\taway ", "hika have|"),
+    ("take <away ", "have|"),
+    ("I me ", "puo puo|"),
+  )
+
+  expect after_keys(played, keys) == expected
+}
+
+test "Space waits between the parts of a guess that's typed with its dividers" {
+  played = voyage_77([("have", "get/grab / lift"), ("hika", "get/grab / steal")])
+  expect after_keys(played, "get/grab / steal ") == "hika|"
+}
+
+test "changing a guess while Space waits adds no word that you didn't choose" {
+  var played = voyage_77(), draft = Draft.new()
+  draft.type_text(played, "the ")
+  played.set_guess(:stem(:person(:cat)), "puss")
+  draft.type_text(played, "  ")
+  expect draft.words == sentence("cat")
 }
 
 // There are few, so that guesses overlap. Some are voyage 77's spellings, or the start of one.
@@ -161,7 +239,7 @@ test "a guess that's typed whole adds its own piece, once" (seed: Int) {
         var draft = Draft.new(sentence("fish"))
         draft.type_text(played, "{hyphen}{phrase}{last_key}")
         if last_key.is_empty() { expect draft.add_choice(played) }
-        expect (phrase, draft.words) == (phrase, expected)
+        expect draft.words == expected
       }
     }
   }
@@ -182,5 +260,23 @@ test "a draft only ever holds pieces that you've met" (scenes: u8, edits: List<E
     }
 
     expect lexicon.pieces_of(draft.words).all(piece => played.met.has(piece))
+  }
+}
+
+test "Backspace takes back any key that only added to the search" (seed: Int, picks: List<u8>) {
+  var played = well_traveled(77), draft = Draft.new()
+  _ = guess_wildly(edit played, seed)
+  keys = vocabulary.map(word => "{word} ") + [" ", "-", "/", ", ", "t"]
+  for key in picks.first_items(20).map(at => keys[at % keys.size]).join("").chars {
+    before = copy draft
+    draft.type_char(played, key)
+    if draft.search().size > before.search().size and draft.words == before.words {
+      var undone = copy draft
+      undone.erase()
+      expect undone.search() == before.search() and undone.words == before.words
+      expect undone.choice(played) == before.choice(played)
+    }
+
+    if draft.problem(played) == :unmet and key == ' ' { draft = Draft.new(draft.words) }
   }
 }

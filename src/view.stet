@@ -140,7 +140,7 @@ fn entry_list(name: Str, played: Game, entries: [Entry], marked: Piece?, is_live
 fn draft_panel(played: Game, sentence: Draft) {
   ui.panel("Say to {played.place.local}", height: :fit, () => {
     var cells = sentence.words.map(word => passages.cell(played, word, none))
-    cursor = [Run { text: sentence.typed }, Run { text: " ", style: Style { reverse: true } }]
+    cursor = [Run { text: sentence.search() }, Run { text: " ", style: Style { reverse: true } }]
     cells.insert(sentence.cursor, passages.Cell { spelling: cursor })
     ui.with_size(height: :fit, (columns, _) => {
       for row in passages.sentence_rows(cells, columns) { ui.styled_text(row, wraps: false) }
