@@ -194,6 +194,21 @@ test "a damaged save is reported and left alone" with scenarios {
   })
 }
 
+const voyage_77 = "{save_folder}/voyage-77.json"
+
+test "a save in which a sentence of yours has no words is refused and left alone" with scenarios {
+  wordless = `{"tried":{"place":"pier","words":[],"reaction":{"confused":"nonsense"}}}`
+  damaged = saves.encode(playing.voyage_77()).replace(`],"met":`, ",{wordless}],\"met\":")
+  expect json.parse(damaged) succeeds
+
+  on_machine(() => {
+    quit(start("--voyage 77"))
+    write_file(voyage_77, damaged)
+    expect start_command("", has_terminal: true).wait_for_exit(5s) == 1
+    expect read_file(voyage_77) == damaged
+  })
+}
+
 test "a full disk is shown, and the save is tried again" with scenarios {
   on_machine(() => {
     process = start("--voyage 1")
