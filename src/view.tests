@@ -1,7 +1,13 @@
 // A Session runs the view with no terminal.
 
+import json { Json }
+import ./hearing
+import ./journal { Attempt, Reaction }
+import ./grammar { Word }
 import ./lexicon
-import ./meaning { Deed, Goods, Noun }
+import ./progress { Outcome }
+import ./saves
+import ./meaning { Deed, Goods, Meaning, Noun }
 import ./playing { get_ready_to_sail, passage_home, request, voyage_77, watch_everything }
 import ./town { Place }
 import ./way_home
@@ -401,4 +407,35 @@ test "no keys at any size panic, or lose a note that isn't being edited" (
     expect before.is_guessing or player.state.game.guess(shell) == before.game.guess(shell)
     expect before.screen is :notes or player.state.game.notes == before.game.notes
   }
+}
+
+data Addition { entry: Entry }
+
+Addition is Json
+
+test "whatever sentence is added to a save, it's refused or every key works on it" (
+  words: List<Word>,
+  meaning: Meaning,
+  outcome: Outcome,
+) {
+  played = voyage_77()
+  said: List<Word> = each(words, played.grammar.speak(meaning))
+  reaction: Reaction = match hearing.hear(played.grammar, said) {
+    :understood(:naming(goods)) => :named(goods)
+    :understood(:deed(deed)) => :acted(deed, outcome)
+    :confused(confusion) => :confused(confusion)
+  }
+
+  entry: Entry = :tried(Attempt { place: played.place, words: said, reaction })
+  record = json.encode(Addition { entry })
+  written = record.trim_prefix(`{"entry":`).trim_suffix("}")
+  edited = saves.encode(played).replace(`],"met":`, ",{written}],\"met\":")
+  expect json.parse(edited) succeeds
+
+  var player = Player.new(saves.decode_complete(edited) catch _ { return })
+  expect player.state.game.journal.last() == entry
+  _ = player.press("\t")
+  expect lexicon.has_piece(said, player.state.marked)
+  for key in ["g", "\t", "\r", "c", escape, "r", "\r"] { _ = player.press(key) }
+  expect player.state.moves == 1
 }
