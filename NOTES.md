@@ -5,7 +5,7 @@
 - SPEC.md doesn't say whether you can lose. You can't, and there's no clock.
 - Should your guess outrank a spelling? It doesn't, so in the one language in 18 with an ending spelled "-to", typing that gives it, and not the ending that you guessed as "to". The arrows choose the other.
 - Should the innkeeper's promise count before her first errand? She's seen to agree, but you have to say it again afterward.
-- Should a save have a checksum? Without one you can edit your own notes, but other damage can get through. Two spellings that are swapped, or a color that's lost from the bag, open without a warning. A sentence of yours with no words left in it opens too, and `Tab` then shows an error.
+- Should a save have a checksum? Without one you can edit your own notes, but other damage can get through. Two spellings that are swapped, or a color that's lost from the bag, open without a warning.
 - Should the game notice a save that's replaced or deleted while you play? It doesn't, and writes its own at the next change, so quit before you restore a backup.
 - Should it list your voyages? To go back to one after `--new`, you need its number, which is in its file's name.
 
@@ -61,5 +61,5 @@ These spoil the game.
 - A change is saved within a quarter of a second, and on quitting, Ctrl-C, Ctrl-Z, closing the terminal, SIGTERM, SIGINT or SIGQUIT. A sentence that you haven't said yet isn't saved.
 - A voyage becomes your latest when it's first saved in a run, so one that never starts doesn't.
 - A save that fails is shown and tried again. If it still fails at the end, the game is printed and the exit code is 1.
-- A damaged save is reported and left alone. That includes one whose parts disagree, or that lacks a field other than the color of some goods, which plain ones don't have.
+- A damaged save is reported and left alone. That includes one whose parts disagree, that has a sentence with no words, or that lacks a field other than the color of some goods, which plain ones don't have.
 - A second game on the same folder is refused.

@@ -44,7 +44,7 @@ These cover every call that returns. That none panics is only tested.
 - No mistake can strand you. From any game that can be played or opened, watching the scenes and then saying only words and endings that you've met gets you home. The proof's player knows the language, so working it out is only tested.
 - A scene's caption, and the answer to any sentence whose goods were heard, name the number, color and noun of those goods. The rest of the wording, and drawing it, are only tested.
 - Playing never changes the language or the town, or drops a sentence or a word that you've met. Walking, watching and speaking leave your guesses and notes alone. Comparing a piece finds just the journal's sentences that have it.
-- A game always hangs together. Its notebook has just the journal's words, its journal has only the town's scenes and errands and what your words were heard as, and it shows each need, berth and errand that you've seen to.
+- A game always hangs together. Every sentence has a word, its notebook has just the journal's words, its journal has only the town's scenes and errands and what your words were heard as, and it shows each need, berth and errand that you've seen to.
 - The JSON that's written for a game decodes to the same game, with its language and every note. That it then passes the check for missing fields is only tested.
 
 **Checked as the game runs**

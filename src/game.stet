@@ -28,6 +28,7 @@ pub type Game {
   // those, `stet check` can't compare this type with the one in saved/.
   claim evidence.shows_every_piece(@grammar, meanings_of(@town.scenes))
   claim every entry in @journal { entry.could_happen(@grammar, @town) }
+  claim every entry in @journal { not entry.words(@grammar).is_empty() }
   claim @progress.home == @town.home
 
   // allow(slow-guard): a language has only a few dozen pieces.
@@ -147,6 +148,7 @@ spec fn is_acted_on(before: Game, words: [Word], meaning: Meaning, after: Game) 
 }
 
 pub fn Game.say(edit self, words: [Word]) {
+  require not words.is_empty()
   require pieces_of(words).all(piece => @met.has(piece))
 
   // A sentence is acted on as it's heard, which depends on nothing but the grammar and the words.

@@ -23,9 +23,6 @@ pub fn Entry.place(self) -> Place {
 }
 
 pub fn Entry.words(self, grammar: Grammar) -> List<Word> {
-  // Every sentence, even one from a save, has a word to pick, compare or rework.
-  claim not result.is_empty()
-
   match self {
     :overheard(scene) => grammar.speak(scene.meaning)
     :asked(errand) => grammar.speak(:deed(errand.deed))

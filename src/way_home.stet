@@ -160,7 +160,7 @@ fn take_step(edit played: Game) {
   }
 
   // `say` would panic here, which the claims wouldn't cover. So they have to rule this return out.
-  if not pieces_of(words).all(piece => played.met.has(piece)) { return }
+  if words.is_empty() or not pieces_of(words).all(piece => played.met.has(piece)) { return }
 
   // The lemma only speaks of a call of `after` that has returned.
   _ = played.progress.after(step.place, step.deed)

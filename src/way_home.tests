@@ -38,7 +38,9 @@ fn make_move(edit played: Game, move: Move) {
     }
   }
 
-  if pieces_of(words).all(piece => played.met.has(piece)) { played.say(words) }
+  if not words.is_empty() and pieces_of(words).all(piece => played.met.has(piece)) {
+    played.say(words)
+  }
 }
 
 test "whatever you've done, the game can be saved, opened and won" (
