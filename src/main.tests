@@ -209,6 +209,25 @@ test "a save in which a sentence of yours has no words is refused and left alone
   })
 }
 
+test "a refusal says how to play on, and --new then leaves the damaged save alone" with scenarios {
+  played = playing.voyage_77()
+  var tree = json.parse(saves.encode(played)).tree()
+  expect tree.remove_at(["met", "{played.met.size - 1}"]) is not none
+
+  on_machine(() => {
+    quit(start("--voyage 77"))
+    write_file(voyage_77, tree.json())
+    result = run_command("", has_terminal: true)
+    expect result.exit_code == 1
+    for words in ["voyage-77.json", "damaged", "--new", "--voyage"] {
+      expect result.stderr.contains(words)
+    }
+
+    quit(start("--new"))
+    expect read_file(voyage_77) == tree.json()
+  })
+}
+
 test "a full disk is shown, and the save is tried again" with scenarios {
   on_machine(() => {
     process = start("--voyage 1")
