@@ -52,6 +52,9 @@ fn autosave(slot: Slot, edit state: State) {
 
 // Returns none if the player was interrupted.
 fn play(folder: Path, choice: Choice) -> Exit? {
+  // Nothing is saved after a refusal.
+  claim before saves.save(_, _) { saves.open returned _ }
+
   (played, slot) = saves.open(folder, choice)
   is_fresh = played.journal.size == 1
   var state = State { app: App.new(played) }

@@ -61,6 +61,9 @@ fn latest_number(folder: Path) -> Size? {
 }
 
 pub fn open(folder: Path, choice: Choice) -> (Game, Slot) {
+  // Opening a save never changes a file, even if it's refused.
+  claim never uses files except [files.read]
+
   number = match choice {
     :latest => latest_number(folder) else unused_number(folder)
     :new => unused_number(folder)

@@ -173,6 +173,42 @@ test "a damaged record of the latest voyage is reported, and the voyage can stil
   expect open("saves", :latest).0.notes == "mine"
 }
 
+type Damage = replaced(List<u8>) | cut_short(u16) | byte_changed(u16, u8) | unreadable
+
+test "any refusal names the file, leaves it alone, and gives advice before any detail" (
+  damage: Damage,
+) {
+  save_with_notes(1, "mine")
+  make_latest(Slot { folder: "saves", number: 1 })
+  (name, choice): (Str, Choice) =
+    each(("voyage-1.json", :latest), ("voyage-1.json", :numbered(1)), ("latest", :latest))
+
+  var contents = io.read("saves/{name}")
+  match damage {
+    :replaced(other) => contents = other
+    :cut_short(size) => contents.truncate(size % contents.size)
+    :byte_changed(at, byte) => contents[at % contents.size] = byte
+    :unreadable => {}
+  }
+
+  io.save("saves/{name}", contents)
+  if damage is :unreadable { Fs.denied.push("saves/{name}") }
+  before = copy Fs.files
+
+  _ = open("saves", choice) catch failure {
+    message = "{failure.message}"
+    (advice, _) = message.cut_text("Details:")
+    trouble = if damage is :unreadable { "can't be read" } else { "is damaged" }
+    for words in [name, trouble, "left alone", "--new begins another", "--voyage N goes back"] {
+      expect advice.contains(words)
+    }
+
+    expect not advice.contains(":")
+  }
+
+  expect Fs.files == before
+}
+
 test "whatever fails during a save, the file has the old notes or the new ones" {
   save_with_notes(1, "old")
   var played = Game.new(1), is_saved = false
