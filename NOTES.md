@@ -20,6 +20,7 @@
 8. What I'm shown is what the local heard and did.
 9. A sentence of words and endings that I've met, typed just as it's spelled, comes out as that sentence, whatever my guesses are.
 10. A guess that I type whole adds its own word or ending, once, unless it or its first words are also a spelling or another piece's guess, or it has a hyphen inside it.
+11. A save that's refused is left exactly as it was.
 
 ## Other rules
 
@@ -62,4 +63,5 @@ These spoil the game.
 - A voyage becomes your latest when it's first saved in a run, so one that never starts doesn't.
 - A save that fails is shown and tried again. If it still fails at the end, the game is printed and the exit code is 1.
 - A damaged save is reported and left alone. That includes one whose parts disagree, that has a sentence with no words, or that lacks a field other than the color of some goods, which plain ones don't have.
+- A refusal names the file, says that it's damaged or can't be read and was left alone, and says what `--new` and `--voyage N` do. Any technical detail comes last, and the exit code is 1. The same goes for the record of your latest voyage.
 - A second game on the same folder is refused.

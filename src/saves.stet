@@ -40,10 +40,16 @@ pub fn lock(folder: Path) -> io.Lock {
 
 fn voyage_file(folder: Path, number: Size) -> Path { "{folder}/voyage-{number}.json" }
 
+// Every plain run meets the same file again, so the player has to be told how to get past it.
+fn refusal(path: Path, trouble: LogLine, detail: LogLine) -> Failure {
+  advice: LogLine = "--new begins another voyage, and --voyage N goes back to a different one."
+  Failure { message: "{path.display()} {trouble}, and was left alone. {advice} Details: {detail}" }
+}
+
 fn read_if_present(path: Path) -> List<u8>? {
   io.read(path) catch e {
     if e.reason is :missing { return none }
-    fail Failure { message: "can't read a saved game: {e}" }
+    fail refusal(path, "can't be read", "{e}")
   }
 }
 
@@ -57,7 +63,7 @@ fn latest_number(folder: Path) -> Size? {
   path: Path = "{folder}/latest"
   contents = try read_if_present(path)
   if contents.trim().to_int() is some(number) and Size.of(number) is some(valid) { return valid }
-  fail Failure { message: "{path.display()} is damaged, so choose with --voyage or --new" }
+  fail refusal(path, "is damaged", "it should hold the number of your latest voyage")
 }
 
 pub fn open(folder: Path, choice: Choice) -> (Game, Slot) {
@@ -72,9 +78,7 @@ pub fn open(folder: Path, choice: Choice) -> (Game, Slot) {
 
   path = voyage_file(folder, number)
   played = if read_if_present(path) is some(contents) {
-    decode_complete(contents) catch e {
-      fail Failure { message: "{path.display()} isn't a saved game, and was left alone: {e}" }
-    }
+    decode_complete(contents) catch e { fail refusal(path, "is damaged", "{e}") }
   } else {
     Game.new(number)
   }
