@@ -1,14 +1,5 @@
 # Notes
 
-## Open questions
-- SPEC.md doesn't say whether the game should confirm a guess. It doesn't until you're on the way home, when every word and ending that you've met is explained beside your guess.
-- SPEC.md doesn't say whether you can lose. You can't, and there's no clock.
-- Should your guess outrank a spelling? It doesn't, so in the one language in 18 with an ending spelled "-to", typing that gives it, and not the ending that you guessed as "to". The arrows choose the other.
-- Should the innkeeper's promise count before her first errand? She's seen to agree, but you have to say it again afterward.
-- Should a save have a checksum? Without one you can edit your own notes, but other damage can get through. Two spellings that are swapped, or a color that's lost from the bag, open without a warning.
-- Should the game notice a save that's replaced or deleted while you play? It doesn't, and writes its own at the next change, so quit before you restore a backup.
-- Should it list your voyages? To go back to one after `--new`, you need its number, which is in its file's name.
-
 ## Rules that must always hold
 1. A correct sentence is understood as I meant it, even if no local has ever said it.
 2. The same mistake is always misunderstood in the same way, by everybody.
@@ -39,17 +30,20 @@ These spoil the game.
 - An ending on the wrong kind of word is repeated back. The order of a word's endings doesn't matter.
 
 ### The port
+- You can't lose, and there's no clock.
+- Guesses are confirmed only on the way home, when every word and ending that you've met is explained beside your guess.
 - You start with one plain coin, which nobody wants.
 - The child gives shells freely. Any other local will show their wares, but serves you only after their errands, and then for nothing and without limit.
 - An errand needs its exact number and color. A gift that isn't the errand is handed back, but what's given to the cat is gone.
 - "I take it from you" comes to the same as "you give it to me".
-- The innkeeper's second errand is a promise, which you make by saying the negative sentence yourself. It only counts once the first is done.
+- The innkeeper's second errand is a promise, which you make by saying the negative sentence yourself. It only counts once the first is done. Before that she's seen to agree, but you have to say it again.
 - Supper is any fish or eggs that the cook fries for you, and any single bed will do. The cat needs its passage before you can ask for yours.
 - No scene has the sentences that ask for your supper, bed or passage.
 - Walking, watching or speaking brings you back from scrolling up.
 - A sentence that's heard again with the same result moves to the end of the journal, and isn't listed twice.
 
 ### Speaking
+- A whole spelling outranks a guess, so that a sentence can always be typed as it's written. The arrows reach the guess.
 - `Space` waits after whole words of a guess that has more words after them, even words from its middle. The screen goes on showing what you've typed, and the same choice.
 - While it waits, a second `Space`, `Tab`, a hyphen or `Enter` adds the choice, and the last two then start an ending or say the sentence. `Backspace` takes back the space.
 - If the next word doesn't carry on any such guess, the waiting choice is added once, and that word begins the next search. A word that's cut short carries it on, as in "sea sh", unless it's itself a spelling or a word of some guess.
@@ -64,4 +58,7 @@ These spoil the game.
 - A save that fails is shown and tried again. If it still fails at the end, the game is printed and the exit code is 1.
 - A damaged save is reported and left alone. That includes one whose parts disagree, that has a sentence with no words, or that lacks a field other than the color of some goods, which plain ones don't have.
 - A refusal names the file, says that it's damaged or can't be read and was left alone, and says what `--new` and `--voyage N` do. Any technical detail comes last, and the exit code is 1. The same goes for the record of your latest voyage.
+- Saves have no checksum. You can edit your own notes, but swapped spellings or a color that's lost from the bag open without a warning.
+- A save that's replaced or deleted during play isn't noticed, and the game writes its own at the next change.
+- There's no list of voyages.
 - A second game on the same folder is refused.

@@ -29,7 +29,7 @@ To speak, type the start of a word's spelling or of your own guess for it, or ch
 
 A guess of several words, such as "sea shell", can be typed whole. `Space` waits for the rest of it, and a second `Space` or `Tab` adds the choice at once. In a guess such as "I/me" or "show, hold up", each part will do. `Space` never waits after a whole spelling or a whole guess, or once you've chosen with the arrows. So with the guesses "take" and "take away", it adds the first, and the arrows reach the other.
 
-Each voyage is saved as you play, in a file of its own in `$XDG_DATA_HOME/stranded` or `~/.local/share/stranded`. `--folder DIR` keeps them elsewhere.
+Each voyage is saved as you play, in a file of its own in `$XDG_DATA_HOME/stranded` or `~/.local/share/stranded`. `--folder DIR` keeps them elsewhere. A voyage's number is in its file's name, as in `voyage-77.json`. Quit before you restore a backup, since a running game doesn't notice it, and saves over it.
 
 ## What's checked
 **Proved**
