@@ -46,7 +46,7 @@ These cover every call that returns. That none panics is only tested.
 - Playing never changes the language or the town, or drops a sentence or a word that you've met. Walking, watching and speaking leave your guesses and notes alone. Comparing a piece finds just the journal's sentences that have it.
 - A game always hangs together. Every sentence has a word, its notebook has just the journal's words, its journal has only the town's scenes and errands and what your words were heard as, and it shows each need, berth and errand that you've seen to.
 - The JSON that's written for a game decodes to the same game, with its language and every note. That it then passes the check for missing fields is only tested.
-- Opening a save only reads files, and a voyage isn't saved unless it opened. So the run that refuses a save leaves it as it was. That a later `--new` leaves it too is only tested.
+- Opening a save only reads files, and a voyage isn't saved unless it opened. That nothing else touches a refused save, even a later `--new`, is only tested.
 
 **Checked as the game runs**
 - A voyage's scenes are redrawn until each word and ending turns up at least twice, in a set of scenes that no other shares, and each noun is seen with a color. That such scenes are ever found is only tested.
@@ -62,4 +62,4 @@ These cover every call that returns. That none panics is only tested.
 - The screen, its pictures, and the keys for the notebook and for speaking. Tests draw overlapping guesses, and check that a spelled sentence comes out as it was typed, and that a whole guess adds its piece once.
 
 ## The code
-In src/, `meaning`, `grammar`, `hearing` and `lexicon` are the language, `town`, `evidence` and `progress` are the port and its rules, and `game` joins them and the `journal` into a voyage. `story` puts events into English, `app` and `draft` handle keys, `view` and its helpers draw, and `saves` and `main` deal with the disk and the terminal. `way_home` is the proof that you can't be stranded, and isn't part of the built game.
+In src/, `meaning`, `grammar`, `hearing` and `lexicon` are the language, `town`, `evidence` and `progress` are the port and its rules, and `game` joins them and the `journal` into a voyage. `story` puts events into English, `app` and `draft` handle keys, `guesses` matches typing to a guess, `view` and its helpers draw, and `saves` and `main` deal with the disk and the terminal. `way_home` is the proof that you can't be stranded, and isn't part of the built game.
