@@ -12,6 +12,9 @@
 9. A sentence of words and endings that I've met, typed just as it's spelled, comes out as that sentence, whatever my guesses are.
 10. A guess that I type whole adds its own word or ending, once, unless it or its first words are also a spelling or another piece's guess, or it has a hyphen inside it.
 11. A save that's refused is left exactly as it was.
+12. A sentence with a question word, however right or wrong, never changes my bag, errands or needs, or the cat's berth.
+13. Every answer that a local gives is true.
+14. I can work out the question words from scenes, and then get home without guessing.
 
 ## Other rules
 
@@ -19,6 +22,9 @@ These spoil the game.
 
 ### The language
 - A sentence names some goods, or is a deed: a doer, a verb, another person and goods. The people are I, you and the cat.
+- A question is a deed with exactly one of "what", "how many" and "what color". "What" stands alone for all the goods, "how many" goes where a number does, and "what color" goes where a color does, with the same class ending.
+- In a question, a number or color that isn't heard is left open, and the plural doesn't matter.
+- A number or color said alone is mimed. Where colors take a class ending, it needs just one, of either class.
 - One thing has no number word, and goods with no color word are plain ones, not ones of any color.
 - Every language has a negative ending, and two or three of these: a plural, an ending on the person who isn't the doer, a verb ending for the doer, and a color ending for the noun's class.
 
@@ -27,7 +33,8 @@ These spoil the game.
 - Where there's a plural, a noun without it is one thing, and a plural with no number is two.
 - Word order says who does it to whom, unless the language has an ending for that. A missing or conflicting ending of that kind, or on the verb, gets "who does it to whom?".
 - In a sentence that's out of order or incomplete, only the goods are caught, and nothing changes hands.
-- An ending on the wrong kind of word is repeated back. The order of a word's endings doesn't matter.
+- An ending on the wrong kind of word is repeated back. The order of a word's endings doesn't matter. "What" and "how many" take no endings.
+- Any other faulty sentence with a question word is seen to be a question that wasn't followed, and no goods are caught. An odd ending or unclear roles come first, even if the question word is also on the wrong side of its noun.
 
 ### The port
 - You can't lose, and there's no clock.
@@ -41,6 +48,19 @@ These spoil the game.
 - No scene has the sentences that ask for your supper, bed or passage.
 - Walking, watching or speaking brings you back from scrolling up.
 - A sentence that's heard again with the same result moves to the end of the journal, and isn't listed twice.
+
+### Questions
+- Six scenes show questions, two of each kind, after their stalls' other scenes. Their captions give both the question and the goods.
+- A local answers a question that fits their next errand, put from your side, as giving or as taking. Whatever else is heard in it has to match, including a "not". The errand needn't be secret, and you needn't have heard it.
+- At any time, the captain answers "you row me out to what color ship?", or the same for the cat. Neither the help nor the line that says what you need gives that color, even once you've asked.
+- "You give me what?", or "I take what from you?", gets the local's wares, even before they'll serve you, unless those are beds or ships.
+- An answer is one word: the noun, with no plural, or the number, or the color with its noun's class ending. It's shown under your question, and you've then met it. The caption says what you were taken to ask, and neither translates nor pictures the answer.
+- Any other question is seen to be understood, and has no answer. So is "how many" about one thing.
+- Two errands that need goods are secret, and never the fishwife's. The local says it with "what" for its goods, even after you've asked. The right sentence does it, even by luck.
+- Three locals, never the child, have a question as their last errand, one of each kind. They hold up two to four colored goods, which are never beds, ships or their own wares, and ask about "I show you …". They won't answer it for you.
+- You answer with one word, or by naming goods, and never with a deed. It's right if the part that was asked about, and the noun if you say one, are heard as they are. For "what", that part is just the noun. A lone color needs that noun's class ending.
+- A wrong answer is mimed and costs nothing, and the question is put again. A sentence that confuses them isn't an answer.
+- A voyage that was saved before there were questions has none. A lone number or color makes nothing there, and you're told the color of your ship.
 
 ### Speaking
 - A whole spelling outranks a guess, so that a sentence can always be typed as it's written. The arrows reach the guess.
