@@ -2,6 +2,7 @@
 import ./game { Game }
 import ./meaning { Deed, Goods, Person, Verb }
 import ./progress
+import ./saves
 import ./town { Place }
 
 pub fn watch_everything(edit played: Game) {
@@ -66,3 +67,9 @@ const usual_guesses: List<(Str, Str)> = [
 pub fn voyage_77(more_guesses: [(Str, Str)] = []) -> Game {
   guessing(77, usual_guesses + more_guesses)
 }
+
+// The last version with no questions wrote this, once "three" had been said alone in voyage 77.
+// Never regenerate it.
+const old_save: [u8] = embed "golden/before_questions.json"
+
+pub fn before_questions() -> Game { saves.decode_complete(old_save) }
