@@ -154,6 +154,7 @@ pub fn Game.say(edit self, words: [Word]) {
   // A sentence is acted on as it's heard, which depends on nothing but the grammar and the words.
   claim match hearing.hear(@grammar, words) {
     :understood(meaning) => is_acted_on(old self, words, meaning, self)
+    :lone(lone) => identical(@progress, old @progress) and ends_with(self, words, :mimed(lone))
     :confused(confusion) =>
       identical(@progress, old @progress) and ends_with(self, words, :confused(confusion))
   }
@@ -170,6 +171,7 @@ pub fn Game.say(edit self, words: [Word]) {
   reaction: Reaction = match hearing.hear(@grammar, words) {
     :understood(:naming(goods)) => :named(goods)
     :understood(:deed(deed)) => :acted(deed, @progress.respond(@place, deed))
+    :lone(lone) => :mimed(lone)
     :confused(confusion) => :confused(confusion)
   }
 

@@ -13,6 +13,7 @@ pub const like_english = Grammar {
   verb_agrees: false,
   color_agrees: false,
   moon_nouns: [:fish, :coin, :bed],
+  has_questions: true,
 }
 
 // Every inflection, and the order of "me-to fish-s red-moon 2 give-you you".
@@ -26,6 +27,7 @@ pub const ornate = Grammar {
   verb_agrees: true,
   color_agrees: true,
   moon_nouns: [:fish, :coin, :bed],
+  has_questions: true,
 }
 
 fn stem_named(name: Str) -> Stem {

@@ -47,6 +47,7 @@ pub data Grammar {
   verb_agrees: Bool,
   color_agrees: Bool,
   moon_nouns: List<Noun>,
+  has_questions: Bool = false,  // A voyage that was saved before there were any has none.
 }
 
 // Every language has the negative ending, and two or three of the four other inflections.
@@ -64,6 +65,7 @@ pub fn Grammar.generate(edit rng: Rng) -> Grammar {
     verb_agrees: inflections[2],
     color_agrees: inflections[3],
     moon_nouns: rng.sample(Noun.all, moon_noun_count),
+    has_questions: true,
   }
 }
 

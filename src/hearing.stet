@@ -1,6 +1,6 @@
 // What a local makes of any string of words. Nothing but the grammar and the words goes into it, so
 // everybody misunderstands a mistake in the same way, every time.
-import ./grammar { Ending, Grammar, Stem, Word }
+import ./grammar { Class, Ending, Grammar, Numeral, Stem, Word }
 import ./meaning { Color, Count, Deed, Goods, Meaning, Noun, Person }
 
 pub type Confusion =
@@ -9,7 +9,10 @@ pub type Confusion =
   | jumbled(Goods)  // The sentence is out of order or incomplete, but its goods were caught.
   | nonsense
 
-pub type Hearing = understood(Meaning) | confused(Confusion)
+// A number or a color that's said by itself. A color has a class where colors take an ending.
+pub type Lone = number(Numeral) | color(Color, Class?)
+
+pub type Hearing = understood(Meaning) | lone(Lone) | confused(Confusion)
 
 table can_take(stem: Stem, ending: Ending) -> Bool {
   :verb(_)   | :negative or :doer(_) => true
@@ -53,16 +56,31 @@ pub fn hear(grammar: Grammar, words: [Word]) -> Hearing {
   claim match result {
     :understood(:naming(goods)) | :confused(:jumbled(goods)) => has_goods(words, goods)
     :understood(:deed(deed)) => has_goods(words, deed.goods) and has_deed(words, deed)
+    :lone(:number(number)) => words.size == 1 and has_stem(words, :number(number))
+    :lone(:color(color, _)) => words.size == 1 and has_stem(words, :color(color))
     :confused(:odd_word(word)) => words.has(word)
     :confused(_) => true
   }
 
   if words.first_where(word => is_odd(word)) is some(odd) { return :confused(:odd_word(odd)) }
+  if hear_lone(grammar, words) is some(lone) { return :lone(lone) }
   if hear_goods(grammar, words) is some(goods) { return :understood(:naming(goods)) }
   if hear_deed(grammar, words) is some(heard) { return heard }
 
   caught = hear_goods(grammar, words.filter(word => describes_goods(word)))
   :confused(if caught is some(goods) { :jumbled(goods) } else { :nonsense })
+}
+
+fn hear_lone(grammar: Grammar, words: [Word]) -> Lone? {
+  if not grammar.has_questions { return none }
+  [word] = words else return none
+  match word.stem {
+    :number(number) => :number(number)
+    :color(color) if not grammar.color_agrees => :color(color, none)
+    :color(color) =>
+      :color(color, try Class.all.first_where(class => has_only(word, :class(class))))
+    else => none
+  }
 }
 
 // Reads one noun with at most one number and one color. Either of those goes unheard if it's on the

@@ -86,8 +86,21 @@ test "the order of a word's endings doesn't matter" (
 }
 
 test "words that name no one kind of goods are nonsense" {
-  glosses = each("", "you give me", "red", "fish egg", "you give me red blue fish", "2 3 fish")
+  glosses = each("", "you give me", "2 red", "fish egg", "you give me red blue fish", "2 3 fish")
   expect in_english(glosses) == :confused(:nonsense)
+}
+
+test "a number or a color is understood alone, with a class ending where colors take one" {
+  expect in_english("3") == :lone(:number(3)) and in_ornate("3") == :lone(:number(3))
+  expect in_english("red") == :lone(:color(:red, none))
+  expect in_ornate("red-sun") == :lone(:color(:red, :sun))
+  expect in_ornate("blue-moon") == :lone(:color(:blue, :moon))
+  expect in_ornate(each("red", "red-sun-moon")) == :confused(:nonsense)
+}
+
+test "a number or a color alone is nonsense in a voyage from before questions" {
+  before = Grammar { ..like_english, has_questions: false }
+  expect hear(before, sentence(each("3", "red"))) == :confused(:nonsense)
 }
 
 test "shuffled words are heard as their own verb and goods, or not at all" (

@@ -1,13 +1,13 @@
 // What you've heard and said, and what came of it.
 import ./grammar { Grammar, Word }
-import ./hearing { Confusion }
+import ./hearing { Confusion, Lone }
 import ./lexicon { Piece, has_piece, pieces_of }
 import ./meaning { Deed, Goods }
 import ./progress { Need, Outcome, Progress }
 import ./town { Errand, Place, Scene, Town }
 
 // What a local did when you spoke.
-pub type Reaction = named(Goods) | acted(Deed, Outcome) | confused(Confusion)
+pub type Reaction = named(Goods) | mimed(Lone) | acted(Deed, Outcome) | confused(Confusion)
 
 pub data Attempt { place: Place, words: List<Word>, reaction: Reaction }
 
@@ -36,6 +36,7 @@ pub fn Entry.could_happen(self, grammar: Grammar, town: Town) -> Bool {
     :asked(errand) => town.errands.has(errand)
     :tried(attempt) => hearing.hear(grammar, attempt.words) == match attempt.reaction {
       :named(goods) => :understood(:naming(goods))
+      :mimed(lone) => :lone(lone)
       :acted(deed, _) => :understood(:deed(deed))
       :confused(confusion) => :confused(confusion)
     }

@@ -1,5 +1,6 @@
 // Ways for tests to play a game.
 import ./game { Game }
+import ./grammar { Word }
 import ./meaning { Deed, Goods, Person, Verb }
 import ./progress
 import ./saves
@@ -15,6 +16,20 @@ pub fn watch_everything(edit played: Game) {
 pub fn say_at(edit played: Game, place: Place, deed: Deed) {
   played.walk_to(place)
   played.say(played.grammar.speak(:deed(deed)))
+}
+
+// Reads a sentence as it's spelled.
+pub fn spelled(played: Game, text: Str) -> List<Word> {
+  text.words().map(word => {
+    pieces = word.replace("-", " -").words().map(spelling => {
+      copy played.met.first_where(piece => played.lexicon.spell(piece) == spelling)
+        else panic("you haven't met {spelling}")
+    })
+
+    :stem(stem) = pieces[0] else panic("a word begins with an ending")
+    endings = pieces.filter_map(piece => if piece is :ending(ending) { ending } else { none })
+    Word { stem, endings }
+  })
 }
 
 pub fn request(verb: Verb, other: Person, goods: Goods) -> Deed {

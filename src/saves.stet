@@ -108,26 +108,31 @@ fn decode(contents: [u8]) -> Game {
   json.decode_saved<Game>(contents)
 }
 
+// A save from before questions doesn't have these.
+const added_with_questions: List<Str> = ["has_questions"]
+
 // The reader gives a missing field its default, and the next save would then hide the loss. So a
 // file needs every field that we'd write. A field that's added to the game later has to be let off.
 pub fn decode_complete(contents: [u8]) -> Game {
   played = decode(contents)
   found = json.parse(contents)
   written = json.parse(encode(played))
-  check_complete(found.root(), written.root())
+  let_off: [Str] = if played.grammar.has_questions { [] } else { added_with_questions }
+  check_complete(found.root(), written.root(), let_off)
   played
 }
 
-fn check_complete(found: json.Node, written: json.Node) {
+fn check_complete(found: json.Node, written: json.Node, let_off: [Str]) {
   match written.value() {
     :object(members) => for member in members {
+      if let_off.has(member.name) { continue }
       field = found.get(member.name) else fail found.at(member.name).error("is missing")
-      check_complete(field, member.value)
+      check_complete(field, member.value, let_off)
     }
     :list(items) => {
       var found_items = found.items()
       for item in items {
-        check_complete(found_items.next() else fail found.error("is too short"), item)
+        check_complete(found_items.next() else fail found.error("is too short"), item, let_off)
       }
     }
     else => {}

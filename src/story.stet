@@ -1,7 +1,7 @@
 // Says in English what you see happen. It's all that you have to go on, so a scene's caption tells
 // everything that its sentence means.
 import ./game { Game }
-import ./hearing { Confusion }
+import ./hearing { Confusion, Lone }
 import ./journal { Attempt, Entry }
 import ./meaning { Count, Deed, Goods, Noun, Person, Verb }
 import ./progress { Need, Outcome, Refusal }
@@ -62,6 +62,11 @@ fn describe_goods(goods: Goods) -> Text {
   "{count_word(goods.count)} {goods.color?.name else "plain"} {noun_word(goods.noun, goods.count)}"
 }
 
+table describe_lone(lone: Lone) -> Str {
+  :number(number)  => count_word(number)
+  :color(color, _) => color.name
+}
+
 // Each verb's forms after "you" and after "she".
 table verb_forms(verb: Verb) -> (Str, Str) {
   :give    => ("hand", "hands")
@@ -110,7 +115,7 @@ spec fn goods_heard(entry: Entry) -> Goods? {
     :tried(attempt) => match attempt.reaction {
       :named(goods) | :confused(:jumbled(goods)) => goods
       :acted(deed, _) => deed.goods
-      :confused(_) => none
+      :mimed(_) | :confused(_) => none
     }
   }
 }
@@ -152,6 +157,7 @@ fn attempt_caption(played: Game, attempt: Attempt) -> Caption {
   local = capitalized(attempt.place.local)
   (action, goods): (Text, Goods?) = match attempt.reaction {
     :named(goods) => ("{local} nods, and mimes {describe_goods(goods)}.", goods)
+    :mimed(lone) => ("{local} nods, and mimes {describe_lone(lone)}.", none)
     :acted(deed, outcome) => (describe_outcome(attempt.place, deed, outcome), deed.goods)
     :confused(confusion) => ("{local} {describe_confusion(played, confusion)}", none)
   }

@@ -92,3 +92,15 @@ test "each kind of confusion looks different" {
   played.say(sentence("give"))
   expect last_action(played) == "The captain shrugs, and makes nothing of it."
 }
+
+test "a number or a color is mimed when it's said alone" {
+  var played = playing.voyage_77()
+  (said, action) = each(
+    ("vili", "The child nods, and mimes three."),
+    ("helu-le", "The child nods, and mimes red."),
+    ("helu", "The child shrugs, and makes nothing of it."),
+  )
+
+  played.say(playing.spelled(played, said))
+  expect last_action(played) == action
+}
