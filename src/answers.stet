@@ -5,14 +5,17 @@ import ./meaning { Deed, Goods, Noun }
 import ./story
 
 table stem_meaning(stem: Stem) -> Text {
-  :person(:speaker) => "I, me"
-  :person(:hearer)  => "you"
-  :person(:cat)     => "the cat"
-  :verb(:collect)   => "take"
-  :verb(verb)       => verb.name
-  :noun(noun)       => noun.name
-  :color(color)     => color.name
-  :number(number)   => story.count_word(number)
+  :person(:speaker)      => "I, me"
+  :person(:hearer)       => "you"
+  :person(:cat)          => "the cat"
+  :verb(:collect)        => "take"
+  :verb(verb)            => verb.name
+  :noun(noun)            => noun.name
+  :color(color)          => color.name
+  :number(number)        => story.count_word(number)
+  :question(:what)       => "what"
+  :question(:how_many)   => "how many"
+  :question(:what_color) => "what color"
 }
 
 fn nouns_in(rules: Grammar, class: Class) -> Text {

@@ -7,7 +7,8 @@ test "the word order is shown by an example" {
 }
 
 test "each piece has a meaning of its own" {
-  meanings = lexicon.all_pieces.map(piece => meaning_of(ornate, piece))
+  pieces = lexicon.statement_pieces + lexicon.question_pieces
+  meanings = pieces.map(piece => meaning_of(ornate, piece))
   expect Set.of(meanings).size == meanings.size
   expect meaning_of(ornate, :ending(:class(:moon))) == "color of fish, coin, bed"
 }

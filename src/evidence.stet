@@ -1,6 +1,6 @@
 // Whether a set of scenes gives the language away to someone who watches them all.
 import ./grammar { Grammar }
-import ./lexicon { Piece, all_pieces, has_piece, pieces_of }
+import ./lexicon { Piece, statement_pieces, has_piece, pieces_of }
 import ./meaning { Meaning, Noun }
 
 // A watcher tells what a piece means by which scenes it turns up in. So each has to turn up at
@@ -19,7 +19,7 @@ pub fn is_deducible(grammar: Grammar, scenes: [Meaning]) -> Bool {
   }
 
   sentences = scenes.map(scene => pieces_of(fullest.speak(scene)))
-  patterns = all_pieces.map(piece => pattern_of(piece, sentences))
+  patterns = statement_pieces.map(piece => pattern_of(piece, sentences))
 
   patterns.all(pattern => pattern.count(is_there => is_there) >= 2)
     and Set.of(patterns).size == patterns.size
@@ -29,7 +29,7 @@ pub fn is_deducible(grammar: Grammar, scenes: [Meaning]) -> Bool {
 
 // Whether you'd have met all that the language has, and so could say anything.
 pub fn shows_every_piece(grammar: Grammar, scenes: [Meaning]) -> Bool {
-  all_pieces.all(piece => {
+  statement_pieces.all(piece => {
     not is_used(grammar, piece) or scenes.any(scene => has_piece(grammar.speak(scene), piece))
   })
 }
@@ -54,7 +54,7 @@ pub proof fn scenes_have_the_pieces(
   require shows_every_piece(grammar, scenes), has_piece(grammar.speak(meaning), piece)
   claim any scene in scenes { has_piece(grammar.speak(scene), piece) }
 
-  prove all_pieces.has(piece)
+  prove statement_pieces.has(piece)
   prove is_used(grammar, piece)
 }
 

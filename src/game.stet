@@ -6,7 +6,7 @@ import ./grammar { Grammar, Word }
 import ./hearing
 import ./journal { Attempt, Entry, Reaction }
 import ./lexicon { Lexicon, Piece, has_piece, pieces_of }
-import ./meaning { Meaning }
+import ./meaning { Meaning, Question }
 import ./progress { Progress }
 import ./town { Place, Town, meanings_of }
 
@@ -30,6 +30,10 @@ pub type Game {
   claim every entry in @journal { entry.could_happen(@grammar, @town) }
   claim every entry in @journal { not entry.words(@grammar).is_empty() }
   claim @progress.home == @town.home
+
+  // Only a voyage that has questions has words for them.
+  claim every piece in lexicon.question_pieces { @lexicon.has(piece) == @grammar.has_questions }
+  claim @grammar.has_questions or every piece in @met { piece is not :stem(:question(_)) }
 
   // allow(slow-guard): a language has only a few dozen pieces.
   claim journal.is_notebook_of(@met, @journal, @grammar)
@@ -154,6 +158,7 @@ pub fn Game.say(edit self, words: [Word]) {
   // A sentence is acted on as it's heard, which depends on nothing but the grammar and the words.
   claim match hearing.hear(@grammar, words) {
     :understood(meaning) => is_acted_on(old self, words, meaning, self)
+    :question(question) => ends_with(self, words, :questioned(question))
     :lone(lone) => identical(@progress, old @progress) and ends_with(self, words, :mimed(lone))
     :confused(confusion) =>
       identical(@progress, old @progress) and ends_with(self, words, :confused(confusion))
@@ -166,11 +171,21 @@ pub fn Game.say(edit self, words: [Word]) {
     hearing.correct_speech_is_understood(@grammar, meaning)
   }
 
+  claim every question: Question {
+    if words == @grammar.speak_question(question) { ends_with(self, words, :questioned(question)) }
+  } by {
+    hearing.correct_question_is_understood(@grammar, question)
+  }
+
+  // A sentence with a question word changes nothing, however right or wrong it is.
+  claim if any word in words { word.stem is :question(_) } { identical(@progress, old @progress) }
+
   claim @place == old @place and keeps_notes(old self, self)
 
   reaction: Reaction = match hearing.hear(@grammar, words) {
     :understood(:naming(goods)) => :named(goods)
     :understood(:deed(deed)) => :acted(deed, @progress.respond(@place, deed))
+    :question(question) => :questioned(question)
     :lone(lone) => :mimed(lone)
     :confused(confusion) => :confused(confusion)
   }

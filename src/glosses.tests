@@ -1,6 +1,6 @@
 // Lets tests write sentences in English glosses, such as "you give me-to 2 red fish-s".
 import ./grammar { Ending, Grammar, Stem, Word }
-import ./meaning { Color, Noun, Verb }
+import ./meaning { Color, Noun, Query, Verb }
 
 // No inflections, and the order of "you give me two red fish".
 pub const like_english = Grammar {
@@ -34,6 +34,7 @@ fn stem_named(name: Str) -> Stem {
   if Verb.from_name(name) is some(verb) { return :verb(verb) }
   if Noun.from_name(name) is some(noun) { return :noun(noun) }
   if Color.from_name(name) is some(color) { return :color(color) }
+  if Query.from_name(name) is some(query) { return :question(query) }
   match name {
     "me" => :person(:speaker)
     "you" => :person(:hearer)

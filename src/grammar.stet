@@ -1,17 +1,20 @@
 // A voyage's word order and inflections, and how a meaning is put into words. Words here are made
 // of what their pieces stand for, and have no spelling yet.
 import random { Rng }
-import ./meaning { Color, Deed, Goods, Meaning, Noun, Person, Verb }
-
-// There's no word for one, since a noun by itself means one.
-pub type Numeral = Int where 2 <= it <= 4
+import ./meaning { Act, Color, Goods, Meaning, Noun, Numeral, Person, Query, Question, Topic, Verb }
 
 // Nouns fall into two classes, as arbitrary as the genders of French.
 pub type Class = sun | moon
 
 pub const moon_noun_count = 3
 
-pub type Stem = person(Person) | verb(Verb) | noun(Noun) | color(Color) | number(Numeral)
+pub type Stem =
+  | person(Person)
+  | verb(Verb)
+  | noun(Noun)
+  | color(Color)
+  | number(Numeral)
+  | question(Query)
 
 pub type Ending =
   | negative      // on a verb
@@ -76,39 +79,57 @@ pub fn Grammar.class_of(self, noun: Noun) -> Class {
 pub fn Grammar.speak(self, meaning: Meaning) -> List<Word> {
   match meaning {
     :naming(goods) => @speak_goods(goods)
-    :deed(deed) => @speak_deed(deed)
+    :deed(deed) => @speak_act(deed.act(), @speak_goods(deed.goods))
   }
+}
+
+pub fn Grammar.speak_question(self, question: Question) -> List<Word> {
+  @speak_act(question.act, @speak_topic(question.topic))
 }
 
 fn ending_if(is_needed: Bool, ending: Ending) -> List<Ending> {
   if is_needed { [ending] } else { [] }
 }
 
-// When the number and the color are on the same side of the noun, the color is nearer to it.
 pub fn Grammar.speak_goods(self, goods: Goods) -> List<Word> {
-  plural = ending_if(@has_plural and goods.count > 1, :plural)
-  var words: List<Word> = [Word { stem: :noun(goods.noun), endings: plural }]
+  number: Stem? = if goods.count > 1 { :number(goods.count) } else { none }
+  @speak_phrase(goods.noun, number, goods.color.map(color => Stem.color(color)))
+}
 
-  if goods.color is some(color) {
-    class = ending_if(@color_agrees, :class(@class_of(goods.noun)))
-    word = Word { stem: :color(color), endings: class }
+pub fn Grammar.speak_topic(self, topic: Topic) -> List<Word> {
+  match topic {
+    :what => [Word { stem: :question(:what) }]
+    :how_many(noun, color) =>
+      @speak_phrase(noun, :question(:how_many), color.map(known => Stem.color(known)))
+    :what_color(noun, number) =>
+      @speak_phrase(noun, number.map(known => Stem.number(known)), :question(:what_color))
+  }
+}
+
+// When the number and the color are on the same side of the noun, the color is nearer to it.
+fn Grammar.speak_phrase(self, noun: Noun, number: Stem?, color: Stem?) -> List<Word> {
+  plural = ending_if(@has_plural and number is not none, :plural)
+  var words: List<Word> = [Word { stem: :noun(noun), endings: plural }]
+
+  if color is some(stem) {
+    word = Word { stem, endings: ending_if(@color_agrees, :class(@class_of(noun))) }
     words = if @color_leads { [word] + words } else { words + [word] }
   }
 
-  if goods.count > 1 {
-    word = Word { stem: :number(goods.count) }
+  if number is some(stem) {
+    word = Word { stem }
     words = if @number_leads { [word] + words } else { words + [word] }
   }
 
   words
 }
 
-pub fn Grammar.speak_core(self, deed: Deed) -> List<Word> {
-  doer = Word { stem: :person(deed.doer) }
-  other = Word { stem: :person(deed.other), endings: ending_if(@marks_other, :other) }
+pub fn Grammar.speak_core(self, act: Act) -> List<Word> {
+  doer = Word { stem: :person(act.doer) }
+  other = Word { stem: :person(act.other), endings: ending_if(@marks_other, :other) }
   verb = Word {
-    stem: :verb(deed.verb),
-    endings: ending_if(@verb_agrees, :doer(deed.doer)) + ending_if(deed.is_negated, :negative),
+    stem: :verb(act.verb),
+    endings: ending_if(@verb_agrees, :doer(act.doer)) + ending_if(act.is_negated, :negative),
   }
 
   match @order {
@@ -121,7 +142,8 @@ pub fn Grammar.speak_core(self, deed: Deed) -> List<Word> {
   }
 }
 
-fn Grammar.speak_deed(self, deed: Deed) -> List<Word> {
-  core = @speak_core(deed)
-  core[..@goods_at] + @speak_goods(deed.goods) + core[@goods_at..]
+// `phrase` is the goods, or what's asked about them.
+fn Grammar.speak_act(self, act: Act, phrase: [Word]) -> List<Word> {
+  core = @speak_core(act)
+  core[..@goods_at] + phrase + core[@goods_at..]
 }

@@ -1,3 +1,4 @@
+import ./meaning { Deed }
 import ./glosses { like_english, ornate, sentence }
 
 const two_red_fish = Goods { noun: :fish, count: 2, color: :red }
@@ -35,4 +36,17 @@ test "voyages use all 24 word orders and all 10 sets of inflections" {
   }
 
   expect orders.size == 24 and inflections.size == 10
+}
+
+test "a question word goes where its answer would" {
+  (topic, english, inflected): (Topic, Str, Str) = each(
+    (:what, "what", "what"),
+    (:how_many(:fish, :red), "how_many red fish", "fish-s red-moon how_many"),
+    (:what_color(:egg, none), "what_color egg", "egg what_color-sun"),
+    (:what_color(:fish, 3), "3 what_color fish", "fish-s what_color-moon 3"),
+  )
+
+  question = Question { act: request.act(), topic }
+  expect like_english.speak_question(question) == sentence("you give me {english}")
+  expect ornate.speak_question(question) == sentence("me-to {inflected} give-you you")
 }

@@ -1,30 +1,33 @@
 // What a local makes of any string of words. Nothing but the grammar and the words goes into it, so
 // everybody misunderstands a mistake in the same way, every time.
-import ./grammar { Class, Ending, Grammar, Numeral, Stem, Word }
-import ./meaning { Color, Count, Deed, Goods, Meaning, Noun, Person }
+import ./grammar { Class, Ending, Grammar, Stem, Word }
+import ./meaning { Act, Color, Count, Deed, Goods, Meaning, Noun, Numeral, Person, Question, Topic }
 
 pub type Confusion =
   | odd_word(Word)  // It has an ending that its kind of word never takes.
   | unclear_roles   // The endings don't say who does it to whom.
   | jumbled(Goods)  // The sentence is out of order or incomplete, but its goods were caught.
   | nonsense
+  | bad_question  // It has a question word, and some other fault.
 
 // A number or a color that's said by itself. A color has a class where colors take an ending.
 pub type Lone = number(Numeral) | color(Color, Class?)
 
-pub type Hearing = understood(Meaning) | lone(Lone) | confused(Confusion)
+pub type Hearing = understood(Meaning) | question(Question) | lone(Lone) | confused(Confusion)
 
 table can_take(stem: Stem, ending: Ending) -> Bool {
-  :verb(_)   | :negative or :doer(_) => true
-  :noun(_)   | :plural               => true
-  :person(_) | :other                => true
-  :color(_)  | :class(_)             => true
-  _          | _                     => false
+  :verb(_)                            | :negative or :doer(_) => true
+  :noun(_)                            | :plural               => true
+  :person(_)                          | :other                => true
+  :color(_) or :question(:what_color) | :class(_)             => true
+  _                                   | _                     => false
 }
 
 fn is_odd(word: Word) -> Bool { word.endings.any(ending => not can_take(word.stem, ending)) }
 
-fn describes_goods(word: Word) -> Bool { word.stem is :noun(_) | :color(_) | :number(_) }
+fn describes_goods(word: Word) -> Bool { word.stem is not (:person(_) | :verb(_)) }
+
+fn is_question_word(word: Word) -> Bool { word.stem is :question(_) }
 
 // Piling on every ending in the hope that one is right doesn't count.
 fn has_only(word: Word, expected: Ending) -> Bool {
@@ -43,26 +46,45 @@ spec fn has_goods(words: [Word], goods: Goods) -> Bool {
     and (goods.count <= 2 or has_stem(words, :number(goods.count)))
 }
 
-spec fn has_deed(words: [Word], deed: Deed) -> Bool {
-  has_stem(words, :person(deed.doer))
-    and has_stem(words, :person(deed.other))
-    and any word in words {
-      word.stem == :verb(deed.verb) and word.endings.has(:negative) == deed.is_negated
-    }
+spec fn has_topic(words: [Word], topic: Topic) -> Bool {
+  match topic {
+    :what => has_stem(words, :question(:what))
+    :how_many(noun, color) =>
+      has_stem(words, :question(:how_many)) and has_goods(words, Goods { noun, color })
+    :what_color(noun, number) => has_stem(words, :question(:what_color))
+      and has_stem(words, :noun(noun))
+      and if number is some(said) { has_stem(words, :number(said)) } else { true }
+  }
+}
+
+spec fn has_act(words: [Word], act: Act) -> Bool {
+  has_stem(words, :person(act.doer)) and has_stem(words, :person(act.other)) and any word in words {
+    word.stem == :verb(act.verb) and word.endings.has(:negative) == act.is_negated
+  }
 }
 
 pub fn hear(grammar: Grammar, words: [Word]) -> Hearing {
   // However wrong a sentence is, nobody hears a word that you didn't say, or misses a "not".
   claim match result {
     :understood(:naming(goods)) | :confused(:jumbled(goods)) => has_goods(words, goods)
-    :understood(:deed(deed)) => has_goods(words, deed.goods) and has_deed(words, deed)
+    :understood(:deed(deed)) => has_goods(words, deed.goods) and has_act(words, deed.act())
+    :question(question) => has_topic(words, question.topic) and has_act(words, question.act)
     :lone(:number(number)) => words.size == 1 and has_stem(words, :number(number))
     :lone(:color(color, _)) => words.size == 1 and has_stem(words, :color(color))
     :confused(:odd_word(word)) => words.has(word)
     :confused(_) => true
   }
 
+  // Nor does anybody miss a question word.
+  claim if any word in words { word.stem is :question(_) } {
+    result is :question(_) | :confused(:odd_word(_) | :unclear_roles | :bad_question)
+  }
+
   if words.first_where(word => is_odd(word)) is some(odd) { return :confused(:odd_word(odd)) }
+  if words.any(word => is_question_word(word)) {
+    return hear_question(grammar, words) else :confused(:bad_question)
+  }
+
   if hear_lone(grammar, words) is some(lone) { return :lone(lone) }
   if hear_goods(grammar, words) is some(goods) { return :understood(:naming(goods)) }
   if hear_deed(grammar, words) is some(heard) { return heard }
@@ -101,28 +123,55 @@ fn hear_goods(grammar: Grammar, words: [Word]) -> Goods? {
   }
 }
 
+// Reads goods with just one question word, which has to be in its place.
+fn hear_topic(grammar: Grammar, words: [Word]) -> Topic? {
+  claim if result is some(topic) { has_topic(words, topic) }
+
+  if words is [word] and word.stem is :question(:what) { return :what }
+  if words.count(word => is_question_word(word)) != 1 { return none }
+  at = try words.find_where(word => word.stem is :noun(_))
+  :noun(noun) = words[at].stem else return none
+
+  number_side = if grammar.number_leads { words[..at] } else { words[at + 1..] }
+  color_side = if grammar.color_leads { words[..at] } else { words[at + 1..] }
+  if number_side.any(word => word.stem is :question(:how_many)) {
+    return :how_many(noun, hear_color(grammar, noun, color_side))
+  }
+
+  asking = try color_side.first_where(word => word.stem is :question(:what_color))
+  if agrees(grammar, asking, noun) { :what_color(noun, hear_number(number_side)) } else { none }
+}
+
+// A question word counts as the kind of word that it asks for.
 fn is_phrase(words: [Word]) -> Bool {
   words.all(word => describes_goods(word))
-    and words.count(word => word.stem is :noun(_)) == 1
-    and words.count(word => word.stem is :number(_)) <= 1
-    and words.count(word => word.stem is :color(_)) <= 1
+    and words.count(word => word.stem is :noun(_) | :question(:what)) == 1
+    and words.count(word => word.stem is :number(_) | :question(:how_many)) <= 1
+    and words.count(word => word.stem is :color(_) | :question(:what_color)) <= 1
 }
 
 // Where there's a plural, a noun without it is one thing whatever the number says, and a plural
 // with no number is a couple.
 fn hear_count(grammar: Grammar, noun: Word, side: [Word]) -> Count {
   if grammar.has_plural and not noun.endings.has(:plural) { return 1 }
-  word = side.first_where(each => each.stem is :number(_))
-  if word?.stem is some(:number(number)) { return number }
+  if hear_number(side) is some(number) { return number }
   if grammar.has_plural { 2 } else { 1 }
+}
+
+fn hear_number(side: [Word]) -> Numeral? {
+  word = try side.first_where(each => each.stem is :number(_))
+  if word.stem is :number(number) { number } else { none }
 }
 
 // Where colors agree with their nouns, one that doesn't goes unheard.
 fn hear_color(grammar: Grammar, noun: Noun, side: [Word]) -> Color? {
   word = try side.first_where(each => each.stem is :color(_))
   :color(color) = word.stem else return none
-  if grammar.color_agrees and not has_only(word, :class(grammar.class_of(noun))) { return none }
-  color
+  if agrees(grammar, word, noun) { color } else { none }
+}
+
+fn agrees(grammar: Grammar, color: Word, noun: Noun) -> Bool {
+  not grammar.color_agrees or has_only(color, :class(grammar.class_of(noun)))
 }
 
 // Returns none unless the verb, the two people and the goods are each where they belong.
@@ -130,11 +179,29 @@ fn hear_deed(grammar: Grammar, words: [Word]) -> Hearing? {
   if words.size < 4 { return none }
   goods_end = grammar.goods_at + words.size - 3
   goods = try hear_goods(grammar, words[grammar.goods_at..goods_end])
-  hear_core(grammar, words[..grammar.goods_at] + words[goods_end..], goods)
+  match try hear_core(grammar, words[..grammar.goods_at] + words[goods_end..]) {
+    :clear(act) => :understood(:deed(act.on(goods)))
+    :unclear => :confused(:unclear_roles)
+  }
 }
 
+// Likewise, and the question word too, unless the roles are unclear.
+fn hear_question(grammar: Grammar, words: [Word]) -> Hearing? {
+  if words.size < 4 { return none }
+  goods_end = grammar.goods_at + words.size - 3
+  phrase = words[grammar.goods_at..goods_end]
+  if not is_phrase(phrase) { return none }
+  match try hear_core(grammar, words[..grammar.goods_at] + words[goods_end..]) {
+    :clear(act) => :question(Question { act, topic: try hear_topic(grammar, phrase) })
+    :unclear => :confused(:unclear_roles)
+  }
+}
+
+// Whether the endings say who does it to whom.
+type Roles = clear(Act) | unclear
+
 // Reads the three words of a deed that aren't its goods.
-fn hear_core(grammar: Grammar, core: [Word], goods: Goods) -> Hearing? {
+fn hear_core(grammar: Grammar, core: [Word]) -> Roles? {
   verb_word = core[grammar.order.verb_at]
   :verb(verb) = verb_word.stem else return none
   :person(first) = core[grammar.order.doer_at].stem else return none
@@ -143,16 +210,14 @@ fn hear_core(grammar: Grammar, core: [Word], goods: Goods) -> Hearing? {
   // An ending that marks the other person outranks the order of the two.
   is_swapped = grammar.marks_other and core[grammar.order.doer_at].endings.has(:other)
   if grammar.marks_other and is_swapped == core[grammar.order.other_at].endings.has(:other) {
-    return :confused(:unclear_roles)
+    return :unclear
   }
 
   (doer, other): (Person, Person) = if is_swapped { (second, first) } else { (first, second) }
-  if grammar.verb_agrees and not has_only(verb_word, :doer(doer)) {
-    return :confused(:unclear_roles)
-  }
+  if grammar.verb_agrees and not has_only(verb_word, :doer(doer)) { return :unclear }
 
   is_negated = verb_word.endings.has(:negative)
-  :understood(:deed(Deed { doer, verb, other, goods, is_negated }))
+  :clear(Act { doer, verb, other, is_negated })
 }
 
 // Whatever can be meant is understood when it's said correctly, under every grammar.
@@ -168,15 +233,15 @@ pub proof fn correct_speech_is_understood(grammar: Grammar, meaning: Meaning) {
 proof fn goods_are_understood(grammar: Grammar, goods: Goods) {
   spec words = grammar.speak_goods(goods)
   claim 1 <= words.size <= 3
-  claim every word in words { not is_odd(word) }
+  claim every word in words { not is_odd(word) and not is_question_word(word) }
   claim hear_goods(grammar, words) == goods
 }
 
-proof fn core_is_understood(grammar: Grammar, deed: Deed) {
-  spec core = grammar.speak_core(deed)
+proof fn core_is_understood(grammar: Grammar, act: Act) {
+  spec core = grammar.speak_core(act)
   claim core.size == 3
   claim every word in core { not is_odd(word) and not describes_goods(word) }
-  claim hear_core(grammar, core, deed.goods) == :understood(:deed(deed))
+  claim hear_core(grammar, core) == :clear(act)
 }
 
 proof fn deed_is_understood(grammar: Grammar, deed: Deed) {
@@ -184,10 +249,31 @@ proof fn deed_is_understood(grammar: Grammar, deed: Deed) {
   claim hear(grammar, words) == :understood(:deed(deed))
 
   goods_are_understood(grammar, deed.goods)
-  core_is_understood(grammar, deed)
+  core_is_understood(grammar, deed.act())
   spec goods_end = grammar.goods_at + words.size - 3
   prove words[grammar.goods_at..goods_end] == grammar.speak_goods(deed.goods)
-  prove words[..grammar.goods_at] + words[goods_end..] == grammar.speak_core(deed)
-  prove every word in words { not is_odd(word) }
+  prove words[..grammar.goods_at] + words[goods_end..] == grammar.speak_core(deed.act())
+  prove every word in words { not is_odd(word) and not is_question_word(word) }
   prove hear_goods(grammar, words) is none
+}
+
+proof fn topic_is_understood(grammar: Grammar, topic: Topic) {
+  spec words = grammar.speak_topic(topic)
+  claim 1 <= words.size <= 3 and is_phrase(words)
+  claim every word in words { not is_odd(word) }
+  claim words.any(word => is_question_word(word))
+  claim hear_topic(grammar, words) == topic
+}
+
+pub proof fn correct_question_is_understood(grammar: Grammar, question: Question) {
+  spec words = grammar.speak_question(question)
+  claim hear(grammar, words) == :question(question)
+
+  topic_is_understood(grammar, question.topic)
+  core_is_understood(grammar, question.act)
+  spec goods_end = grammar.goods_at + words.size - 3
+  prove words[grammar.goods_at..goods_end] == grammar.speak_topic(question.topic)
+  prove words[..grammar.goods_at] + words[goods_end..] == grammar.speak_core(question.act)
+  prove every word in words { not is_odd(word) }
+  prove words.any(word => is_question_word(word))
 }

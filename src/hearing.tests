@@ -61,9 +61,10 @@ test "an ending on the wrong kind of word is picked out" {
 }
 
 test "each kind of word takes only its own endings" {
-  stem = each("me", "give", "fish", "red", "2")
+  stem = each("me", "give", "fish", "red", "2", "what", "how_many", "what_color")
   ending = each("not", "s", "to", "you", "moon")
   fits = "{stem}-{ending}" is "me-to" | "give-not" | "give-you" | "fish-s" | "red-moon"
+    | "what_color-moon"
   expect (in_ornate("{stem}-{ending}") is :confused(:odd_word(_))) == not fits
 }
 
@@ -114,4 +115,59 @@ test "shuffled words are heard as their own verb and goods, or not at all" (
   expect heard.verb == deed.verb and heard.is_negated == deed.is_negated
   expect heard.goods.noun == deed.goods.noun and heard.goods.count <= deed.goods.count
   expect heard.goods.color is none or heard.goods.color == deed.goods.color
+}
+
+fn asking(topic: Topic) -> Hearing {
+  :question(Question { act: Act { doer: :hearer, verb: :give, other: :speaker }, topic })
+}
+
+test "a correct question is understood" (grammar: Grammar, question: Question) {
+  expect hear(grammar, grammar.speak_question(question)) == :question(question)
+}
+
+test "in a question, what isn't heard is left open, and the plural doesn't matter" {
+  fish = each("fish", "fish-s")
+  (phrase, topic): (Text, Topic) = each(
+    ("{fish} how_many", :how_many(:fish, none)),
+    ("{fish} red-moon how_many", :how_many(:fish, :red)),
+    ("{fish} red-sun how_many", :how_many(:fish, none)),
+    ("red-moon {fish} how_many", :how_many(:fish, none)),
+    ("{fish} what_color-moon", :what_color(:fish, none)),
+    ("{fish} what_color-moon 3", :what_color(:fish, 3)),
+    ("3 {fish} what_color-moon", :what_color(:fish, none)),
+  )
+
+  expect in_ornate("me-to {phrase} give-you you") == asking(topic)
+}
+
+test "a question word that's misplaced, doubled or in no whole deed isn't followed" {
+  glosses = each(
+    "what",
+    "fish how_many",
+    "what give-you you",
+    "what me-to give-you you",
+    "me-to fish give-you what",
+    "me-to how_many give-you you",
+    "me-to how_many fish give-you you",
+    "me-to what_color-moon fish give-you you",
+    "me-to fish what_color give-you you",
+    "me-to fish what_color-sun give-you you",
+    "me-to fish what_color-sun-moon give-you you",
+    "me-to fish what give-you you",
+    "me-to what red-moon give-you you",
+    "me-to what what give-you you",
+    "me-to fish 2 how_many give-you you",
+    "me-to fish red-moon what_color-moon give-you you",
+    "me-to fish what_color-moon how_many give-you you",
+    "me-to what_color-moon fish how_many give-you you",
+  )
+
+  expect in_ornate(glosses) == :confused(:bad_question)
+}
+
+test "a question's odd endings and unclear roles are met like any others" {
+  expect in_ornate("me-to what-s give-you you") == :confused(:odd_word(sentence("what-s")[0]))
+  phrase = each("what", "fish how_many", "how_many fish")
+  expect in_ornate(each("me {phrase} give-you you", "me-to {phrase} give-me you"))
+    == :confused(:unclear_roles)
 }

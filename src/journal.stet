@@ -2,12 +2,17 @@
 import ./grammar { Grammar, Word }
 import ./hearing { Confusion, Lone }
 import ./lexicon { Piece, has_piece, pieces_of }
-import ./meaning { Deed, Goods }
+import ./meaning { Deed, Goods, Question }
 import ./progress { Need, Outcome, Progress }
 import ./town { Errand, Place, Scene, Town }
 
 // What a local did when you spoke.
-pub type Reaction = named(Goods) | mimed(Lone) | acted(Deed, Outcome) | confused(Confusion)
+pub type Reaction =
+  | named(Goods)
+  | mimed(Lone)
+  | acted(Deed, Outcome)
+  | questioned(Question)
+  | confused(Confusion)
 
 pub data Attempt { place: Place, words: List<Word>, reaction: Reaction }
 
@@ -38,6 +43,7 @@ pub fn Entry.could_happen(self, grammar: Grammar, town: Town) -> Bool {
       :named(goods) => :understood(:naming(goods))
       :mimed(lone) => :lone(lone)
       :acted(deed, _) => :understood(:deed(deed))
+      :questioned(question) => :question(question)
       :confused(confusion) => :confused(confusion)
     }
   }

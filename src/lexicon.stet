@@ -2,14 +2,17 @@
 import json { Json }
 import random { Rng }
 import ./grammar { Class, Ending, Stem, Word }
-import ./meaning { Color, Noun, Person, Verb }
+import ./meaning { Color, Noun, Person, Query, Verb }
 
 // One entry in the notebook.
 pub type Piece = stem(Stem) | ending(Ending)
 
-pub const all_pieces = list_pieces()
+pub const statement_pieces = list_statement_pieces()
 
-fn list_pieces() -> List<Piece> {
+// A voyage that was saved before there were questions doesn't have these.
+pub const question_pieces = Query.all.map(query => Piece.stem(:question(query)))
+
+fn list_statement_pieces() -> List<Piece> {
   var pieces: List<Piece> = [:ending(:negative), :ending(:plural), :ending(:other)]
   for person in Person.all {
     pieces.extend([:ending(:doer(person)), :stem(:person(person))])
@@ -50,7 +53,7 @@ pub type Lexicon { spellings: Map<Piece, Text> }
 pub Lexicon is Json
 
 fn spells_each_its_own_way(spellings: Map<Piece, Text>) -> Bool {
-  all_pieces.all(piece => spellings.has(piece))
+  statement_pieces.all(piece => spellings.has(piece))
     and Set.of(spellings.values()).size == spellings.size
 }
 
@@ -108,19 +111,32 @@ fn opening(spelling: Str) -> Str {
 }
 
 pub fn Lexicon.generate(edit rng: Rng) -> Lexicon {
-  accent = Accent.all[rng.below(Accent.all.size)]
-  var spellings = Map<Piece, Text>(), openings = Set<Text>()
-  for piece in all_pieces {
-    while not spellings.has(piece) {
-      spelling = invent_spelling(edit rng, accent, piece)
-      if english.has(spelling) or openings.has(opening(spelling)) { continue }
-      openings.add(opening(spelling))
-      spellings[piece] = spelling
-    }
-  }
+  claim every piece in question_pieces { result.has(piece) }
 
+  accent = Accent.all[rng.below(Accent.all.size)]
+  var spellings = Map<Piece, Text>()
+  add_spellings(edit spellings, edit rng, accent, statement_pieces)
+
+  // The question words take nothing from `rng`, so that a number gives the town that it always has.
+  var peek = copy rng
+  var spare = random.new(peek.next())
+  add_spellings(edit spellings, edit spare, accent, question_pieces)
   Lexicon { spellings }
 }
+
+fn add_spellings(edit spellings: Map<Piece, Text>, edit rng: Rng, accent: Accent, pieces: [Piece]) {
+  claim every piece in pieces { spellings.has(piece) }
+
+  for piece in pieces {
+    while not spellings.has(piece) {
+      spelling = invent_spelling(edit rng, accent, piece)
+      is_taken = spellings.any((_, other) => opening(other) == opening(spelling))
+      if not english.has(spelling) and not is_taken { spellings[piece] = spelling }
+    }
+  }
+}
+
+pub fn Lexicon.has(self, piece: Piece) -> Bool { @spellings.has(piece) }
 
 pub fn Lexicon.spell(self, piece: Piece) -> Str {
   @spellings.get(piece) else panic("every piece has a spelling")

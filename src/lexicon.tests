@@ -6,7 +6,7 @@ fn lexicon_for(seed: Int) -> Lexicon {
 }
 
 test "the list of pieces has each one once" (piece: Piece) {
-  expect all_pieces.count(listed => listed == piece) == 1
+  expect (statement_pieces + question_pieces).count(listed => listed == piece) == 1
 }
 
 test "pieces are spelled in a few plain letters, and no two alike" (seed: Int, a: Piece, b: Piece) {

@@ -10,12 +10,33 @@ pub type Noun = shell | fish | egg | lamp | coin | bed | ship
 pub type Color = red | green | blue
 pub type Count = Int where 1 <= it <= 4
 
+// There's no word for one, since a noun by itself means one.
+pub type Numeral = Int where 2 <= it <= 4
+
 // Goods with no color are plain ones, and not ones of any color.
 pub data Goods { noun: Noun, count: Count = 1, color: Color? = none }
 
 // Every verb involves two people and some goods: the doer gives them to the other, takes them from
 // the other, cooks them for the other, lodges the other in them, and so on.
 pub data Deed { doer: Person, verb: Verb, other: Person, goods: Goods, is_negated: Bool = false }
+
+// A deed apart from its goods.
+pub data Act { doer: Person, verb: Verb, other: Person, is_negated: Bool = false }
+
+pub fn Deed.act(self) -> Act {
+  Act { doer: @doer, verb: @verb, other: @other, is_negated: @is_negated }
+}
+
+pub fn Act.on(self, goods: Goods) -> Deed {
+  Deed { doer: @doer, verb: @verb, other: @other, goods, is_negated: @is_negated }
+}
+
+pub type Query = what | how_many | what_color
+
+// What a question has in place of a deed's goods. A color or number that's none is left open.
+pub type Topic = what | how_many(Noun, Color?) | what_color(Noun, Numeral?)
+
+pub data Question { act: Act, topic: Topic }
 
 pub type Meaning = naming(Goods) | deed(Deed)
 

@@ -12,7 +12,7 @@ import ./way_home
 
 fn outline(played: Game) -> Text {
   rules = played.grammar
-  spellings = lexicon.all_pieces[..30].map(piece => Text(played.lexicon.spell(piece)))
+  spellings = lexicon.statement_pieces.map(piece => Text(played.lexicon.spell(piece)))
   deeds = played.town.errands[..7].map(errand => (errand.place, errand.deed))
   layout = (rules.order, rules.goods_at, rules.number_leads, rules.color_leads, rules.moon_nouns)
   endings = (rules.has_plural, rules.marks_other, rules.verb_agrees, rules.color_agrees)

@@ -133,6 +133,22 @@ test "a save that would strand you is refused" {
   expect decode_complete(tree.json()) fails json.Error { .. }
 }
 
+test "a save has words for questions just if it has questions" {
+  var with_words = json.parse(encode(Game.new(1))).tree()
+  expect with_words.remove_at(each(["grammar", "has_questions"][..], [
+    "lexicon", "spellings", "31",
+  ])) is not none
+  expect decode_complete(with_words.json()) fails json.Error { .. }
+
+  // An old voyage couldn't spell this sentence.
+  what = `{"words":[{"stem":{"question":"what"},"endings":[]}],"place":"beach",`
+    + `"reaction":{"confused":"bad_question"}}`
+  unspelled = encode(playing.before_questions())
+    .replace(`],"met":[`, ",\{\"tried\":{what}}],\"met\":[" + `{"stem":{"question":"what"}},`)
+  expect json.parse(unspelled) succeeds
+  expect decode_complete(unspelled) fails json.Error { .. }
+}
+
 fn save_with_notes(number: Size, notes: Str) {
   var played = Game.new(number)
   played.notes = notes

@@ -3,7 +3,7 @@
 import ./game { Game }
 import ./hearing { Confusion, Lone }
 import ./journal { Attempt, Entry }
-import ./meaning { Count, Deed, Goods, Noun, Person, Verb }
+import ./meaning { Act, Count, Deed, Goods, Noun, Person, Question, Topic, Verb }
 import ./progress { Need, Outcome, Refusal }
 import ./town { Place, Scene }
 
@@ -62,6 +62,16 @@ fn describe_goods(goods: Goods) -> Text {
   "{count_word(goods.count)} {goods.color?.name else "plain"} {noun_word(goods.noun, goods.count)}"
 }
 
+fn describe_topic(topic: Topic) -> Text {
+  match topic {
+    :what => "what"
+    :how_many(noun, none) => "how many {noun_word(noun, 2)}"
+    :how_many(noun, some(color)) => "how many {color} {noun_word(noun, 2)}"
+    :what_color(noun, none) => "what color of {noun}"
+    :what_color(noun, some(count)) => "{count_word(count)} {noun_word(noun, count)} of what color"
+  }
+}
+
 table describe_lone(lone: Lone) -> Str {
   :number(number)  => count_word(number)
   :color(color, _) => color.name
@@ -78,11 +88,10 @@ table verb_forms(verb: Verb) -> (Str, Str) {
 }
 
 // What follows the verb, as in "two red fish to the sailor".
-fn complement(deed: Deed, cast: Cast) -> Text {
-  goods = describe_goods(deed.goods)
-  name = cast.name(deed.other)
-  other = if deed.other == deed.doer { name.reflexive } else { name.object }
-  match deed.verb {
+fn complement(act: Act, goods: Str, cast: Cast) -> Text {
+  name = cast.name(act.other)
+  other = if act.other == act.doer { name.reflexive } else { name.object }
+  match act.verb {
     :give => "{goods} to {other}"
     :collect => "{goods} from {other}"
     :show => "up {goods} for {other} to see"
@@ -94,7 +103,7 @@ fn complement(deed: Deed, cast: Cast) -> Text {
 
 // As in "hand two red fish to the sailor".
 fn infinitive(deed: Deed, cast: Cast) -> Text {
-  "{verb_forms(deed.verb).0} {complement(deed, cast)}"
+  "{verb_forms(deed.verb).0} {complement(deed.act(), describe_goods(deed.goods), cast)}"
 }
 
 fn describe_deed(deed: Deed, cast: Cast) -> Text {
@@ -104,7 +113,15 @@ fn describe_deed(deed: Deed, cast: Cast) -> Text {
   }
 
   verb = if doer == you { verb_forms(deed.verb).0 } else { verb_forms(deed.verb).1 }
-  "{capitalized(doer.subject)} {verb} {complement(deed, cast)}."
+  "{capitalized(doer.subject)} {verb} {complement(deed.act(), describe_goods(deed.goods), cast)}."
+}
+
+// As in "you will hand how many fish to her?"
+fn describe_question(question: Question, cast: Cast) -> Text {
+  act = question.act
+  will = if act.is_negated { "won't" } else { "will" }
+  rest = complement(act, describe_topic(question.topic), cast)
+  "{cast.name(act.doer).subject} {will} {verb_forms(act.verb).0} {rest}?"
 }
 
 // The goods that a sentence was heard to be about, unless it's an errand, which you have to read.
@@ -115,7 +132,7 @@ spec fn goods_heard(entry: Entry) -> Goods? {
     :tried(attempt) => match attempt.reaction {
       :named(goods) | :confused(:jumbled(goods)) => goods
       :acted(deed, _) => deed.goods
-      :mimed(_) | :confused(_) => none
+      :mimed(_) | :questioned(_) | :confused(_) => none
     }
   }
 }
@@ -159,10 +176,17 @@ fn attempt_caption(played: Game, attempt: Attempt) -> Caption {
     :named(goods) => ("{local} nods, and mimes {describe_goods(goods)}.", goods)
     :mimed(lone) => ("{local} nods, and mimes {describe_lone(lone)}.", none)
     :acted(deed, outcome) => (describe_outcome(attempt.place, deed, outcome), deed.goods)
+    :questioned(question) => (describe_asking(attempt.place, question), none)
     :confused(confusion) => ("{local} {describe_confusion(played, confusion)}", none)
   }
 
   Caption { heading: "You, to {attempt.place.local}:", action, goods }
+}
+
+fn describe_asking(place: Place, question: Question) -> Text {
+  cast = Cast { speaker: you, hearer: pronouns(place) }
+  heard = "{capitalized(place.local)} understands the question: {describe_question(question, cast)}"
+  "{heard} {capitalized(cast.hearer.subject)} has no answer."
 }
 
 fn describe_confusion(played: Game, confusion: Confusion) -> Text {
@@ -172,6 +196,7 @@ fn describe_confusion(played: Game, confusion: Confusion) -> Text {
       "follows most of it, but points from one of you to another: who does it to whom?"
     :jumbled(goods) => "frowns at the jumble, and catches only {describe_goods(goods)}."
     :nonsense => "shrugs, and makes nothing of it."
+    :bad_question => "can tell that it's a question, but doesn't follow it."
   }
 }
 

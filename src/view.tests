@@ -423,6 +423,7 @@ test "whatever sentence is added to a save, it's refused or every key works on i
   reaction: Reaction = match hearing.hear(played.grammar, said) {
     :understood(:naming(goods)) => :named(goods)
     :understood(:deed(deed)) => :acted(deed, outcome)
+    :question(question) => :questioned(question)
     :lone(lone) => :mimed(lone)
     :confused(confusion) => :confused(confusion)
   }
