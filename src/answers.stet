@@ -5,17 +5,15 @@ import ./meaning { Deed, Goods, Noun }
 import ./story
 
 table stem_meaning(stem: Stem) -> Text {
-  :person(:speaker)      => "I, me"
-  :person(:hearer)       => "you"
-  :person(:cat)          => "the cat"
-  :verb(:collect)        => "take"
-  :verb(verb)            => verb.name
-  :noun(noun)            => noun.name
-  :color(color)          => color.name
-  :number(number)        => story.count_word(number)
-  :question(:what)       => "what"
-  :question(:how_many)   => "how many"
-  :question(:what_color) => "what color"
+  :person(:speaker) => "I, me"
+  :person(:hearer)  => "you"
+  :person(:cat)     => "the cat"
+  :verb(:collect)   => "take"
+  :verb(verb)       => verb.name
+  :noun(noun)       => noun.name
+  :color(color)     => color.name
+  :number(number)   => story.count_word(number)
+  :question(query)  => story.query_words(query)
 }
 
 fn nouns_in(rules: Grammar, class: Class) -> Text {

@@ -18,6 +18,7 @@ data Idea {
   color: Text = "plain",
   noun: Text,
   is_negated: Bool = false,
+  asked: Text = "",  // "what", "how many" or "what color"
 }
 
 data Sighting { sentence: Sentence, idea: Idea }
@@ -25,6 +26,7 @@ data Sighting { sentence: Sentence, idea: Idea }
 const nouns: List<Text> = ["shell", "fish", "egg", "lamp", "coin", "bed", "ship"]
 const colors: List<Text> = ["red", "green", "blue"]
 const numbers: List<Text> = ["two", "three", "four"]
+const queries: List<Text> = ["how many", "what color", "what"]
 const verbs: List<Text> = ["hand", "take", "hold", "fry", "tuck", "row"]
 
 fn last_sentence(played: Game) -> Sentence {
@@ -40,7 +42,9 @@ fn read_caption(caption: story.Caption) -> Idea {
   // The heading is like "The poet, to the cook:".
   heading = caption.heading.words().map(word => Text(word.trim_chars(ascii_set(",:"))))
   var idea = Idea { noun: "" }, people = List<Text>()
-  for written in caption.action.replace("fries", "fry").trim_suffix(".").words() {
+  (event, _) = caption.action.cut('.')
+  if caption.action.split('"').get(1) is some(quoted) { idea.asked = quoted.trim_suffix("?") }
+  for written in event.replace("fries", "fry").words() {
     word = written.trim_suffix("s")
     if written == heading[1] { people.push("me") }
     if written == heading[4] { people.push("you") }
@@ -76,7 +80,8 @@ fn uses(sighting: Sighting, spelling: Str) -> Bool {
 }
 
 // A piece means the fact that's true in just the scenes where it's said. There mustn't be two.
-fn deduce(sightings: [Sighting]) -> Theory {
+fn deduce(watched: [Sighting]) -> Theory {
+  sightings = watched.filter(sighting => sighting.idea.asked == "")
   var theory = Theory { spellings: Map(), agreement: Map() }
   all_facts = Set.of(sightings.flat_map(sighting => facts(sighting.idea))).keys()
   truths = sightings.map(sighting => facts(sighting.idea))
@@ -99,7 +104,40 @@ fn deduce(sightings: [Sighting]) -> Theory {
   }
 
   theory.order = theory.order_in(sightings)
+  for query in queries { theory.learn(query, watched) }
   theory
+}
+
+// A question word is the only piece that's said in just the scenes that ask it. Each of those is
+// then what the theory would say, with the word where its answer would go, and then that answer.
+fn Theory.learn(edit self, query: Str, watched: [Sighting]) {
+  askings = watched.filter(sighting => sighting.idea.asked == query)
+  expect askings.size >= 2
+  [spelling] = askings[0].sentence.flat_map(word => word).filter(piece => {
+    watched.all(sighting => uses(sighting, piece) == (sighting.idea.asked == query))
+  }) else panic("no one word means {query}")
+
+  @spellings[query] = spelling
+  for Sighting { sentence, idea } in askings {
+    expect sentence == @compose(question_about(idea, query)) + [@answer(idea, query)]
+  }
+}
+
+fn question_about(idea: Idea, query: Str) -> Idea {
+  bare = Idea { ..idea, count: "a", color: "plain" }
+  match query {
+    "how many" => Idea { ..bare, count: query }
+    "what color" => Idea { ..bare, color: query }
+    else => Idea { ..bare, noun: query }
+  }
+}
+
+fn Theory.answer(self, idea: Idea, query: Str) -> List<Text> {
+  match query {
+    "how many" => @word([idea.count])
+    "what color" => @color_word(idea)
+    else => @word([idea.noun])
+  }
 }
 
 fn Theory.meaning_of(self, spelling: Str) -> Text {
@@ -138,6 +176,14 @@ fn Theory.word(self, wanted: [Text]) -> List<Text> {
   wanted.filter_map(fact => @spellings.get(fact))
 }
 
+fn Theory.color_word(self, idea: Idea) -> List<Text> {
+  if idea.color != "plain" and @agreement.get(idea.noun) is some(ending) {
+    @word([idea.color]) + [ending]
+  } else {
+    @word([idea.color])
+  }
+}
+
 fn Theory.compose(self, idea: Idea) -> Sentence {
   words = @order.map(part => match part {
     "doer" => @word([idea.doer])
@@ -145,11 +191,7 @@ fn Theory.compose(self, idea: Idea) -> Sentence {
     "verb" => @word([idea.verb, "by {idea.doer}", if idea.is_negated { "not" } else { "" }])
     "count" => @word([idea.count])
     "noun" => @word([idea.noun, if idea.count == "a" { "" } else { "many" }])
-    else => if idea.color != "plain" and @agreement.get(idea.noun) is some(ending) {
-      @word([idea.color]) + [ending]
-    } else {
-      @word([idea.color])
-    }
+    else => @color_word(idea)
   })
 
   words.filter(word => not word.is_empty())

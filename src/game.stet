@@ -6,7 +6,7 @@ import ./grammar { Grammar, Word }
 import ./hearing
 import ./journal { Attempt, Entry, Reaction }
 import ./lexicon { Lexicon, Piece, has_piece, pieces_of }
-import ./meaning { Meaning, Question }
+import ./meaning { Meaning, Query, Question }
 import ./progress { Progress }
 import ./town { Place, Town, meanings_of }
 
@@ -31,7 +31,9 @@ pub type Game {
   claim every entry in @journal { not entry.words(@grammar).is_empty() }
   claim @progress.home == @town.home
 
-  // Only a voyage that has questions has words for them.
+  // Only a voyage that has questions has words for them, and scenes of each kind.
+  claim every query in Query.all { @town.shows(query) == @grammar.has_questions }
+  claim @grammar.has_questions or not @town.has_questions()
   claim every piece in lexicon.question_pieces { @lexicon.has(piece) == @grammar.has_questions }
   claim @grammar.has_questions or every piece in @met { piece is not :stem(:question(_)) }
 

@@ -1,7 +1,9 @@
 // A voyage's word order and inflections, and how a meaning is put into words. Words here are made
 // of what their pieces stand for, and have no spelling yet.
 import random { Rng }
-import ./meaning { Act, Color, Goods, Meaning, Noun, Numeral, Person, Query, Question, Topic, Verb }
+import ./meaning {
+  Act, Answer, Color, Goods, Meaning, Noun, Numeral, Person, Query, Question, Topic, Verb,
+}
 
 // Nouns fall into two classes, as arbitrary as the genders of French.
 pub type Class = sun | moon
@@ -87,6 +89,18 @@ pub fn Grammar.speak_question(self, question: Question) -> List<Word> {
   @speak_act(question.act, @speak_topic(question.topic))
 }
 
+pub fn Grammar.speak_answer(self, answer: Answer) -> Word {
+  match answer {
+    :noun(noun) => Word { stem: :noun(noun) }
+    :number(number) => Word { stem: :number(number) }
+    :color(color, noun) => @agreeing(:color(color), noun)
+  }
+}
+
+fn Grammar.agreeing(self, color: Stem, noun: Noun) -> Word {
+  Word { stem: color, endings: ending_if(@color_agrees, :class(@class_of(noun))) }
+}
+
 fn ending_if(is_needed: Bool, ending: Ending) -> List<Ending> {
   if is_needed { [ending] } else { [] }
 }
@@ -112,7 +126,7 @@ fn Grammar.speak_phrase(self, noun: Noun, number: Stem?, color: Stem?) -> List<W
   var words: List<Word> = [Word { stem: :noun(noun), endings: plural }]
 
   if color is some(stem) {
-    word = Word { stem, endings: ending_if(@color_agrees, :class(@class_of(noun))) }
+    word = @agreeing(stem, noun)
     words = if @color_leads { [word] + words } else { words + [word] }
   }
 

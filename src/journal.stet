@@ -2,7 +2,7 @@
 import ./grammar { Grammar, Word }
 import ./hearing { Confusion, Lone }
 import ./lexicon { Piece, has_piece, pieces_of }
-import ./meaning { Deed, Goods, Question }
+import ./meaning { Answer, Deed, Goods, Question }
 import ./progress { Need, Outcome, Progress }
 import ./town { Errand, Place, Scene, Town }
 
@@ -27,12 +27,27 @@ pub fn Entry.place(self) -> Place {
   }
 }
 
-pub fn Entry.words(self, grammar: Grammar) -> List<Word> {
+pub fn Entry.sentence(self, grammar: Grammar) -> List<Word> {
   match self {
-    :overheard(scene) => grammar.speak(scene.meaning)
+    :overheard(scene) => match scene.question() {
+      some(question) => grammar.speak_question(question)
+      none => grammar.speak(scene.meaning)
+    }
     :asked(errand) => grammar.speak(:deed(errand.deed))
     :tried(attempt) => attempt.words
   }
+}
+
+// What was said back, if the sentence was a question.
+pub fn Entry.answer(self) -> Answer? {
+  if self is :overheard(scene) { scene.answer() } else { none }
+}
+
+// The sentence, and then any answer.
+pub fn Entry.words(self, grammar: Grammar) -> List<Word> {
+  var words = @sentence(grammar)
+  if @answer() is some(answer) { words.push(grammar.speak_answer(answer)) }
+  words
 }
 
 pub fn Entry.could_happen(self, grammar: Grammar, town: Town) -> Bool {

@@ -46,13 +46,13 @@ test "the language, the place and every note come back" with scenarios {
   on_machine(() => {
     first = start("--voyage 1")
     press(first, "gclam\r2 nverb \"last\"?\ré", "é")
-    press(first, "\x1b", "Fish stall: 2 of 6")
+    press(first, "\x1b", "Fish stall: 2 of 8")
     quit(first)
     expect saved_voyage().lexicon == Game.new(1).lexicon
     expect saved_voyage().notes == "verb \"last\"?\né"
 
     second = start("")
-    expect screen(second).contains("Fish stall: 2 of 6") and screen(second).contains("clam")
+    expect screen(second).contains("Fish stall: 2 of 8") and screen(second).contains("clam")
     press(second, "n", "verb \"last\"?")
   })
 }
@@ -279,9 +279,9 @@ test "a new voyage opens with help, and one that's under way doesn't" with scena
   on_machine(() => {
     first = start_command("", has_terminal: true)
     press(first, "", "put ashore")
-    press(first, "  ", "2 of 7 scenes")
+    press(first, "  ", "2 of 9 scenes")
     quit(first)
-    press(start_command("", has_terminal: true), "", "2 of 7 scenes")
+    press(start_command("", has_terminal: true), "", "2 of 9 scenes")
   })
 }
 

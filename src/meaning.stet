@@ -38,6 +38,29 @@ pub type Topic = what | how_many(Noun, Color?) | what_color(Noun, Numeral?)
 
 pub data Question { act: Act, topic: Topic }
 
+// The question about a deed that leaves open all that it can.
+pub fn Deed.question(self, query: Query) -> Question {
+  topic: Topic = match query {
+    :what => :what
+    :how_many => :how_many(@goods.noun, none)
+    :what_color => :what_color(@goods.noun, none)
+  }
+
+  Question { act: @act(), topic }
+}
+
+// An answer is one word. A color's ending depends on its noun.
+pub type Answer = noun(Noun) | number(Numeral) | color(Color, Noun)
+
+// There's no word for one, or for plain.
+pub fn Goods.answer(self, query: Query) -> Answer? {
+  match query {
+    :what => :noun(@noun)
+    :how_many => :number(try Numeral.of(@count))
+    :what_color => :color(try @color, @noun)
+  }
+}
+
 pub type Meaning = naming(Goods) | deed(Deed)
 
 pub fn Meaning.goods(self) -> Goods {

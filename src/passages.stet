@@ -34,8 +34,13 @@ pub fn entry_rows(played: Game, entry: Entry, marked: Piece?, width: Size) -> Li
     }
   }
 
-  rows.append(sentence_rows(played.words_of(entry).map(word => cell(played, word, marked)), width))
+  sentence = entry.sentence(played.grammar)
+  rows.append(sentence_rows(sentence.map(word => cell(played, word, marked)), width))
   rows.append(wrapped(caption.action, Style {}, width))
+  if entry.answer() is some(answer) {
+    rows.append(sentence_rows([cell(played, played.grammar.speak_answer(answer), marked)], width))
+  }
+
   rows
 }
 

@@ -42,12 +42,13 @@ test "an entry shows all of its heading, picture, sentence and caption" (number:
   for entry in played.journal {
     caption = story.caption(played, entry)
     drawn = if caption.goods is some(goods) { picture(goods).text } else { "" }
-    sentence = played.lexicon.write(played.words_of(entry))
+    sentence = played.lexicon.write(entry.sentence(played.grammar))
+    answer = Text(played.lexicon.write(played.words_of(entry)).trim_prefix(sentence))
 
     // With no guesses, the rows beneath the words have only question marks.
     rows = lines(entry_rows(played, entry, none, width)).filter(row => not row.starts_with("  ?"))
     expect words_in(rows.join(" "))
-      == words_in("{caption.heading} {drawn} {sentence} {caption.action}")
+      == words_in("{caption.heading} {drawn} {sentence} {caption.action} {answer}")
   }
 }
 

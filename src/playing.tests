@@ -18,9 +18,13 @@ pub fn say_at(edit played: Game, place: Place, deed: Deed) {
   played.say(played.grammar.speak(:deed(deed)))
 }
 
-// Reads a sentence as it's spelled.
+// Reads a sentence as it's spelled. WHAT, HOWMANY and WHICH stand for the question words.
 pub fn spelled(played: Game, text: Str) -> List<Word> {
-  text.words().map(word => {
+  written = text
+    .replace("WHAT", played.lexicon.spell(:stem(:question(:what))))
+    .replace("HOWMANY", played.lexicon.spell(:stem(:question(:how_many))))
+    .replace("WHICH", played.lexicon.spell(:stem(:question(:what_color))))
+  written.words().map(word => {
     pieces = word.replace("-", " -").words().map(spelling => {
       copy played.met.first_where(piece => played.lexicon.spell(piece) == spelling)
         else panic("you haven't met {spelling}")

@@ -149,6 +149,18 @@ test "a save has words for questions just if it has questions" {
   expect decode_complete(unspelled) fails json.Error { .. }
 }
 
+test "a save whose scenes don't show each kind of question twice, with an answer, is refused" {
+  whole = encode(Game.new(1))
+  damaged = each(
+    whole.replace(`,"query":"how_many"`, ""),
+    whole.replace(`"query":"what"`, `"query":"what_color"`),
+    encode(playing.before_questions()).replace(`}}}],"errands"`, `}},"query":"what"}],"errands"`),
+  )
+
+  expect json.parse(damaged) succeeds
+  expect decode_complete(damaged) fails json.Error { .. }
+}
+
 fn save_with_notes(number: Size, notes: Str) {
   var played = Game.new(number)
   played.notes = notes

@@ -3,7 +3,7 @@
 import ./game { Game }
 import ./hearing { Confusion, Lone }
 import ./journal { Attempt, Entry }
-import ./meaning { Act, Count, Deed, Goods, Noun, Person, Question, Topic, Verb }
+import ./meaning { Act, Count, Deed, Goods, Noun, Person, Query, Question, Topic, Verb }
 import ./progress { Need, Outcome, Refusal }
 import ./town { Place, Scene }
 
@@ -48,6 +48,12 @@ pub table count_word(count: Count) -> Str {
   2 => "two"
   3 => "three"
   4 => "four"
+}
+
+pub table query_words(query: Query) -> Str {
+  :what       => "what"
+  :how_many   => "how many"
+  :what_color => "what color"
 }
 
 pub fn noun_word(noun: Noun, count: Int) -> Text {
@@ -162,9 +168,16 @@ fn scene_caption(scene: Scene) -> Caption {
     :visitor => (scene.visitor.title, scene.place.local)
   }
 
-  action = match scene.meaning {
+  cast = Cast { speaker: titled(speaker), hearer: titled(hearer) }
+  event = match scene.meaning {
     :naming(goods) => "{capitalized(speaker)} points at {describe_goods(goods)}."
-    :deed(deed) => describe_deed(deed, Cast { speaker: titled(speaker), hearer: titled(hearer) })
+    :deed(deed) => describe_deed(deed, cast)
+  }
+
+  action = match scene.query {
+    some(query) =>
+      "{event} {capitalized(speaker)} asks \"{query_words(query)}?\", and {hearer} answers:"
+    none => event
   }
 
   Caption { heading: "{capitalized(speaker)}, to {hearer}:", action, goods: scene.meaning.goods() }

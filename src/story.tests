@@ -1,4 +1,5 @@
 import ./glosses { sentence }
+import ./meaning { Meaning }
 import ./playing { request, say_at, watch_everything }
 
 const two_red_fish = Goods { noun: :fish, count: 2, color: :red }
@@ -25,6 +26,25 @@ test "a scene says who speaks, and then what happens" {
 
   refusal = Deed { ..request(:collect, :speaker, Goods { noun: :coin }), is_negated: true }
   expect overheard(refusal).action == "The fishwife refuses to take a plain coin from the poet."
+}
+
+test "a scene with a question tells the deed, what's asked about it and who answers" {
+  played = Game.new(1)
+  meaning = Meaning.deed(request(:give, :speaker, two_red_fish))
+  (query, asked, question, answer): (Query, Str, Str, Str) = each(
+    (:what, "what", "what me-to you give-you", "fish"),
+    (:how_many, "how many", "how_many fish me-to you give-you", "2"),
+    (:what_color, "what color", "what_color fish me-to you give-you", "red"),
+  )
+
+  entry = Entry.overheard(Scene { place: :inn, visitor: :poet, speaker: :visitor, meaning, query })
+  expect played.words_of(entry) == sentence("{question} {answer}")
+  expect caption(played, entry) == Caption {
+    heading: "The poet, to the innkeeper:",
+    action: "The innkeeper hands two red fish to the poet. "
+      + "The poet asks \"{asked}?\", and the innkeeper answers:",
+    goods: two_red_fish,
+  }
 }
 
 test "changing one part of a deed changes what you see" (deed: Deed, from: Deed) {
@@ -103,4 +123,29 @@ test "a number or a color is mimed when it's said alone" {
 
   played.say(playing.spelled(played, said))
   expect last_action(played) == action
+}
+
+test "a faulty question isn't followed, and costs you nothing" {
+  var played = playing.voyage_77()
+  shells = Goods { noun: :shell, count: 4, color: :green }
+  say_at(edit played, :beach, request(:give, :speaker, shells))
+  played.walk_to(:fish_stall)
+  before = copy played.progress
+
+  not_followed = "The fishwife can tell that it's a question, but doesn't follow it."
+  (said, ending) = each(
+    ("loo HOWMANY mua-lu mei-al puo wiu-ik", not_followed),
+    ("wuhu loo WHICH-le mei-al puo wiu-ik", not_followed),
+    ("HOWMANY loo WHICH-lu mei-al puo wai-ik", not_followed),
+    ("WHAT", not_followed),
+    ("WHAT mei-wu puo wai-ik", "who does it to whom?"),
+    (
+      "wuhu loo WHICH-lu mei-al puo wiu-ik",
+      "four shells of what color to the cat? She has no answer.",
+    ),
+  )
+
+  played.say(playing.spelled(played, said))
+  expect last_action(played).ends_with(ending) and played.progress == before
+  expect played.progress.held(progress.item_of(shells)) == 4
 }

@@ -2,7 +2,7 @@
 import random { Rng }
 import ./evidence
 import ./grammar { Grammar, moon_noun_count }
-import ./meaning { Color, Count, Deed, Goods, Meaning, Noun, Person, Verb }
+import ./meaning { Answer, Color, Count, Deed, Goods, Meaning, Noun, Person, Query, Question, Verb }
 
 // These are in order along the quay.
 pub table Place | title: Str   | local: Str      | wares: Noun {
@@ -26,8 +26,23 @@ pub table Visitor | title: Str {
 
 pub type Role = local | visitor
 
-// One of two people says something to the other, and then it visibly happens.
-pub data Scene { place: Place, visitor: Visitor, speaker: Role, meaning: Meaning }
+// One of two people says something to the other, and then it visibly happens. If there's a `query`,
+// the speaker asks that about the deed, and the other answers.
+pub data Scene {
+  place: Place,
+  visitor: Visitor,
+  speaker: Role,
+  meaning: Meaning,
+  query: Query? = none,
+}
+  where query is none
+    or (meaning is :deed(deed) and query is some(asked) and deed.goods.answer(asked) is not none)
+
+pub fn Scene.question(self) -> Question? {
+  if @meaning is :deed(deed) { deed.question(try @query) } else { none }
+}
+
+pub fn Scene.answer(self) -> Answer? { @meaning.goods().answer(try @query) }
 
 // A local asks for this before they'll serve you. They're the deed's speaker, and you its hearer.
 pub data Errand { place: Place, deed: Deed }
@@ -144,6 +159,30 @@ fn draw_scenes(edit rng: Rng) -> List<Scene> {
   scenes
 }
 
+// Who asks what at which stall, about which deed, and how much there is to tell of its goods. None
+// is about an errand or a ship, so no answer can be taken for one that you need.
+const question_script: List<(Place, Role, Query, (Person, Verb, Person), Noun, Detail)> = [
+  (:beach, :local, :what, (:speaker, :show, :hearer), :shell, :full),
+  (:beach, :visitor, :how_many, (:hearer, :give, :speaker), :shell, :counted),
+  (:fish_stall, :visitor, :what, (:hearer, :give, :speaker), :fish, :bare),
+  (:fish_stall, :local, :what_color, (:speaker, :give, :cat), :fish, :full),
+  (:lamp_shop, :local, :how_many, (:speaker, :give, :hearer), :lamp, :full),
+  (:inn, :local, :what_color, (:speaker, :lodge, :hearer), :bed, :colored),
+]
+
+fn draw_question_scenes(edit rng: Rng) -> List<Scene> {
+  claim result.map(scene => scene.query) == question_script.map(cue => some(cue.2))
+
+  var scenes = List<Scene>()
+  for (place, speaker, query, (doer, verb, other), noun, detail) in question_script {
+    visitor = Visitor.all[rng.below(Visitor.all.size)]
+    deed = Deed { doer, verb, other, goods: draw_goods(edit rng, noun, detail) }
+    scenes.push(Scene { place, visitor, speaker, meaning: :deed(deed), query })
+  }
+
+  scenes
+}
+
 fn draw_errands(edit rng: Rng) -> List<Errand> {
   claim every errand in result { errand.can_be_done() }
 
@@ -182,17 +221,28 @@ pub fn Town.generate(edit rng: Rng, grammar: Grammar) -> Town {
   // With a class of one noun or none, no scenes might tell its ending from everything else.
   require Set.of(grammar.moon_nouns).size == moon_noun_count
   claim evidence.is_deducible(grammar, meanings_of(result.scenes))
+  claim every query in Query.all { result.shows(query) }
   claim every errand in result.errands { errand.can_be_done() }
 
   errands = draw_errands(edit rng)
   home = draw_color(edit rng)
   loop {
     scenes = draw_scenes(edit rng)
-    if evidence.is_deducible(grammar, meanings_of(scenes)) { return Town { scenes, errands, home } }
+    if evidence.is_deducible(grammar, meanings_of(scenes)) {
+      return Town { scenes: scenes + draw_question_scenes(edit rng), errands, home }
+    }
   }
 }
 
-pub fn meanings_of(scenes: [Scene]) -> List<Meaning> { scenes.map(scene => scene.meaning) }
+// What's said outright. A question has only some of its deed's words.
+pub fn meanings_of(scenes: [Scene]) -> List<Meaning> {
+  scenes.filter(scene => scene.query is none).map(scene => scene.meaning)
+}
+
+// No other word turns up in just the scenes of one kind of question, since each is in a statement.
+pub fn Town.shows(self, query: Query) -> Bool { @scenes.count(scene => scene.query == query) >= 2 }
+
+pub fn Town.has_questions(self) -> Bool { @scenes.any(scene => scene.query is not none) }
 
 pub fn Town.scenes_at(self, place: Place) -> List<Scene> {
   @scenes.filter(scene => scene.place == place)

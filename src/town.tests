@@ -14,7 +14,7 @@ test "a town is found for every grammar" (seed: Int) {
   var rng = random.new(seed)
   grammar = Grammar.generate(edit rng)
   town = Town.generate(edit rng, grammar)
-  expect town.scenes.size == 38 and town.errands.size == 7
+  expect town.scenes.size == 44 and town.errands.size == 7
 }
 
 test "scenes that never use a word aren't enough" {

@@ -61,12 +61,12 @@ fn Player.latest_action(self) -> Text {
 
 test "Space shows the next scene, even after you've scrolled back" {
   var player = Player.new(Game.new(1), (120, 24))
-  expect player.press("").contains("Beach: 1 of 7 scenes")
+  expect player.press("").contains("Beach: 1 of 9 scenes")
   expect not player.press("     ").contains("points at a plain shell")
   expect player.press(page_up.repeat(5)).contains("points at a plain shell")
 
   screen = player.press(" ")
-  expect screen.contains("Beach: 7 of 7 scenes") and screen.contains(player.latest_action())
+  expect screen.contains("Beach: 7 of 9 scenes") and screen.contains(player.latest_action())
 }
 
 const shell: Piece = :stem(:noun(:shell))
@@ -140,9 +140,9 @@ test "the arrows reach every entry of a notebook that's longer than the screen" 
 test "comparing shows a word's sentences from every stall" {
   var played = Game.new(1)
   watch_everything(edit played)
-  var player = Player.new(played, (120, 80))
+  var player = Player.new(played, (200, 80))
   screen = player.press("c")
-  expect screen.contains("10 sentences with {played.lexicon.spell(shell)}")
+  expect screen.contains("12 sentences with {played.lexicon.spell(shell)}")
   for entry in played.entries_with(shell) {
     expect screen.contains(story.caption(played, entry).action)
   }

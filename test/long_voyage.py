@@ -58,7 +58,7 @@ with open(SAVE, "w") as file:
 play([
     ("", "Notebook"),
     ("c", f"{ATTEMPTS + 2:,} sentences"),
-    (" ", "2 of 7 scenes"),
+    (" ", "2 of 9 scenes"),
     ("n", "long note"),
     ("\x1b", "1 Beach"),
     ("s" + "clam " * 20 + "\r", "shrugs"),

@@ -31,7 +31,7 @@ fn main() {
   var screen = tui.Pane.new(80, 24, 0)
   wait_for(terminal, edit screen, "put ashore")
   terminal.add(" 2".bytes)
-  wait_for(terminal, edit screen, "Fish stall: 1 of 6 scenes")
+  wait_for(terminal, edit screen, "Fish stall: 1 of 8 scenes")
   terminal.add("q".bytes)
 
   // Read to the end, since it can't end while the terminal's buffer is full.
