@@ -1,6 +1,7 @@
 // One voyage: its language and town, where you are, and all that you've heard and written down.
 import json { Json }
 import random
+import ./asking
 import ./evidence
 import ./grammar { Grammar, Word }
 import ./hearing
@@ -42,6 +43,9 @@ pub type Game {
 
   // allow(slow-guard): a town has seven errands.
   claim journal.accounts_for(@journal, @progress, @town.errands)
+
+  // allow(slow-guard): likewise.
+  claim every entry in @journal { journal.is_truthful(entry, @town) }
 
   // allow(slow-guard): likewise.
   claim every errand in @progress.errands { @town.errands.has(errand) }
@@ -153,6 +157,11 @@ spec fn is_acted_on(before: Game, words: [Word], meaning: Meaning, after: Game) 
   }
 }
 
+spec fn is_answered(before: Game, words: [Word], question: Question, after: Game) -> Bool {
+  answer = asking.answer_at(before.progress, before.place, question)
+  ends_with(after, words, :questioned(question, answer))
+}
+
 pub fn Game.say(edit self, words: [Word]) {
   require not words.is_empty()
   require pieces_of(words).all(piece => @met.has(piece))
@@ -160,7 +169,7 @@ pub fn Game.say(edit self, words: [Word]) {
   // A sentence is acted on as it's heard, which depends on nothing but the grammar and the words.
   claim match hearing.hear(@grammar, words) {
     :understood(meaning) => is_acted_on(old self, words, meaning, self)
-    :question(question) => ends_with(self, words, :questioned(question))
+    :question(question) => is_answered(old self, words, question, self)
     :lone(lone) => identical(@progress, old @progress) and ends_with(self, words, :mimed(lone))
     :confused(confusion) =>
       identical(@progress, old @progress) and ends_with(self, words, :confused(confusion))
@@ -174,7 +183,7 @@ pub fn Game.say(edit self, words: [Word]) {
   }
 
   claim every question: Question {
-    if words == @grammar.speak_question(question) { ends_with(self, words, :questioned(question)) }
+    if words == @grammar.speak_question(question) { is_answered(old self, words, question, self) }
   } by {
     hearing.correct_question_is_understood(@grammar, question)
   }
@@ -187,7 +196,7 @@ pub fn Game.say(edit self, words: [Word]) {
   reaction: Reaction = match hearing.hear(@grammar, words) {
     :understood(:naming(goods)) => :named(goods)
     :understood(:deed(deed)) => :acted(deed, @progress.respond(@place, deed))
-    :question(question) => :questioned(question)
+    :question(question) => :questioned(question, asking.answer_at(@progress, @place, question))
     :lone(lone) => :mimed(lone)
     :confused(confusion) => :confused(confusion)
   }

@@ -1,4 +1,5 @@
 // What you've heard and said, and what came of it.
+import ./asking
 import ./grammar { Grammar, Word }
 import ./hearing { Confusion, Lone }
 import ./lexicon { Piece, has_piece, pieces_of }
@@ -11,7 +12,7 @@ pub type Reaction =
   | named(Goods)
   | mimed(Lone)
   | acted(Deed, Outcome)
-  | questioned(Question)
+  | questioned(Question, Answer?)
   | confused(Confusion)
 
 pub data Attempt { place: Place, words: List<Word>, reaction: Reaction }
@@ -40,7 +41,11 @@ pub fn Entry.sentence(self, grammar: Grammar) -> List<Word> {
 
 // What was said back, if the sentence was a question.
 pub fn Entry.answer(self) -> Answer? {
-  if self is :overheard(scene) { scene.answer() } else { none }
+  match self {
+    :overheard(scene) => scene.answer()
+    :tried(Attempt { reaction: :questioned(_, answer), .. }) => answer
+    else => none
+  }
 }
 
 // The sentence, and then any answer.
@@ -58,9 +63,18 @@ pub fn Entry.could_happen(self, grammar: Grammar, town: Town) -> Bool {
       :named(goods) => :understood(:naming(goods))
       :mimed(lone) => :lone(lone)
       :acted(deed, _) => :understood(:deed(deed))
-      :questioned(question) => :question(question)
+      :questioned(question, _) => :question(question)
       :confused(confusion) => :confused(confusion)
     }
+  }
+}
+
+// Whether any answer that you were given is true of the town.
+pub spec fn is_truthful(entry: Entry, town: Town) -> Bool {
+  :tried(Attempt { place, reaction: :questioned(question, some(answer)), .. }) =
+    entry else return true
+  asking.is_no_secret(town.home, place, question, answer) or any errand in town.errands {
+    errand.place == place and asking.tells_of(errand, question, answer)
   }
 }
 

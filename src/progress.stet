@@ -167,7 +167,7 @@ pub spec fn answers(said: Deed, asked: Deed) -> Bool {
 }
 
 // Whether the deed's goods go from one person to the other, by giving or by taking.
-spec fn passes(deed: Deed, from: Person, to: Person) -> Bool {
+pub spec fn passes(deed: Deed, from: Person, to: Person) -> Bool {
   not deed.is_negated and match deed.verb {
     :give => deed.doer == from and deed.other == to
     :collect => deed.doer == to and deed.other == from

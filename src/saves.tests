@@ -161,6 +161,16 @@ test "a save whose scenes don't show each kind of question twice, with an answer
   expect decode_complete(damaged) fails json.Error { .. }
 }
 
+test "a save in which a local's answer isn't true is refused" {
+  var played = playing.voyage_77()
+  played.walk_to(:fish_stall)
+  played.say(playing.spelled(played, "HOWMANY loo mei-al puo wai-ik"))
+  expect decode_complete(encode(played)) == played
+  expect decode_complete(
+    encode(played).replace(`{"number":4}]`, `{"number":3}]`)
+  ) fails json.Error { .. }
+}
+
 fn save_with_notes(number: Size, notes: Str) {
   var played = Game.new(number)
   played.notes = notes

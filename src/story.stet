@@ -138,7 +138,7 @@ spec fn goods_heard(entry: Entry) -> Goods? {
     :tried(attempt) => match attempt.reaction {
       :named(goods) | :confused(:jumbled(goods)) => goods
       :acted(deed, _) => deed.goods
-      :mimed(_) | :questioned(_) | :confused(_) => none
+      :mimed(_) | :questioned(_, _) | :confused(_) => none
     }
   }
 }
@@ -189,17 +189,19 @@ fn attempt_caption(played: Game, attempt: Attempt) -> Caption {
     :named(goods) => ("{local} nods, and mimes {describe_goods(goods)}.", goods)
     :mimed(lone) => ("{local} nods, and mimes {describe_lone(lone)}.", none)
     :acted(deed, outcome) => (describe_outcome(attempt.place, deed, outcome), deed.goods)
-    :questioned(question) => (describe_asking(attempt.place, question), none)
+    :questioned(question, answer) =>
+      (describe_asking(attempt.place, question, answer is not none), none)
     :confused(confusion) => ("{local} {describe_confusion(played, confusion)}", none)
   }
 
   Caption { heading: "You, to {attempt.place.local}:", action, goods }
 }
 
-fn describe_asking(place: Place, question: Question) -> Text {
+// This isn't given the answer, which you have to read for yourself.
+fn describe_asking(place: Place, question: Question, is_answered: Bool) -> Text {
   cast = Cast { speaker: you, hearer: pronouns(place) }
   heard = "{capitalized(place.local)} understands the question: {describe_question(question, cast)}"
-  "{heard} {capitalized(cast.hearer.subject)} has no answer."
+  "{heard} {capitalized(cast.hearer.subject)} {if is_answered { "answers:" } else { "has no answer." }}"
 }
 
 fn describe_confusion(played: Game, confusion: Confusion) -> Text {

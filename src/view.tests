@@ -7,7 +7,7 @@ import ./grammar { Word }
 import ./lexicon
 import ./progress { Outcome }
 import ./saves
-import ./meaning { Deed, Goods, Meaning, Noun }
+import ./meaning { Answer, Deed, Goods, Meaning, Noun, Question }
 import ./playing { get_ready_to_sail, passage_home, request, voyage_77, watch_everything }
 import ./town { Place }
 import ./way_home
@@ -178,6 +178,19 @@ test "a request that's typed or pasted is acted on" {
   expect screen.contains("3 blue shells")
 
   expect player.press("r\r").contains("6 blue shells")
+}
+
+test "an answer is shown under your question, where Tab reaches it" {
+  var player = Player.new(voyage_77([("wuhu", "lots")]))
+  question = playing.spelled(player.state.game, "HOWMANY loo mei-al puo wai-ik")
+  rows = player.press("2s{player.state.game.lexicon.write(question)}\r").lines()
+  at = rows.find_last_where(row => row.contains("She answers:")) else panic("it isn't shown")
+  expect rows[at + 1].starts_with("│  wuhu ") and rows[at + 2].starts_with("│  lots ")
+
+  _ = player.press("\t".repeat(6))
+  expect player.state.marked == :stem(:number(4))
+  _ = player.press("r")
+  expect player.state.draft.words == question
 }
 
 test "a draft waits while you look something up" {
@@ -417,13 +430,16 @@ test "whatever sentence is added to a save, it's refused or every key works on i
   words: List<Word>,
   meaning: Meaning,
   outcome: Outcome,
+  question: Question,
+  answer: Answer?,
 ) {
   played = voyage_77()
-  said: List<Word> = each(words, played.grammar.speak(meaning))
+  said: List<Word> =
+    each(words, played.grammar.speak(meaning), played.grammar.speak_question(question))
   reaction: Reaction = match hearing.hear(played.grammar, said) {
     :understood(:naming(goods)) => :named(goods)
     :understood(:deed(deed)) => :acted(deed, outcome)
-    :question(question) => :questioned(question)
+    :question(heard) => :questioned(heard, answer)
     :lone(lone) => :mimed(lone)
     :confused(confusion) => :confused(confusion)
   }
@@ -437,7 +453,7 @@ test "whatever sentence is added to a save, it's refused or every key works on i
   var player = Player.new(saves.decode_complete(edited) catch _ { return })
   expect player.state.game.journal.last() == entry
   _ = player.press("\t")
-  expect lexicon.has_piece(said, player.state.marked)
+  expect lexicon.has_piece(played.words_of(entry), player.state.marked)
   for key in ["g", "\t", "\r", "c", escape, "r", "\r"] { _ = player.press(key) }
   expect player.state.moves == 1
 }

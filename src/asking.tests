@@ -1,0 +1,110 @@
+import ./game { Game }
+import ./glosses { like_english, sentence }
+import ./hearing
+import ./journal { Entry }
+import ./playing { voyage_77 }
+import ./story
+import ./way_home
+
+fn latest(played: Game) -> Entry { played.journal.last() else panic("the journal is empty") }
+
+// Returns the answer as it's spelled, or "" if the question was understood and had none.
+fn ask(edit played: Game, place: Place, text: Str) -> Text {
+  played.walk_to(place)
+  before = copy played.progress
+  words = playing.spelled(played, text)
+  played.say(words)
+
+  caption = story.caption(played, latest(played))
+  expect caption.action.contains("understands the question") and caption.goods is none
+  expect caption.action.ends_with("has no answer.") == (latest(played).answer() is none)
+  expect played.progress == before
+  played.lexicon.write(played.words_of(latest(played))[words.size..])
+}
+
+test "a local answers about their errand, and the caption doesn't translate that" {
+  var played = voyage_77()
+  (question, answer) = each(
+    ("WHAT mei-al puo wai-ik", "loo"),
+    ("WHAT hika-wu wai puo-ik", "loo"),
+    ("HOWMANY loo mei-al puo wai-ik", "wuhu"),
+    ("HOWMANY loo mua-lu mei-al puo wai-ik", "wuhu"),
+    ("loo WHICH-lu mei-al puo wai-ik", "mua-lu"),
+  )
+
+  expect ask(edit played, :fish_stall, question) == answer
+  action = story.caption(played, latest(played)).action
+  expect not action.contains("four") and action.contains("green") == question.contains("mua")
+  expect action.contains("shell") == question.contains("loo")
+}
+
+test "comparing an answer shows the question that it answered" {
+  var played = voyage_77()
+  _ = ask(edit played, :fish_stall, "HOWMANY loo mei-al puo wai-ik")
+  expect played.entries_with(:stem(:number(4))).has(latest(played))
+  expect story.caption(played, latest(played)).action
+    == "The fishwife understands the question: you will hand how many shells to her? She answers:"
+}
+
+test "a question that doesn't fit the errand is understood, and has no answer" {
+  var played = voyage_77()
+  question = each(
+    "HOWMANY lewa mei-al puo wai-ik",
+    "HOWMANY loo helu-lu mei-al puo wai-ik",
+    "vili loo WHICH-lu mei-al puo wai-ik",
+    "WHAT mei-al-la puo wai-ik",
+    "WHAT lawi-al puo wai-ik",
+    "WHAT mei-al puo wiu-ik",
+    "WHAT mei-wu wai wiu-ik",
+    "WHAT mei-wu-la wai puo-ik",
+    "HOWMANY lewa mei-wu wai puo-ik",
+  )
+
+  expect ask(edit played, :fish_stall, question) == ""
+}
+
+test "a local names their wares, unless those are beds or ships" {
+  var played = voyage_77()
+  (place, wares): (Place, Str) =
+    each((:fish_stall, "lewa"), (:beach, "loo"), (:bank, "voa"), (:inn, ""), (:pier, ""))
+  expect ask(edit played, place, each("WHAT mei-wu wai puo-ik", "WHAT hika-al puo wai-ik")) == wares
+  expect played.progress.bag == Game.new(77).progress.bag
+}
+
+test "the captain tells the color of the ship home, and nobody else does" {
+  var played = voyage_77()
+  passenger = each("puo-ik", "wiu-ik")
+  expect ask(edit played, :pier, "nohi WHICH-lu have-wu wai {passenger}") == "mua-lu"
+  expect not played.progress.cat_has_berth
+  expect ask(edit played, :pier, "HOWMANY nohi have-wu wai {passenger}") == ""
+  expect ask(edit played, :pier, "vili nohi WHICH-lu have-wu wai {passenger}") == ""
+  expect ask(edit played, :bank, "nohi WHICH-lu have-wu wai {passenger}") == ""
+}
+
+test "an answer is a word that you've then met" {
+  var played = Game.new(77)
+  for _ in 0..8 { played.watch() }
+  played.walk_to(:cookshop)
+  expect not played.met.has(:stem(:noun(:fish)))
+  expect ask(edit played, :cookshop, "WHAT mei-al puo wai-ik") == "lewa"
+  expect played.met.has(:stem(:noun(:fish)))
+}
+
+fn answer_in_english(played: Game, place: Place, glosses: Str) -> Answer? {
+  :question(question) = hearing.hear(like_english, sentence(glosses)) else panic("{glosses}")
+  answer_at(played.progress, place, question)
+}
+
+test "only the next errand is answered for, and one bed has no number" {
+  var played = voyage_77()
+  expect answer_in_english(played, :inn, "me lodge-not cat what") is none
+  while played.progress.errand_at(:inn) is some(errand) and not errand.deed.is_negated {
+    step = way_home.next_step(played.progress)
+    playing.say_at(edit played, step.place, step.deed)
+  }
+
+  expect answer_in_english(played, :inn, "me give you what") is none
+  expect answer_in_english(played, :inn, "me lodge-not cat what") == :noun(:bed)
+  expect answer_in_english(played, :inn, "me lodge-not cat how_many bed") is none
+  expect answer_in_english(played, :inn, "me lodge cat what") is none
+}
