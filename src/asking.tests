@@ -2,9 +2,9 @@ import ./game { Game }
 import ./glosses { like_english, sentence }
 import ./hearing
 import ./journal { Entry }
-import ./playing { voyage_77 }
+import ./meaning { Act, Deed }
+import ./playing { request, say_at, voyage_77 }
 import ./story
-import ./way_home
 
 fn latest(played: Game) -> Entry { played.journal.last() else panic("the journal is empty") }
 
@@ -98,13 +98,38 @@ fn answer_in_english(played: Game, place: Place, glosses: Str) -> Answer? {
 test "only the next errand is answered for, and one bed has no number" {
   var played = voyage_77()
   expect answer_in_english(played, :inn, "me lodge-not cat what") is none
-  while played.progress.errand_at(:inn) is some(errand) and not errand.deed.is_negated {
-    step = way_home.next_step(played.progress)
-    playing.say_at(edit played, step.place, step.deed)
-  }
-
+  playing.get_as_far_as(edit played, copy played.town.errands[4])
   expect answer_in_english(played, :inn, "me give you what") is none
   expect answer_in_english(played, :inn, "me lodge-not cat what") == :noun(:bed)
   expect answer_in_english(played, :inn, "me lodge-not cat how_many bed") is none
   expect answer_in_english(played, :inn, "me lodge cat what") is none
+}
+
+test "a secret errand is said with \"what\", and three answers tell its goods" {
+  var (played, errand) = playing.voyage_with(:cookshop, :secret)
+  wish = Question { act: Act { doer: :hearer, verb: :give, other: :speaker }, topic: :what }
+  expect played.words_of(latest(played)) == played.grammar.speak_question(wish)
+  expect story.caption(played, latest(played)) == story.Caption {
+    heading: "The cook, to you:",
+    action: "He wants something of you, and waits to be asked about it.",
+  }
+
+  gift = Act { doer: :speaker, verb: :give, other: :hearer }
+  topics: List<Topic> = [:what, :how_many(:fish, none), :what_color(:fish, none)]
+  told = topics.filter_map(topic => {
+    played.say(played.grammar.speak_question(Question { act: gift, topic }))
+    latest(played).answer()
+  })
+
+  [:noun(noun), :number(count), :color(color, _)] = told else panic("{told}")
+  say_at(edit played, :fish_stall, request(:give, :speaker, Goods { noun, count, color }))
+  say_at(edit played, :cookshop, gift.on(Goods { noun, count, color }))
+  expect not played.progress.errands.has(errand)
+}
+
+test "a secret errand's sentence doesn't depend on its goods" (deed: Deed, goods: Goods) {
+  played = Game.new(1)
+  errand = Errand { place: :inn, deed, kind: :secret }
+  other = Errand { ..errand, deed: deed.act().on(goods) }
+  expect played.words_of(:asked(other)) == played.words_of(:asked(errand))
 }

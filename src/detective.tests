@@ -208,6 +208,7 @@ fn Theory.reply_to(self, sentence: Sentence) -> Idea {
 
     if fact == "cat" { people.push(fact) }
     if nouns.has(fact) { idea.noun = fact }
+    if queries.has(fact) { idea.asked = fact }
     if colors.has(fact) { idea.color = fact }
     if numbers.has(fact) { idea.count = fact }
     if verbs.has(fact) { idea.verb = fact }
@@ -237,6 +238,13 @@ fn say(edit played: Game, place: Place, sentence: Sentence) -> Text {
   story.caption(played, attempt).action
 }
 
+// Returns what the answer means.
+fn Theory.ask(self, edit played: Game, place: Place, about: Idea, query: Str) -> Text {
+  expect say(edit played, place, @compose(question_about(about, query))).ends_with("answers:")
+  answer = last_sentence(played).last() else panic("nothing was said")
+  @meaning_of(answer[0])
+}
+
 test "someone who only watches can get home" (number: Size) {
   var played = Game.new(number), sightings = List<Sighting>(), sellers = Map<Text, Place>()
   for place in Place.all {
@@ -258,7 +266,14 @@ test "someone who only watches can get home" (number: Size) {
   for place in Place.all {
     played.walk_to(place)
     while played.is_awaited_at(place) {
-      reply = theory.reply_to(last_sentence(played))
+      var reply = theory.reply_to(last_sentence(played))
+      if last_caption(played).action.contains("waits to be asked") {
+        expect reply.asked == "what"
+        reply.noun = theory.ask(edit played, place, reply, "what")
+        reply.count = theory.ask(edit played, place, reply, "how many")
+        reply.color = theory.ask(edit played, place, reply, "what color")
+      }
+
       if not reply.is_negated {
         request = Idea { ..reply, doer: "you", verb: "hand", other: "me" }
         seller = sellers.get(reply.noun) else panic("nobody sells that")
@@ -270,7 +285,8 @@ test "someone who only watches can get home" (number: Size) {
   }
 
   supper = Idea { doer: "you", verb: "fry", other: "me", noun: "egg" }
-  passage = Idea { ..supper, verb: "row", color: played.town.home.name, noun: "ship" }
+  var passage = Idea { ..supper, verb: "row", noun: "ship" }
+  passage.color = theory.ask(edit played, :pier, passage, "what color")
   _ = say(edit played, :cookshop, theory.compose(supper))
   _ = say(edit played, :inn, theory.compose(Idea { ..supper, verb: "tuck", noun: "bed" }))
   _ = say(edit played, :pier, theory.compose(Idea { ..passage, other: "cat" }))

@@ -34,7 +34,10 @@ pub fn Entry.sentence(self, grammar: Grammar) -> List<Word> {
       some(question) => grammar.speak_question(question)
       none => grammar.speak(scene.meaning)
     }
-    :asked(errand) => grammar.speak(:deed(errand.deed))
+    :asked(errand) => match errand.question() {
+      some(question) => grammar.speak_question(question)
+      none => grammar.speak(:deed(errand.deed))
+    }
     :tried(attempt) => attempt.words
   }
 }

@@ -33,6 +33,7 @@ test "a voyage from before questions plays on as it did, all the way home" {
   expect played.journal == journal
   expect story.caption(played, journal[4]).action == "The child shrugs, and makes nothing of it."
   expect played.town.scenes.size == 38 and played.town.errands.size == 7
+  expect played.town.errands.all(errand => errand.kind is :plain)
 
   way_home.go_home(edit played)
   expect played.progress.need is :nothing and played.met.size == 29

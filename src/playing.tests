@@ -4,7 +4,8 @@ import ./grammar { Word }
 import ./meaning { Deed, Goods, Person, Verb }
 import ./progress
 import ./saves
-import ./town { Place }
+import ./town { Errand, ErrandKind, Place }
+import ./way_home
 
 pub fn watch_everything(edit played: Game) {
   for place in Place.all {
@@ -53,6 +54,30 @@ pub fn get_ready_to_sail(edit played: Game) {
   say_at(edit played, :cookshop, request(:cook, :speaker, Goods { noun: :egg }))
   say_at(edit played, :inn, request(:lodge, :speaker, Goods { noun: :bed }))
   say_at(edit played, :pier, request(:ferry, :cat, Goods { noun: :ship, color: played.town.home }))
+}
+
+// Takes the way home until `errand` is the next one to do.
+pub fn get_as_far_as(edit played: Game, errand: Errand) {
+  while played.progress.errands.any(other => Int(other.place) < Int(errand.place))
+      or played.progress.errand_at(errand.place) != errand {
+    step = way_home.next_step(played.progress)
+    say_at(edit played, step.place, step.deed)
+  }
+}
+
+// The first voyage that has such an errand, with every scene watched, and that errand.
+pub fn voyage_with(place: Place, kind: ErrandKind) -> (Game, Errand) {
+  for number in 1..=50 {
+    var played = Game.new(number)
+    errand = copy played.town.errands.first_where(each => each.place == place and each.kind == kind)
+      else continue
+    watch_everything(edit played)
+    get_as_far_as(edit played, errand)
+    played.walk_to(place)
+    return (played, errand)
+  }
+
+  panic("no voyage has that errand")
 }
 
 pub fn passage_home(played: Game) -> Deed {

@@ -109,7 +109,7 @@ fn decode(contents: [u8]) -> Game {
 }
 
 // A save from before questions doesn't have these.
-const added_with_questions: List<Str> = ["has_questions"]
+const added_with_questions: List<Str> = ["has_questions", "kind"]
 
 // The reader gives a missing field its default, and the next save would then hide the loss. So a
 // file needs every field that we'd write. A field that's added to the game later has to be let off.

@@ -171,6 +171,16 @@ test "a save in which a local's answer isn't true is refused" {
   ) fails json.Error { .. }
 }
 
+test "only a voyage with questions has to say which errands are secret, or may have any" {
+  damaged = each(
+    encode(Game.new(1)).replace(`,"kind":"secret"`, ""),
+    encode(playing.before_questions()).replace(`"kind":"plain"`, `"kind":"secret"`),
+  )
+
+  expect json.parse(damaged) succeeds
+  expect decode_complete(damaged) fails json.Error { .. }
+}
+
 fn save_with_notes(number: Size, notes: Str) {
   var played = Game.new(number)
   played.notes = notes

@@ -5,7 +5,7 @@ import ./hearing { Confusion, Lone }
 import ./journal { Attempt, Entry }
 import ./meaning { Act, Count, Deed, Goods, Noun, Person, Query, Question, Topic, Verb }
 import ./progress { Need, Outcome, Refusal }
-import ./town { Place, Scene }
+import ./town { Errand, Place, Scene }
 
 // `goods` are what to draw beside it.
 pub data Caption { heading: Text, action: Text, goods: Goods? = none }
@@ -149,17 +149,21 @@ pub fn caption(played: Game, entry: Entry) -> Caption {
 
   match entry {
     :overheard(scene) => scene_caption(scene)
-    :asked(errand) => Caption {
-      heading: "{capitalized(errand.place.local)}, to you:",
-      action: if played.progress.errands.has(errand) {
-        wish = if errand.deed.is_negated { "your word on this" } else { "this of you" }
-        "{capitalized(pronouns(errand.place).subject)} wants {wish}, and waits."
-      } else {
-        "You've done this errand."
-      },
-    }
+    :asked(errand) => errand_caption(errand, is_done: not played.progress.errands.has(errand))
     :tried(attempt) => attempt_caption(played, attempt)
   }
+}
+
+fn errand_caption(errand: Errand, is_done: Bool) -> Caption {
+  local = capitalized(pronouns(errand.place).subject)
+  action: Text = match errand.kind {
+    _ if is_done => "You've done this errand."
+    :secret => "{local} wants something of you, and waits to be asked about it."
+    :plain if errand.deed.is_negated => "{local} wants your word on this, and waits."
+    :plain => "{local} wants this of you, and waits."
+  }
+
+  Caption { heading: "{capitalized(errand.place.local)}, to you:", action }
 }
 
 fn scene_caption(scene: Scene) -> Caption {

@@ -44,8 +44,19 @@ pub fn Scene.question(self) -> Question? {
 
 pub fn Scene.answer(self) -> Answer? { @meaning.goods().answer(try @query) }
 
+// A secret errand is said with "what" for its goods.
+pub type ErrandKind = plain | secret
+
 // A local asks for this before they'll serve you. They're the deed's speaker, and you its hearer.
-pub data Errand { place: Place, deed: Deed }
+pub data Errand { place: Place, deed: Deed, kind: ErrandKind = :plain }
+
+// What the local says, unless it's just the deed.
+pub fn Errand.question(self) -> Question? {
+  match @kind {
+    :plain => none
+    :secret => @deed.question(:what)
+  }
+}
 
 // Whether the errand is a promise that makes sense, or is to give or show goods that come from a
 // stall nearer the beach. Then no two stalls can wait for each other.
@@ -216,6 +227,20 @@ fn draw_errand(
   Errand { place, deed: Deed { doer, verb, other, goods: draw_goods(edit rng, noun, :full) } }
 }
 
+// The fishwife's errand is the first, and shows how they go. A promise has no goods to fetch.
+fn keep_secrets(edit rng: Rng, errands: [Errand]) -> List<Errand> {
+  proved require every errand in errands { errand.can_be_done() }
+  claim every errand in result { errand.can_be_done() }
+
+  open = errands.filter(errand => errand.place is not :fish_stall and not errand.deed.is_negated)
+  secrets = rng.sample(open, 2)
+  errands.map(errand => if secrets.has(errand) {
+    Errand { ..errand, kind: :secret }
+  } else {
+    errand
+  })
+}
+
 // Scenes are drawn again and again until they give the whole language away.
 pub fn Town.generate(edit rng: Rng, grammar: Grammar) -> Town {
   // With a class of one noun or none, no scenes might tell its ending from everything else.
@@ -226,12 +251,13 @@ pub fn Town.generate(edit rng: Rng, grammar: Grammar) -> Town {
 
   errands = draw_errands(edit rng)
   home = draw_color(edit rng)
-  loop {
-    scenes = draw_scenes(edit rng)
-    if evidence.is_deducible(grammar, meanings_of(scenes)) {
-      return Town { scenes: scenes + draw_question_scenes(edit rng), errands, home }
-    }
-  }
+  var scenes = draw_scenes(edit rng)
+  while not evidence.is_deducible(grammar, meanings_of(scenes)) { scenes = draw_scenes(edit rng) }
+
+  // All that has to do with questions is drawn last, so that a number gives the rest as it always
+  // has.
+  scenes.append(draw_question_scenes(edit rng))
+  Town { scenes, errands: keep_secrets(edit rng, errands), home }
 }
 
 // What's said outright. A question has only some of its deed's words.
@@ -242,7 +268,9 @@ pub fn meanings_of(scenes: [Scene]) -> List<Meaning> {
 // No other word turns up in just the scenes of one kind of question, since each is in a statement.
 pub fn Town.shows(self, query: Query) -> Bool { @scenes.count(scene => scene.query == query) >= 2 }
 
-pub fn Town.has_questions(self) -> Bool { @scenes.any(scene => scene.query is not none) }
+pub fn Town.has_questions(self) -> Bool {
+  @scenes.any(scene => scene.query is not none) or @errands.any(errand => errand.kind is not :plain)
+}
 
 pub fn Town.scenes_at(self, place: Place) -> List<Scene> {
   @scenes.filter(scene => scene.place == place)

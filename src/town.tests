@@ -59,3 +59,14 @@ test "the requests for supper, a bed and passage can't be copied from a scene" (
     }
   }
 }
+
+test "two errands that need goods are secret, and never the fishwife's" {
+  var places = Set<Place>()
+  for seed in 1..=50 {
+    secrets = town_for(seed).errands.filter(errand => errand.kind is :secret)
+    expect secrets.size == 2 and secrets.all(errand => not errand.deed.is_negated)
+    places.extend(secrets.map(errand => errand.place))
+  }
+
+  expect places == Set.of([Place.cookshop, :lamp_shop, :inn, :bank, :pier])
+}
