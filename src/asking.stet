@@ -18,10 +18,13 @@ spec fn is_true_of(goods: Goods, topic: Topic, answer: Answer) -> Bool {
   }
 }
 
-// Whether the answer is true of goods with which the question's deed would do the errand.
+// Whether the answer is true of goods with which the question's deed would do the errand. Nobody
+// answers their own question.
 pub spec fn tells_of(errand: Errand, question: Question, answer: Answer) -> Bool {
   goods = errand.deed.goods
-  answers(question.act.on(goods), errand.deed) and is_true_of(goods, question.topic, answer)
+  errand.kind is not :question(_)
+    and answers(question.act.on(goods), errand.deed)
+    and is_true_of(goods, question.topic, answer)
 }
 
 // Whether it's true of the ship home or the local's wares, which is what was asked about.
@@ -47,6 +50,7 @@ pub fn answer_at(so_far: Progress, place: Place, question: Question) -> Answer? 
 
   Question { act, topic } = question
   if so_far.errand_at(place) is some(errand)
+      and errand.kind is not :question(_)
       and as_giving(act.on(errand.deed.goods)) == as_giving(reply_to(errand)) {
     return fill_in(topic, errand.deed.goods)
   }

@@ -2,8 +2,9 @@ import ./game { Game }
 import ./glosses { like_english, sentence }
 import ./hearing
 import ./journal { Entry }
-import ./meaning { Act, Deed }
+import ./meaning { Act, Deed, Noun }
 import ./playing { request, say_at, voyage_77 }
+import ./saves
 import ./story
 
 fn latest(played: Game) -> Entry { played.journal.last() else panic("the journal is empty") }
@@ -132,4 +133,49 @@ test "a secret errand's sentence doesn't depend on its goods" (deed: Deed, goods
   errand = Errand { place: :inn, deed, kind: :secret }
   other = Errand { ..errand, deed: deed.act().on(goods) }
   expect played.words_of(:asked(other)) == played.words_of(:asked(errand))
+}
+
+test "a local's question is put again until you answer it, and they won't answer it for you" {
+  var (played, errand) = playing.voyage_with(:cookshop, :question(:how_many))
+  shown = errand.deed.goods
+  caption = story.caption(played, latest(played))
+  expect latest(played) == :asked(errand) and caption.goods == shown
+  expect played.words_of(latest(played)) == played.grammar.speak_question(Question {
+    act: Act { doer: :speaker, verb: :show, other: :hearer },
+    topic: :how_many(shown.noun, none),
+  })
+
+  before = copy played.progress
+  other_noun: Noun = if shown.noun is :shell { :fish } else { :shell }
+  for (words, action) in [
+    (sentence(if shown.count == 2 { "3" } else { "2" }), "The cook mimes t"),
+    (played.grammar.speak(:naming(Goods { ..shown, noun: other_noun })), "not the answer"),
+    (
+      played.grammar.speak(:deed(request(:cook, :speaker, Goods { noun: :egg }))),
+      "one thing first",
+    ),
+  ] {
+    played.say(words)
+    [.., said, :asked(again)] = played.journal else panic("the question wasn't put again")
+    expect story.caption(played, said).action.contains(action) and again == errand
+  }
+
+  echo = request(:show, :speaker, shown)
+  say_at(edit played, :cookshop, echo)
+  played.say(played.grammar.speak_question(echo.question(:how_many)))
+  expect story.caption(played, latest(played)).action.ends_with("He has no answer.")
+  expect played.progress == before
+
+  if each(false, true) { played = saves.decode_complete(saves.encode(played)) }
+  played.say(
+    each(
+      sentence("{shown.count}"),
+      played.grammar.speak(:naming(Goods { ..shown, color: none })),
+      played.grammar.speak(:naming(shown)),
+    )
+  )
+
+  expect story.caption(played, latest(played)).action.ends_with("that's the right answer!")
+  expect played.progress.errand_at(:cookshop) is none and played.progress.bag == before.bag
+  expect saves.decode_complete(saves.encode(played)) == played
 }

@@ -44,10 +44,10 @@ fn read_caption(caption: story.Caption) -> Idea {
   var idea = Idea { noun: "" }, people = List<Text>()
   (event, _) = caption.action.cut('.')
   if caption.action.split('"').get(1) is some(quoted) { idea.asked = quoted.trim_suffix("?") }
-  for written in event.replace("fries", "fry").words() {
+  for written in event.cut(',').0.replace("fries", "fry").words() {
     word = written.trim_suffix("s")
     if written == heading[1] { people.push("me") }
-    if written == heading[4] { people.push("you") }
+    if heading.get(4) == written { people.push("you") }
     if word == "cat" { people.push("cat") }
     if word == "refuse" { idea.is_negated = true }
     if nouns.has(word) { idea.noun = word }
@@ -56,7 +56,7 @@ fn read_caption(caption: story.Caption) -> Idea {
     if verbs.has(word) { idea.verb = word }
   }
 
-  if idea.verb != "" { (idea.doer, idea.other) = (people[0], people[1]) }
+  if people.size == 2 { (idea.doer, idea.other) = (people[0], people[1]) }
   idea
 }
 
@@ -267,6 +267,12 @@ test "someone who only watches can get home" (number: Size) {
     played.walk_to(place)
     while played.is_awaited_at(place) {
       var reply = theory.reply_to(last_sentence(played))
+      if last_caption(played).action.contains("waits for your answer") {
+        answer = theory.answer(read_caption(last_caption(played)), reply.asked)
+        expect say(edit played, place, [answer]).contains("beams")
+        continue
+      }
+
       if last_caption(played).action.contains("waits to be asked") {
         expect reply.asked == "what"
         reply.noun = theory.ask(edit played, place, reply, "what")

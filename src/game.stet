@@ -8,7 +8,7 @@ import ./hearing
 import ./journal { Attempt, Entry, Reaction }
 import ./lexicon { Lexicon, Piece, has_piece, pieces_of }
 import ./meaning { Meaning, Query, Question }
-import ./progress { Progress }
+import ./progress { Progress, Reply }
 import ./town { Place, Town, meanings_of }
 
 pub type Game {
@@ -41,7 +41,7 @@ pub type Game {
   // allow(slow-guard): a language has only a few dozen pieces.
   claim journal.is_notebook_of(@met, @journal, @grammar)
 
-  // allow(slow-guard): a town has seven errands.
+  // allow(slow-guard): a town has at most ten errands.
   claim journal.accounts_for(@journal, @progress, @town.errands)
 
   // allow(slow-guard): likewise.
@@ -145,11 +145,21 @@ spec fn ends_with(game: Game, words: [Word], reaction: Reaction) -> Bool {
   }
 }
 
+// Whether the local took the words as a reply if they have a question, and otherwise only mimed
+// them.
+spec fn is_mimed_or_judged(before: Game, words: [Word], reply: Reply, after: Game) -> Bool {
+  (progress, verdict) = before.progress.after_reply(before.grammar, before.place, reply)
+  identical(after.progress, progress) and ends_with(after, words, match (reply, verdict) {
+    (_, some(judged)) => :replied(reply, judged)
+    (:goods(goods), none) => :named(goods)
+    (:lone(lone), none) => :mimed(lone)
+  })
+}
+
 // Whether the local did what the port's rules say about `meaning`, and the journal shows that.
 spec fn is_acted_on(before: Game, words: [Word], meaning: Meaning, after: Game) -> Bool {
   match meaning {
-    :naming(goods) =>
-      identical(after.progress, before.progress) and ends_with(after, words, :named(goods))
+    :naming(goods) => is_mimed_or_judged(before, words, :goods(goods), after)
     :deed(deed) => {
       (progress, outcome) = before.progress.after(before.place, deed)
       identical(after.progress, progress) and ends_with(after, words, :acted(deed, outcome))
@@ -170,7 +180,7 @@ pub fn Game.say(edit self, words: [Word]) {
   claim match hearing.hear(@grammar, words) {
     :understood(meaning) => is_acted_on(old self, words, meaning, self)
     :question(question) => is_answered(old self, words, question, self)
-    :lone(lone) => identical(@progress, old @progress) and ends_with(self, words, :mimed(lone))
+    :lone(lone) => is_mimed_or_judged(old self, words, :lone(lone), self)
     :confused(confusion) =>
       identical(@progress, old @progress) and ends_with(self, words, :confused(confusion))
   }
@@ -194,19 +204,29 @@ pub fn Game.say(edit self, words: [Word]) {
   claim @place == old @place and keeps_notes(old self, self)
 
   reaction: Reaction = match hearing.hear(@grammar, words) {
-    :understood(:naming(goods)) => :named(goods)
+    :understood(:naming(goods)) => react_to(:goods(goods), edit @progress, @grammar, @place)
     :understood(:deed(deed)) => :acted(deed, @progress.respond(@place, deed))
     :question(question) => :questioned(question, asking.answer_at(@progress, @place, question))
-    :lone(lone) => :mimed(lone)
+    :lone(lone) => react_to(:lone(lone), edit @progress, @grammar, @place)
     :confused(confusion) => :confused(confusion)
   }
 
   attempt = Attempt { place: @place, words, reaction }
   journal.record(edit @journal, edit @met, @grammar, :tried(attempt))
-  if reaction is :acted(_, :errand_done | :refused(:errand_first | :unwanted)) { @hear_errand() }
+  if reaction is :acted(_, :errand_done | :refused(:errand_first | :unwanted)) | :replied(_, _) {
+    @hear_errand()
+  }
 
   // The search takes far longer without this step.
   prove ends_with(self, words, reaction)
+}
+
+fn react_to(reply: Reply, edit so_far: Progress, grammar: Grammar, place: Place) -> Reaction {
+  if so_far.take_reply(grammar, place, reply) is some(verdict) { return :replied(reply, verdict) }
+  match reply {
+    :goods(goods) => :named(goods)
+    :lone(lone) => :mimed(lone)
+  }
 }
 
 pub fn Game.guess(self, piece: Piece) -> Str { @guesses.get(piece) else "" }

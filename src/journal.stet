@@ -4,7 +4,7 @@ import ./grammar { Grammar, Word }
 import ./hearing { Confusion, Lone }
 import ./lexicon { Piece, has_piece, pieces_of }
 import ./meaning { Answer, Deed, Goods, Question }
-import ./progress { Need, Outcome, Progress }
+import ./progress { Need, Outcome, Progress, Reply, Verdict }
 import ./town { Errand, Place, Scene, Town }
 
 // What a local did when you spoke.
@@ -13,6 +13,7 @@ pub type Reaction =
   | mimed(Lone)
   | acted(Deed, Outcome)
   | questioned(Question, Answer?)
+  | replied(Reply, Verdict)  // You spoke to their question.
   | confused(Confusion)
 
 pub data Attempt { place: Place, words: List<Word>, reaction: Reaction }
@@ -63,8 +64,8 @@ pub fn Entry.could_happen(self, grammar: Grammar, town: Town) -> Bool {
     :overheard(scene) => town.scenes.has(scene)
     :asked(errand) => town.errands.has(errand)
     :tried(attempt) => hearing.hear(grammar, attempt.words) == match attempt.reaction {
-      :named(goods) => :understood(:naming(goods))
-      :mimed(lone) => :lone(lone)
+      :named(goods) | :replied(:goods(goods), _) => :understood(:naming(goods))
+      :mimed(lone) | :replied(:lone(lone), _) => :lone(lone)
       :acted(deed, _) => :understood(:deed(deed))
       :questioned(question, _) => :question(question)
       :confused(confusion) => :confused(confusion)
@@ -102,12 +103,16 @@ pub spec fn is_notebook_of(met: [Piece], entries: [Entry], grammar: Grammar) -> 
 pub type Feat = need(Need) | berth | errand(Errand)
 
 pub spec fn is_feat(entry: Entry, feat: Feat) -> Bool {
-  entry is :tried(attempt) and attempt.reaction is :acted(deed, outcome) and match feat {
-    :need(need) => outcome == :need_met(need)
-    :berth => outcome is not :refused(_) and progress.asks(deed, :ferry, :cat)
-    :errand(errand) => outcome is :errand_done
-      and attempt.place == errand.place
+  entry is :tried(attempt) and match (attempt.reaction, feat) {
+    (:acted(_, outcome), :need(need)) => outcome == :need_met(need)
+    (:acted(deed, outcome), :berth) =>
+      outcome is not :refused(_) and progress.asks(deed, :ferry, :cat)
+    (:acted(deed, :errand_done), :errand(errand)) => attempt.place == errand.place
+      and errand.kind is not :question(_)
       and progress.answers(deed, errand.deed)
+    (:replied(_, :right), :errand(errand)) =>
+      attempt.place == errand.place and errand.kind is :question(_)
+    else => false
   }
 }
 

@@ -44,8 +44,14 @@ pub fn request(verb: Verb, other: Person, goods: Goods) -> Deed {
 // Does everything but ask for your own passage, by looking at the answers.
 pub fn get_ready_to_sail(edit played: Game) {
   watch_everything(edit played)
-  while played.progress.errands.first() is some(first) {
+  while played.progress.errands.min_by(errand => Int(errand.place)) is some(first) {
     errand = copy first
+    if errand.kind is :question(_) {
+      played.walk_to(errand.place)
+      played.say(played.grammar.speak(:naming(errand.deed.goods)))
+      continue
+    }
+
     seller = Place.all.first_where(place => place.wares == errand.deed.goods.noun)
     say_at(edit played, seller else panic("unsold"), request(:give, :speaker, errand.deed.goods))
     say_at(edit played, errand.place, progress.reply_to(errand))
@@ -61,7 +67,8 @@ pub fn get_as_far_as(edit played: Game, errand: Errand) {
   while played.progress.errands.any(other => Int(other.place) < Int(errand.place))
       or played.progress.errand_at(errand.place) != errand {
     step = way_home.next_step(played.progress)
-    say_at(edit played, step.place, step.deed)
+    played.walk_to(step.place)
+    played.say(played.grammar.speak(step.meaning))
   }
 }
 

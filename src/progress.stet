@@ -1,7 +1,9 @@
 // How far you've got, and what a local does about a deed that you've put to them. You're the deed's
 // speaker here, and the local is its hearer.
 import json { Json }
-import ./meaning { Color, Deed, Goods, Noun, Person, Verb }
+import ./grammar { Grammar }
+import ./hearing { Lone }
+import ./meaning { Color, Deed, Goods, Noun, Person, Query, Verb }
 import ./town { Errand, Place }
 
 // What you need next.
@@ -80,7 +82,9 @@ pub fn reply_to(errand: Errand) -> Deed {
 
 pub fn Progress.judge(self, place: Place, said: Deed) -> Outcome {
   deed = as_giving(said)
-  is_errand = @errand_at(place) is some(errand) and as_giving(reply_to(errand)) == deed
+  is_errand = @errand_at(place) is some(errand)
+    and errand.kind is not :question(_)
+    and as_giving(reply_to(errand)) == deed
 
   if deed.doer == deed.other { return :refused(:pointless) }
   if not meaning.makes_sense(deed.verb, deed.goods) { return :refused(:absurd) }
@@ -241,10 +245,12 @@ pub fn Progress.respond(edit self, place: Place, said: Deed) -> Outcome {
       == if is_named { gain(old self, place, said, result) } else { 0 }
   }
 
-  // An errand is done only by the sentence that it asks for, said to its own local, and with its
-  // goods in your bag unless it's a promise. No other errand goes with it.
+  // A deed does an errand only if it's the one that was asked for, said to its own local, and with
+  // its goods in your bag unless it's a promise. No deed answers a question. No other errand goes
+  // with it.
   claim if result is :errand_done {
     (old @errands).find_where(errand => errand.place == place) is some(at)
+      and (old @errands)[at].kind is not :question(_)
       and answers(said, (old @errands)[at].deed)
       and (said.is_negated or has_goods(old self, said.goods))
       and @errands == (old @errands).without(at)
@@ -254,6 +260,7 @@ pub fn Progress.respond(edit self, place: Place, said: Deed) -> Outcome {
 
   // And that sentence always does it, whether you put it as giving or as taking.
   claim if (old @errands).first_where(errand => errand.place == place) is some(errand)
+      and errand.kind is not :question(_)
       and answers(said, errand.deed)
       and (said.is_negated or has_goods(old self, said.goods)) {
     result is :errand_done
@@ -305,4 +312,70 @@ pub fn Progress.after(self, place: Place, said: Deed) -> (Progress, Outcome) {
   var next = copy self
   outcome = next.respond(place, said)
   (next, outcome)
+}
+
+// What you might say to a local's question.
+pub type Reply = goods(Goods) | lone(Lone)
+
+pub type Verdict = right | wrong
+
+fn is_right(grammar: Grammar, shown: Goods, query: Query, reply: Reply) -> Bool {
+  match (query, reply) {
+    (_, :goods(named)) => named.noun == shown.noun and named.answer(query) == shown.answer(query)
+    (:how_many, :lone(:number(number))) => number == shown.count
+    (:what_color, :lone(:color(color, class))) =>
+      shown.color == color and (not grammar.color_agrees or class == grammar.class_of(shown.noun))
+    else => false
+  }
+}
+
+// Whether the part that was asked about, and the noun if you said one, were heard as they are.
+spec fn describes(grammar: Grammar, reply: Reply, shown: Goods, query: Query) -> Bool {
+  match reply {
+    :goods(named) => named.noun == shown.noun
+      and (query is not :how_many or named.count == shown.count)
+      and (query is not :what_color or named.color == shown.color)
+    :lone(:number(number)) => query is :how_many and number == shown.count
+    :lone(:color(color, class)) => query is :what_color
+      and shown.color == color
+      and if grammar.color_agrees { class == grammar.class_of(shown.noun) } else { true }
+  }
+}
+
+// Returns none unless the local's next errand is a question.
+pub fn Progress.take_reply(edit self, grammar: Grammar, place: Place, reply: Reply) -> Verdict? {
+  claim match (old @errands).first_where(errand => errand.place == place) {
+    some(Errand { deed, kind: :question(query), .. }) => result is some(verdict)
+      and (verdict is :right) == describes(grammar, reply, deed.goods, query)
+    else => result is none
+  }
+
+  // A right answer does just that errand, and nothing else that you say this way changes anything.
+  claim if result is some(:right) {
+    (old @errands).find_where(errand => errand.place == place) is some(at)
+      and @errands == (old @errands).without(at)
+      and identical((@need, @bag, @cat_has_berth, @home), old (@need, @bag, @cat_has_berth, @home))
+  } else {
+    identical(self, old self)
+  }
+
+  claim every errand in @errands { (old @errands).has(errand) }
+
+  at = try @errands.find_where(errand => errand.place == place)
+  :question(query) = @errands[at].kind else return none
+  if not is_right(grammar, @errands[at].deed.goods, query, reply) { return :wrong }
+  _ = @errands.remove(at)
+  :right
+}
+
+// What `take_reply` would leave and return, for claims that can't call it.
+pub fn Progress.after_reply(
+  self,
+  grammar: Grammar,
+  place: Place,
+  reply: Reply,
+) -> (Progress, Verdict?) {
+  var next = copy self
+  verdict = next.take_reply(grammar, place, reply)
+  (next, verdict)
 }

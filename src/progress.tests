@@ -1,5 +1,5 @@
 import random
-import ./glosses { like_english, sentence }
+import ./glosses { like_english, ornate, sentence }
 import ./hearing
 import ./town { Town }
 
@@ -104,8 +104,13 @@ test "supper comes first, then a bed, then the right ship for both of you" {
 
 // Takes the next step toward home, by asking for what it needs as if the bag were empty.
 fn Progress.advance(edit self) {
-  if @errands.first() is some(errand) {
+  if @errands.min_by(errand => Int(errand.place)) is some(errand) {
     goods = errand.deed.goods
+    if errand.kind is :question(_) {
+      expect @take_reply(like_english, errand.place, :goods(goods)) == :right
+      return
+    }
+
     _ = @respond(town.seller_of(goods.noun), Deed {
       doer: :hearer,
       verb: :give,
@@ -143,4 +148,40 @@ test "whatever you've said, you can still get home" (seed: Int, steps: List<Step
 
   for _ in 0..=port.errands.size { you.advance() }
   expect you.need is :nothing
+}
+
+test "a reply is right if what was asked, and any noun, is heard as it is" {
+  (query, said, verdict): (Query, Str, Verdict) = each(
+    (:what, "fish", :right),
+    (:what, "fish-s blue-moon 2", :right),
+    (:what, "egg-s red-sun 3", :wrong),
+    (:what, "3", :wrong),
+    (:how_many, "3", :right),
+    (:how_many, "fish-s 3", :right),
+    (:how_many, "fish-s blue-moon 3", :right),
+    (:how_many, "2", :wrong),
+    (:how_many, "fish 3", :wrong),
+    (:how_many, "3 fish-s", :wrong),
+    (:how_many, "egg-s 3", :wrong),
+    (:how_many, "red-moon", :wrong),
+    (:what_color, "red-moon", :right),
+    (:what_color, "fish red-moon", :right),
+    (:what_color, "red-sun", :wrong),
+    (:what_color, "blue-moon", :wrong),
+    (:what_color, "fish red-sun", :wrong),
+    (:what_color, "coin red-moon", :wrong),
+    (:what_color, "fish", :wrong),
+  )
+
+  reply: Reply = match hearing.hear(ornate, sentence(said)) {
+    :understood(:naming(goods)) => :goods(goods)
+    :lone(lone) => :lone(lone)
+    else => panic("{said} isn't a reply")
+  }
+
+  errand = Errand { place: :inn, deed: deed_for("me show you 3 red fish"), kind: :question(query) }
+  var you = Progress.new([errand], :blue)
+  expect you.take_reply(ornate, :bank, reply) is none
+  expect you.take_reply(ornate, :inn, reply) == verdict
+  expect you.errands.is_empty() == (verdict is :right)
 }

@@ -5,7 +5,7 @@ import ./journal { Attempt, Reaction }
 import ./meaning { Color, Deed, Goods, Noun, Person, Verb }
 import ./progress { Outcome }
 import ./story
-import ./town { Place, Role, Scene }
+import ./town { Errand, Place, Role, Scene }
 import ./way_home
 
 fn words_in(text: Str) -> List<Text> {
@@ -117,7 +117,9 @@ test "any goods read back from a mime, a jumble or a deed, and are the ones in t
     scene = Scene { place: :inn, visitor: :poet, speaker: :local, meaning: :naming(goods) }
     for caption in [
       caption_of(played, :inn, :named(goods)),
+      caption_of(played, :inn, :replied(:goods(goods), :wrong)),
       caption_of(played, :inn, :acted(deed, :done)),
+      story.caption(played, :asked(Errand { place: :inn, deed, kind: :question(:what) })),
       story.caption(played, :overheard(scene)),
     ] {
       expect goods_in(caption.action) == [goods] and caption.goods == goods
@@ -149,12 +151,12 @@ fn all_answers(played: Game) -> Set<(Place, Deed, Outcome)> {
   while so_far.need is not :nothing {
     step = way_home.next_step(so_far)
     for place in Place.all {
-      for goods in [step.deed.goods, Goods { noun: place.wares }] {
+      for goods in [step.meaning.goods(), Goods { noun: place.wares }] {
         for deed in deeds_with(goods) { answers.add((place, deed, so_far.judge(place, deed))) }
       }
     }
 
-    _ = so_far.respond(step.place, step.deed)
+    so_far = way_home.after_step(so_far, played.grammar, step)
   }
 
   answers

@@ -4,7 +4,7 @@ import ./game { Game }
 import ./hearing { Confusion, Lone }
 import ./journal { Attempt, Entry }
 import ./meaning { Act, Count, Deed, Goods, Noun, Person, Query, Question, Topic, Verb }
-import ./progress { Need, Outcome, Refusal }
+import ./progress { Need, Outcome, Refusal, Verdict }
 import ./town { Errand, Place, Scene }
 
 // `goods` are what to draw beside it.
@@ -131,14 +131,15 @@ fn describe_question(question: Question, cast: Cast) -> Text {
 }
 
 // The goods that a sentence was heard to be about, unless it's an errand, which you have to read.
+// But a local holds up the goods that they ask about.
 spec fn goods_heard(entry: Entry) -> Goods? {
   match entry {
     :overheard(scene) => scene.meaning.goods()
-    :asked(_) => none
+    :asked(errand) => if errand.kind is :question(_) { errand.deed.goods } else { none }
     :tried(attempt) => match attempt.reaction {
-      :named(goods) | :confused(:jumbled(goods)) => goods
+      :named(goods) | :replied(:goods(goods), _) | :confused(:jumbled(goods)) => goods
       :acted(deed, _) => deed.goods
-      :mimed(_) | :questioned(_, _) | :confused(_) => none
+      :mimed(_) | :replied(:lone(_), _) | :questioned(_, _) | :confused(_) => none
     }
   }
 }
@@ -156,14 +157,18 @@ pub fn caption(played: Game, entry: Entry) -> Caption {
 
 fn errand_caption(errand: Errand, is_done: Bool) -> Caption {
   local = capitalized(pronouns(errand.place).subject)
+  shown = describe_goods(errand.deed.goods)
   action: Text = match errand.kind {
+    :question(_) if is_done => "{local} holds up {shown}. You've done this errand."
+    :question(_) => "{local} holds up {shown}, and waits for your answer."
     _ if is_done => "You've done this errand."
     :secret => "{local} wants something of you, and waits to be asked about it."
     :plain if errand.deed.is_negated => "{local} wants your word on this, and waits."
     :plain => "{local} wants this of you, and waits."
   }
 
-  Caption { heading: "{capitalized(errand.place.local)}, to you:", action }
+  goods: Goods? = if errand.kind is :question(_) { errand.deed.goods } else { none }
+  Caption { heading: "{capitalized(errand.place.local)}, to you:", action, goods }
 }
 
 fn scene_caption(scene: Scene) -> Caption {
@@ -195,10 +200,19 @@ fn attempt_caption(played: Game, attempt: Attempt) -> Caption {
     :acted(deed, outcome) => (describe_outcome(attempt.place, deed, outcome), deed.goods)
     :questioned(question, answer) =>
       (describe_asking(attempt.place, question, answer is not none), none)
+    :replied(:goods(goods), verdict) =>
+      ("{local} mimes {describe_goods(goods)}, {describe_verdict(verdict)}", goods)
+    :replied(:lone(lone), verdict) =>
+      ("{local} mimes {describe_lone(lone)}, {describe_verdict(verdict)}", none)
     :confused(confusion) => ("{local} {describe_confusion(played, confusion)}", none)
   }
 
   Caption { heading: "You, to {attempt.place.local}:", action, goods }
+}
+
+table describe_verdict(verdict: Verdict) -> Str {
+  :right => "and beams: that's the right answer!"
+  :wrong => "and frowns: that's not the answer."
 }
 
 // This isn't given the answer, which you have to read for yourself.

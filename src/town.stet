@@ -44,8 +44,10 @@ pub fn Scene.question(self) -> Question? {
 
 pub fn Scene.answer(self) -> Answer? { @meaning.goods().answer(try @query) }
 
-// A secret errand is said with "what" for its goods.
-pub type ErrandKind = plain | secret
+pub type ErrandKind =
+  | plain
+  | secret           // It's said with "what" for its goods.
+  | question(Query)  // The local shows you the goods, and you only have to answer.
 
 // A local asks for this before they'll serve you. They're the deed's speaker, and you its hearer.
 pub data Errand { place: Place, deed: Deed, kind: ErrandKind = :plain }
@@ -55,13 +57,20 @@ pub fn Errand.question(self) -> Question? {
   match @kind {
     :plain => none
     :secret => @deed.question(:what)
+    :question(query) => @deed.question(query)
   }
 }
 
-// Whether the errand is a promise that makes sense, or is to give or show goods that come from a
-// stall nearer the beach. Then no two stalls can wait for each other.
+// Whether the errand is a question about goods that you're shown, or a promise that makes sense, or
+// is to give or show goods that come from a stall nearer the beach. Then no two stalls can wait for
+// each other.
 pub fn Errand.can_be_done(self) -> Bool {
   Deed { doer, verb, other, goods, is_negated } = @deed
+  if @kind is :question(query) {
+    return (doer, verb, other, is_negated) is (:speaker, :show, :hearer, false)
+      and goods.answer(query) is not none
+  }
+
   if doer == other or not meaning.makes_sense(verb, goods) { return false }
   if is_negated { return true }
 
@@ -241,6 +250,23 @@ fn keep_secrets(edit rng: Rng, errands: [Errand]) -> List<Errand> {
   })
 }
 
+// A local never holds up their own wares, since they'd tell you the word for those.
+fn draw_questions(edit rng: Rng) -> List<Errand> {
+  claim every errand in result { errand.can_be_done() }
+
+  places = rng.sample(Place.all.filter(place => place is not :beach), Query.all.size)
+  var errands = List<Errand>()
+  for at, query in Query.all {
+    place = places[at]
+    nouns = Noun.all.filter(noun => noun is not (:bed | :ship) and noun != place.wares)
+    goods = draw_goods(edit rng, nouns[rng.below(nouns.size)], :full)
+    deed = Deed { doer: :speaker, verb: :show, other: :hearer, goods }
+    errands.push(Errand { place, deed, kind: :question(query) })
+  }
+
+  errands
+}
+
 // Scenes are drawn again and again until they give the whole language away.
 pub fn Town.generate(edit rng: Rng, grammar: Grammar) -> Town {
   // With a class of one noun or none, no scenes might tell its ending from everything else.
@@ -257,7 +283,7 @@ pub fn Town.generate(edit rng: Rng, grammar: Grammar) -> Town {
   // All that has to do with questions is drawn last, so that a number gives the rest as it always
   // has.
   scenes.append(draw_question_scenes(edit rng))
-  Town { scenes, errands: keep_secrets(edit rng, errands), home }
+  Town { scenes, errands: keep_secrets(edit rng, errands) + draw_questions(edit rng), home }
 }
 
 // What's said outright. A question has only some of its deed's words.

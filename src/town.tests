@@ -1,3 +1,4 @@
+import ./game { Game }
 import ./glosses { like_english, ornate }
 
 fn town_for(seed: Int) -> Town {
@@ -14,7 +15,7 @@ test "a town is found for every grammar" (seed: Int) {
   var rng = random.new(seed)
   grammar = Grammar.generate(edit rng)
   town = Town.generate(edit rng, grammar)
-  expect town.scenes.size == 44 and town.errands.size == 7
+  expect town.scenes.size == 44 and town.errands.size == 10
 }
 
 test "scenes that never use a word aren't enough" {
@@ -69,4 +70,23 @@ test "two errands that need goods are secret, and never the fishwife's" {
   }
 
   expect places == Set.of([Place.cookshop, :lamp_shop, :inn, :bank, :pier])
+}
+
+test "three locals have a question of each kind last, and each but the child has one in 50 voyages" {
+  var places = Set<Place>()
+  for number in 1..=50 {
+    errands = Game.new(number).town.errands
+    expect errands[..7].all(errand => errand.kind is not :question(_))
+    expect errands[7..].map(errand => errand.kind)
+      == Query.all.map(query => ErrandKind.question(query))
+    expect Set.of(errands[7..].map(errand => errand.place)).size == 3
+    for Errand { place, deed, .. } in errands[7..] {
+      expect deed.goods.count >= 2
+        and deed.goods.color is not none
+        and deed.goods.noun != place.wares
+      places.add(place)
+    }
+  }
+
+  expect places == Set.of(Place.all[1..])
 }

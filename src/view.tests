@@ -299,14 +299,15 @@ test "a whole voyage can be typed, and the screen keeps up with your needs and y
   var played = Game.new(each(1..=6))
   watch_everything(edit played)
   var player = Player.new(played, (200, 30))
-  for _ in 0..18 {
+  for _ in 0..22 {
     before = copy player.state.game.progress
     if before.need is :nothing { break }
 
     step = way_home.next_step(before)
-    screen = player.press("{Int(step.place) + 1}s{player.spelled(step.deed)}\r")
+    text = played.lexicon.write(played.grammar.speak(step.meaning))
+    screen = player.press("{Int(step.place) + 1}s{text}\r")
     after = player.state.game.progress
-    expect after == before.after(step.place, step.deed).0
+    expect after == way_home.after_step(before, played.grammar, step)
     goal = match after.need {
       :supper => "a cooked supper"
       :bed => "a bed"

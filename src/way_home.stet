@@ -2,16 +2,17 @@
 // The game itself never calls this.
 import ./evidence
 import ./game { Game }
+import ./grammar { Grammar }
 import ./lexicon { Piece, has_piece, pieces_of }
 import ./meaning { Deed, Goods, Meaning, Person, Verb }
 import ./progress { Progress }
 import ./town { Errand, Place, Scene }
 
 // Where to go, and what to say there.
-pub data Step { place: Place, deed: Deed }
+pub data Step { place: Place, meaning: Meaning }
 
 fn request(place: Place, verb: Verb, other: Person, goods: Goods) -> Step {
-  Step { place, deed: Deed { doer: :hearer, verb, other, goods } }
+  Step { place, meaning: :deed(Deed { doer: :hearer, verb, other, goods }) }
 }
 
 // The errand that's nearest the beach, so every stall before it will serve you.
@@ -22,14 +23,18 @@ fn next_errand(so_far: Progress) -> Errand? {
 
 fn is_ready_for(so_far: Progress, errand: Errand) -> Bool {
   goods = errand.deed.goods
-  errand.deed.is_negated or so_far.held(progress.item_of(goods)) >= goods.count
+  errand.kind is :question(_)
+    or errand.deed.is_negated
+    or so_far.held(progress.item_of(goods)) >= goods.count
 }
 
 pub fn next_step(so_far: Progress) -> Step {
   if next_errand(so_far) is some(errand) {
     goods = errand.deed.goods
-    return if is_ready_for(so_far, errand) {
-      Step { place: errand.place, deed: progress.reply_to(errand) }
+    return if errand.kind is :question(_) {
+      Step { place: errand.place, meaning: :naming(goods) }
+    } else if is_ready_for(so_far, errand) {
+      Step { place: errand.place, meaning: :deed(progress.reply_to(errand)) }
     } else {
       request(town.seller_of(goods.noun), :give, :speaker, goods)
     }
@@ -60,11 +65,16 @@ pub spec fn sentences_left(so_far: Progress) -> Int {
   2 * so_far.errands.size - fetched + needs + if so_far.cat_has_berth { 0 } else { 1 }
 }
 
-pub proof fn each_step_gets_nearer(so_far: Progress) {
-  require so_far.need is not :nothing
+pub fn after_step(so_far: Progress, grammar: Grammar, step: Step) -> Progress {
+  match step.meaning {
+    :naming(goods) => so_far.after_reply(grammar, step.place, :goods(goods)).0
+    :deed(deed) => so_far.after(step.place, deed).0
+  }
+}
 
-  spec step = next_step(so_far)
-  claim if so_far.after(step.place, step.deed) returns (next, _) {
+pub proof fn each_step_gets_nearer(so_far: Progress, grammar: Grammar) {
+  require so_far.need is not :nothing
+  claim if after_step(so_far, grammar, next_step(so_far)) returns next {
     sentences_left(next) < sentences_left(so_far)
   }
 }
@@ -151,19 +161,19 @@ fn take_step(edit played: Game) {
 
   step = next_step(played.progress)
   played.walk_to(step.place)
-  words = played.grammar.speak(:deed(step.deed))
+  words = played.grammar.speak(step.meaning)
   prove has_seen(played, played.town.scenes)
   prove every piece: Piece {
     if has_piece(words, piece) { played.met.has(piece) }
   } by {
-    anything_can_be_said(played, :deed(step.deed), piece)
+    anything_can_be_said(played, step.meaning, piece)
   }
 
   // `say` would panic here, which the claims wouldn't cover. So they have to rule this return out.
   if words.is_empty() or not pieces_of(words).all(piece => played.met.has(piece)) { return }
 
-  // The lemma only speaks of a call of `after` that has returned.
-  _ = played.progress.after(step.place, step.deed)
-  proof each_step_gets_nearer(played.progress)
+  // The lemma only speaks of a call of `after_step` that has returned.
+  _ = after_step(played.progress, played.grammar, step)
+  proof each_step_gets_nearer(played.progress, played.grammar)
   played.say(words)
 }

@@ -1,6 +1,7 @@
 import random
 import ./glosses { like_english }
 import ./grammar { Word }
+import ./meaning { Question }
 import ./saves
 import ./town { Town }
 
@@ -10,19 +11,21 @@ test "the way home has no refusals, after any detours" (seed: Int, detours: List
   port = Town.generate(edit rng, like_english)
   var you = Progress.new(port.errands, port.home)
   for (detour, goes_on) in detours {
-    step = if goes_on { next_step(you) } else { detour }
-    _ = you.respond(step.place, step.deed)
+    you = after_step(you, like_english, if goes_on { next_step(you) } else { detour })
   }
 
-  for _ in 0..18 {
+  for _ in 0..21 {
     step = next_step(you)
-    expect you.respond(step.place, step.deed) is not :refused(_)
+    match step.meaning {
+      :naming(goods) => expect you.take_reply(like_english, step.place, :goods(goods)) == :right
+      :deed(deed) => expect you.respond(step.place, deed) is not :refused(_)
+    }
   }
 
   expect you.need is :nothing
 }
 
-type Move = walk(Place) | watch | say(List<Word>) | mean(Deed) | get_nearer
+type Move = walk(Place) | watch | say(List<Word>) | mean(Meaning) | ask(Question) | get_nearer
 type Moves = List<Move> where it.size <= 30
 
 fn make_move(edit played: Game, move: Move) {
@@ -30,11 +33,12 @@ fn make_move(edit played: Game, move: Move) {
     :walk(place) => return played.walk_to(place)
     :watch => return played.watch()
     :say(any_words) => any_words
-    :mean(deed) => played.grammar.speak(:deed(deed))
+    :mean(meaning) => played.grammar.speak(meaning)
+    :ask(question) => played.grammar.speak_question(question)
     :get_nearer => {
       step = next_step(played.progress)
       played.walk_to(step.place)
-      played.grammar.speak(:deed(step.deed))
+      played.grammar.speak(step.meaning)
     }
   }
 
