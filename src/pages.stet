@@ -26,29 +26,41 @@ fn home_sails(played: Game) -> Run {
   Run { text: "{home} sails", style: Style { color: harbor.ink(home), bold: true } }
 }
 
+const predicament =
+  "You've been put ashore with one useless coin and the ship's cat, and nobody here "
+    + "speaks your language. You need a cooked supper, then a bed, and then passage for you both"
+
+const advice = "Locals say a thing and then do it, and so must you. Watch, guess, and try. "
+  + "The child gives shells to anyone. The others have errands for you first (!), some secret. "
+  + "Fetch what it takes and say that you'll do it, to make a friend (♥). "
+  + "To ask, put a question word in place of the goods, number or color. "
+  + "To answer, say a word or name the goods. No mistake can strand you."
+
+const advice_without_questions =
+  "Locals say a thing and then do it, and so must you: you act only by speaking. Watch, "
+    + "guess, and try. The child gives shells to anyone who asks. Everybody else has an "
+    + "errand for you first (!). Fetch what it takes and say that you'll do it, and you have "
+    + "a friend (♥). No mistake can strand you."
+
 pub fn help(played: Game) {
   ui.panel(
     "Stranded in a Foreign Port",
     height: :fill,
     padding: (1, 0),
     () => ui.scroll("help", () => {
-      ui.styled_text([
-        Run {
-          text: "You've been put ashore with one useless coin and the ship's cat, and nobody here "
-            + "speaks your language. You need a cooked supper, then a bed, and then passage for you "
-            + "both on the ship with ",
-        },
-        home_sails(played),
-        Run { text: "." },
-      ])
-
-      ui.label("")
-      ui.text(
-        "Locals say a thing and then do it, and so must you: you act only by speaking. Watch, "
-          + "guess, and try. The child gives shells to anyone who asks. Everybody else has an "
-          + "errand for you first (!). Fetch what it takes and say that you'll do it, and you have "
-          + "a friend (♥). No mistake can strand you."
-      )
+      if played.grammar.has_questions {
+        ui.text("{predicament}. Ask the captain what color your ship is.")
+        ui.text(advice)
+      } else {
+        ship = [
+          Run { text: "{predicament} on the ship with " },
+          home_sails(played),
+          Run { text: "." },
+        ]
+        ui.styled_text(ship)
+        ui.label("")
+        ui.text(advice_without_questions)
+      }
 
       ui.label("")
       for (key, use) in keys {

@@ -193,6 +193,7 @@ fn status_line(played: Game) {
   goal = match played.progress.need {
     :supper => Run { text: "a cooked supper" }
     :bed => Run { text: "a bed" }
+    :passage if played.grammar.has_questions => Run { text: "passage on the ship home" }
     :passage => Run { text: "passage on the {home} ship", style: Style { color: harbor.ink(home) } }
     :nothing => Run { text: "nothing more" }
   }

@@ -278,11 +278,41 @@ test "an ending's spelling outranks a guess, which the arrows reach" {
   expect player.drafted() == "vei-to vei-ah"
 }
 
-test "the help fits a small terminal, and names the ship home" {
+test "the help fits a small terminal, and explains asking and answering" {
   var player = Player.new(Game.new(1))
   screen = player.press("?")
-  expect screen.contains("{player.state.game.town.home} sails") and screen.contains("Quit.")
+  for words in ["put ashore", "Ask the captain", "To ask,", "To answer,", "Quit."] {
+    expect screen.contains(words)
+  }
+
   expect player.press(escape).contains("1 Beach")
+}
+
+test "the help for a voyage from before questions names the ship home, as does what you need" {
+  var played = playing.before_questions()
+  get_ready_to_sail(edit played)
+  var player = Player.new(played)
+  screen = player.press("?")
+  expect screen.contains("green sails")
+    and screen.contains("Quit.")
+    and not screen.contains("To ask")
+  expect screen.contains("Need: passage on the green ship")
+}
+
+// It's the same in every cell, and so in every color too.
+test "the help screen doesn't depend on the ship home, whatever you need" {
+  var played = voyage_77()
+  if each(false, true) { get_ready_to_sail(edit played) }
+  text = saves.encode(played).replace(`"home":"green"`, `"home":"red"`)
+  frames = [played, saves.decode_complete(text)].map(voyage => {
+    var player = Player.new(voyage)
+    _ = player.press("?")
+    player.session.render((edit provider) => with ui.View = edit provider {
+      show(edit player.state)
+    })
+  })
+
+  expect frames[0].runs() == frames[1].runs() and not frames[0].text().contains("green s")
 }
 
 test "the way home sets the language beside your guesses" {
@@ -311,7 +341,7 @@ test "a whole voyage can be typed, and the screen keeps up with your needs and y
     goal = match after.need {
       :supper => "a cooked supper"
       :bed => "a bed"
-      :passage => "passage on the {played.town.home} ship"
+      :passage => "passage on the ship home"
       :nothing => continue
     }
 
