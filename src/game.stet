@@ -28,15 +28,15 @@ pub type Game {
   // together is refused, and the game never comes to write one. They have no messages, since with
   // those, `stet check` can't compare this type with the one in saved/.
   claim evidence.shows_every_piece(@grammar, meanings_of(@town.scenes))
-  claim every entry in @journal { entry.could_happen(@grammar, @town) }
-  claim every entry in @journal { not entry.words(@grammar).is_empty() }
+  claim every entry in @journal { is_possible(entry, @grammar, @town) }
+  claim every entry in @journal { not entry.sentence(@grammar).is_empty() }
   claim @progress.home == @town.home
 
   // Only a voyage that has questions has words for them, and scenes of each kind.
   claim every query in Query.all { @town.shows(query) == @grammar.has_questions }
   claim @grammar.has_questions or not @town.has_questions()
   claim every piece in lexicon.question_pieces { @lexicon.has(piece) == @grammar.has_questions }
-  claim @grammar.has_questions or every piece in @met { piece is not :stem(:question(_)) }
+  claim @grammar.has_questions or every query in Query.all { not @met.has(:stem(:question(query))) }
 
   // allow(slow-guard): a language has only a few dozen pieces.
   claim journal.is_notebook_of(@met, @journal, @grammar)
@@ -59,6 +59,13 @@ pub type Game {
 
 pub Game is Json { is_saved = true }
 
+spec fn is_possible(entry: Entry, grammar: Grammar, town: Town) -> Bool {
+  // Otherwise the proof that a save reads back gets lost in how sentences are heard.
+  opaque
+
+  entry.could_happen(grammar, town)
+}
+
 pub fn Game.new(number: Size) -> Game {
   var rng = random.new(number)
   grammar = Grammar.generate(edit rng)
@@ -73,17 +80,31 @@ pub fn Game.new(number: Size) -> Game {
   Game { number, grammar, lexicon, town, progress, next_turns, journal: entries, met }
 }
 
-pub fn Game.words_of(self, entry: Entry) -> List<Word> { entry.words(@grammar) }
+// The sentence, and then any answer.
+pub fn Game.words_of(self, entry: Entry) -> List<Word> {
+  entry.sentence(@grammar) + entry.response(@grammar)
+}
 
 // Records what you've watched or been told.
 fn Game.witness(edit self, entry: Entry) {
   proved require entry is not :tried(_) and entry.could_happen(@grammar, @town)
   claim @journal == (old @journal).filter(earlier => earlier != entry) + [entry]
 
+  prove every query in Query.all {
+    if not @grammar.has_questions { not entry.has(:stem(:question(query)), @grammar) }
+  } by {
+    journal.asks_nothing(entry, @grammar, @town, query)
+  }
+
   journal.record(edit @journal, edit @met, @grammar, entry)
 }
 
 fn Game.hear_errand(edit self) {
+  // Whatever you've just said stays at the end of the journal, or just before the errand.
+  claim if (old @journal).last() is some(:tried(attempt)) {
+    ends_with(self, attempt.words, attempt.reaction) or attempt.place != @place
+  }
+
   if @progress.errand_at(@place) is some(errand) { @witness(:asked(errand)) }
 }
 
@@ -242,10 +263,14 @@ pub fn Game.set_guess(edit self, piece: Piece, guess: Str) {
 }
 
 pub fn Game.entries_with(self, piece: Piece) -> List<Entry> {
-  claim every entry in @journal { result.has(entry) == has_piece(@words_of(entry), piece) }
+  claim every entry in @journal {
+    result.has(entry)
+      == (has_piece(entry.sentence(@grammar), piece) or has_piece(entry.response(@grammar), piece))
+  }
+
   claim every entry in result { @journal.has(entry) }
 
-  @journal.filter(entry => has_piece(@words_of(entry), piece))
+  @journal.filter(entry => entry.has(piece, @grammar))
 }
 
 pub fn Game.entries_here(self) -> List<Entry> { @journal.filter(entry => entry.place() == @place) }

@@ -3,7 +3,7 @@ import ./asking
 import ./grammar { Grammar, Word }
 import ./hearing { Confusion, Lone }
 import ./lexicon { Piece, has_piece, pieces_of }
-import ./meaning { Answer, Deed, Goods, Question }
+import ./meaning { Answer, Deed, Goods, Query, Question }
 import ./progress { Need, Outcome, Progress, Reply, Verdict }
 import ./town { Errand, Place, Scene, Town }
 
@@ -52,11 +52,13 @@ pub fn Entry.answer(self) -> Answer? {
   }
 }
 
-// The sentence, and then any answer.
-pub fn Entry.words(self, grammar: Grammar) -> List<Word> {
-  var words = @sentence(grammar)
-  if @answer() is some(answer) { words.push(grammar.speak_answer(answer)) }
-  words
+// The answer's one word, if there was an answer.
+pub fn Entry.response(self, grammar: Grammar) -> List<Word> {
+  if @answer() is some(answer) { [grammar.speak_answer(answer)] } else { [] }
+}
+
+pub fn Entry.has(self, piece: Piece, grammar: Grammar) -> Bool {
+  has_piece(@sentence(grammar), piece) or has_piece(@response(grammar), piece)
 }
 
 pub fn Entry.could_happen(self, grammar: Grammar, town: Town) -> Bool {
@@ -71,6 +73,12 @@ pub fn Entry.could_happen(self, grammar: Grammar, town: Town) -> Bool {
       :confused(confusion) => :confused(confusion)
     }
   }
+}
+
+// In a town without questions, no local says a question word.
+pub proof fn asks_nothing(entry: Entry, grammar: Grammar, town: Town, query: Query) {
+  require entry is not :tried(_), entry.could_happen(grammar, town), not town.has_questions()
+  claim not entry.has(:stem(:question(query)), grammar)
 }
 
 // Whether any answer that you were given is true of the town.
@@ -89,14 +97,17 @@ spec fn has_all_of(met: [Piece], words: [Word]) -> Bool {
 }
 
 fn was_heard(piece: Piece, entries: [Entry], grammar: Grammar) -> Bool {
-  entries.any(entry => has_piece(entry.words(grammar), piece))
+  entries.any(entry => entry.has(piece, grammar))
 }
 
 // Whether `met` has just the words and endings of the entries, once each.
 pub spec fn is_notebook_of(met: [Piece], entries: [Entry], grammar: Grammar) -> Bool {
-  (every entry in entries { has_all_of(met, entry.words(grammar)) }) and every piece in met {
-    met.count(each => each == piece) == 1 and was_heard(piece, entries, grammar)
-  }
+  (every entry in entries {
+    has_all_of(met, entry.sentence(grammar)) and has_all_of(met, entry.response(grammar))
+  })
+    and every piece in met {
+      met.count(each => each == piece) == 1 and was_heard(piece, entries, grammar)
+    }
 }
 
 // Something that you can only bring about by speaking.
@@ -141,11 +152,13 @@ pub fn record(edit entries: List<Entry>, edit met: List<Piece>, grammar: Grammar
   }
 
   claim every piece in old met { met.has(piece) }
+  claim every piece in met { (old met).has(piece) or entry.has(piece, grammar) }
   claim every feat: Feat {
     shows(entries, feat) == (shows(old entries, feat) or is_feat(entry, feat))
   }
 
-  meet(edit met, entry.words(grammar))
+  meet(edit met, entry.sentence(grammar))
+  meet(edit met, entry.response(grammar))
   entries.retain(earlier => earlier != entry)
   entries.push(entry)
 }

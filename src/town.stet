@@ -191,10 +191,16 @@ const question_script: List<(Place, Role, Query, (Person, Verb, Person), Noun, D
 ]
 
 fn draw_question_scenes(edit rng: Rng) -> List<Scene> {
-  claim result.map(scene => scene.query) == question_script.map(cue => some(cue.2))
+  claim every query in Query.all { result.count(scene => scene.query == query) == 2 }
+  claim every scene in result { scene.query is not none }
 
   var scenes = List<Scene>()
-  for (place, speaker, query, (doer, verb, other), noun, detail) in question_script {
+  for at, (place, speaker, query, (doer, verb, other), noun, detail) in question_script {
+    invariant every kind in Query.all {
+      scenes.count(scene => scene.query == kind)
+        == question_script[..at].count(cue => cue.2 == kind)
+    }
+
     visitor = Visitor.all[rng.below(Visitor.all.size)]
     deed = Deed { doer, verb, other, goods: draw_goods(edit rng, noun, detail) }
     scenes.push(Scene { place, visitor, speaker, meaning: :deed(deed), query })
@@ -204,7 +210,7 @@ fn draw_question_scenes(edit rng: Rng) -> List<Scene> {
 }
 
 fn draw_errands(edit rng: Rng) -> List<Errand> {
-  claim every errand in result { errand.can_be_done() }
+  claim every errand in result { errand.can_be_done() and errand.kind is :plain }
 
   no_cats_in_bed = Deed {
     doer: :hearer,
@@ -238,7 +244,7 @@ fn draw_errand(
 
 // The fishwife's errand is the first, and shows how they go. A promise has no goods to fetch.
 fn keep_secrets(edit rng: Rng, errands: [Errand]) -> List<Errand> {
-  proved require every errand in errands { errand.can_be_done() }
+  proved require every errand in errands { errand.can_be_done() and errand.kind is :plain }
   claim every errand in result { errand.can_be_done() }
 
   open = errands.filter(errand => errand.place is not :fish_stall and not errand.deed.is_negated)

@@ -3,6 +3,7 @@
 import ./evidence
 import ./game { Game }
 import ./grammar { Grammar }
+import ./journal { Entry }
 import ./lexicon { Piece, has_piece, pieces_of }
 import ./meaning { Deed, Goods, Meaning, Person, Verb }
 import ./progress { Progress }
@@ -148,9 +149,14 @@ proof fn anything_can_be_said(played: Game, meaning: Meaning, piece: Piece) {
 
   spec meanings = town.meanings_of(played.town.scenes)
   evidence.scenes_have_the_pieces(played.grammar, meanings, meaning, piece)
-  if meanings.find_where(each => has_piece(played.grammar.speak(each), piece)) is some(at) {
-    prove played.journal.has(:overheard(played.town.scenes[at]))
-    prove has_piece(played.words_of(:overheard(played.town.scenes[at])), piece)
+  spec has_it = played.town.scenes.first_where(scene => {
+    scene.query is none and has_piece(played.grammar.speak(scene.meaning), piece)
+  })
+
+  prove has_it is not none
+  if has_it is some(scene) {
+    prove played.journal.has(:overheard(scene))
+    prove has_piece(Entry.overheard(scene).sentence(played.grammar), piece)
   }
 }
 
