@@ -163,6 +163,12 @@ test "Space waits between the parts of a guess that's typed with its dividers" {
   expect after_keys(played, "get/grab / steal ") == "hika|"
 }
 
+test "the question words are found by your guesses, and \"what color\" by its last word" {
+  played = voyage_77([("kipi", "what"), ("peo", "how many"), ("huwi", "what color")])
+  expect after_keys(played, "what how many color ") == "kipi peo huwi|"
+  expect after_keys(played, "what> ") == "huwi|"
+}
+
 test "changing a guess while Space waits adds no word that you didn't choose" {
   var played = voyage_77(), draft = Draft.new()
   draft.type_text(played, "the ")

@@ -1,7 +1,9 @@
 // What a local makes of any string of words. Nothing but the grammar and the words goes into it, so
 // everybody misunderstands a mistake in the same way, every time.
 import ./grammar { Class, Ending, Grammar, Stem, Word }
-import ./meaning { Act, Color, Count, Deed, Goods, Meaning, Noun, Numeral, Person, Question, Topic }
+import ./meaning {
+  Act, Answer, Color, Count, Deed, Goods, Meaning, Noun, Numeral, Person, Question, Topic,
+}
 
 pub type Confusion =
   | odd_word(Word)  // It has an ending that its kind of word never takes.
@@ -276,4 +278,18 @@ pub proof fn correct_question_is_understood(grammar: Grammar, question: Question
   prove words[..grammar.goods_at] + words[goods_end..] == grammar.speak_core(question.act)
   prove every word in words { not is_odd(word) }
   prove words.any(word => is_question_word(word))
+}
+
+// An answer's word means just that answer, whether a local says it or you do.
+pub proof fn answer_is_understood(grammar: Grammar, answer: Answer) {
+  require grammar.has_questions
+
+  spec heard = hear(grammar, [grammar.speak_answer(answer)])
+  claim match answer {
+    :noun(noun) => heard == :understood(:naming(Goods { noun }))
+    :number(number) => heard == :lone(:number(number))
+    :color(color, noun) => heard is :lone(:color(said, class))
+      and said == color
+      and if grammar.color_agrees { class == grammar.class_of(noun) } else { class is none }
+  }
 }

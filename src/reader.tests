@@ -2,7 +2,7 @@
 // It shares no code with the captions.
 import ./game { Game }
 import ./journal { Attempt, Reaction }
-import ./meaning { Color, Deed, Goods, Noun, Person, Verb }
+import ./meaning { Answer, Color, Deed, Goods, Noun, Person, Question, Topic, Verb }
 import ./progress { Outcome }
 import ./story
 import ./town { Errand, Place, Role, Scene }
@@ -142,6 +142,31 @@ test "any scene reads back as its deed, between the people in its heading" {
       expect read_deed(caption.action, [from], [to])
         == Reading { deed, has_happened: not deed.is_negated }
     }
+  }
+}
+
+test "any question reads back as the one that was heard, and its answer isn't told" (
+  answer: Answer,
+) {
+  played = Game.new(1)
+  (topic, phrase): (Topic, Str) = each(
+    (:what, "what"),
+    (:how_many(:lamp, none), "how many lamps"),
+    (:how_many(:fish, :blue), "how many blue fish"),
+    (:what_color(:ship, none), "what color of ship"),
+    (:what_color(:coin, 3), "three coins of what color"),
+  )
+
+  for deed in deeds_with(Goods { noun: :egg }) {
+    question = Question { act: deed.act(), topic }
+    caption = caption_of(played, :inn, :questioned(question, answer))
+    ("The innkeeper understands the question", some(rest)) =
+      caption.action.cut(':') else panic("{caption.action}")
+    (asked, some(" She answers:")) = rest.cut('?') else panic("{caption.action}")
+    statement = asked.replace(phrase, "a plain egg").replace("won't", "wouldn't")
+    expect read_deed(statement, ["you", "yourself"], ["she", "her", "herself"]).deed == deed
+    expect caption == caption_of(played, :inn, :questioned(question, :noun(:bed)))
+    expect caption.goods is none
   }
 }
 

@@ -42,8 +42,16 @@ fn field_paths(node: json.Node, above: [Text]) -> List<List<Text>> {
   paths
 }
 
+// Its journal ends with a question and its answer.
+fn save_with_questions() -> Text {
+  var played = playing.voyage_77()
+  played.say(playing.spelled(played, "WHAT mei-wu wai puo-ik"))
+  encode(played)
+}
+
 test "a save that has lost any one field is refused" {
-  whole = json.parse(first_version)
+  text = each(first_version.utf8_lossy(), save_with_questions())
+  whole = json.parse(text)
   for path in field_paths(whole.root(), []) {
     // Plain goods are written with no color, so that one can't be missed.
     if path.last() == "color" { continue }

@@ -7,7 +7,7 @@ import ./grammar { Word }
 import ./lexicon
 import ./progress { Outcome }
 import ./saves
-import ./meaning { Answer, Deed, Goods, Meaning, Noun, Question }
+import ./meaning { Answer, Deed, Goods, Meaning, Noun, Query, Question }
 import ./playing { get_ready_to_sail, passage_home, request, voyage_77, watch_everything }
 import ./town { Place }
 import ./way_home
@@ -322,6 +322,14 @@ test "the way home sets the language beside your guesses" {
   var player = Player.new(played, (80, 60))
   screen = player.press("s{player.spelled(passage_home(played))}\r")
   expect screen.lines().any(line => line.contains("shell") and line.contains("clam"))
+  for (query, meant) in [
+    (Query.what, "what "),
+    (:how_many, "how many "),
+    (:what_color, "what color "),
+  ] {
+    expect screen.contains("{played.lexicon.spell(:stem(:question(query))).pad_end(9)}{meant}")
+  }
+
   expect player.press("n{escape}").contains("Homeward bound")
 }
 
