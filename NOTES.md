@@ -1,5 +1,8 @@
 # Notes
 
+## Open questions
+- With the guesses "what" and "what color", typing "what color" adds both words, and makes a question that isn't followed. That's the rule that `Space` never waits after a whole guess, which the ticket for questions didn't change. "Color" or the arrows reach the second. Should `Space` wait there?
+
 ## Rules that must always hold
 1. A correct sentence is understood as I meant it, even if no local has ever said it.
 2. The same mistake is always misunderstood in the same way, by everybody.
@@ -24,7 +27,7 @@ These spoil the game.
 - A sentence names some goods, or is a deed: a doer, a verb, another person and goods. The people are I, you and the cat.
 - A question is a deed with exactly one of "what", "how many" and "what color". "What" stands alone for all the goods, "how many" goes where a number does, and "what color" goes where a color does, with the same class ending.
 - In a question, a number or color that isn't heard is left open, and the plural doesn't matter.
-- A number or color said alone is mimed. Where colors take a class ending, it needs just one, of either class.
+- A number or color said alone is mimed, with no picture. Where colors take a class ending, it needs just one, of either class.
 - One thing has no number word, and goods with no color word are plain ones, not ones of any color.
 - Every language has a negative ending, and two or three of these: a plural, an ending on the person who isn't the doer, a verb ending for the doer, and a color ending for the noun's class.
 
@@ -50,7 +53,7 @@ These spoil the game.
 - A sentence that's heard again with the same result moves to the end of the journal, and isn't listed twice.
 
 ### Questions
-- Six scenes show questions, two of each kind, after their stalls' other scenes. Their captions give both the question and the goods.
+- Six scenes show questions, two of each kind, after their stalls' other scenes. Their captions give the whole deed, and say which kind of question was asked about it.
 - A local answers a question that fits their next errand, put from your side, as giving or as taking. Whatever else is heard in it has to match, including a "not". The errand needn't be secret, and you needn't have heard it.
 - At any time, the captain answers "you row me out to what color ship?", or the same for the cat. Neither the help nor the line that says what you need gives that color, even once you've asked.
 - "You give me what?", or "I take what from you?", gets the local's wares, even before they'll serve you, unless those are beds or ships.
@@ -76,7 +79,7 @@ These spoil the game.
 - A change is saved within a quarter of a second, and on quitting, Ctrl-C, Ctrl-Z, closing the terminal, SIGTERM, SIGINT or SIGQUIT. A sentence that you haven't said yet isn't saved.
 - A voyage becomes your latest when it's first saved in a run, so one that never starts doesn't.
 - A save that fails is shown and tried again. If it still fails at the end, the game is printed and the exit code is 1.
-- A damaged save is reported and left alone. That includes one whose parts disagree, that has a sentence with no words, or that lacks a field other than the color of some goods, which plain ones don't have.
+- A damaged save is reported and left alone. That includes one whose parts disagree, that has a sentence with no words, or that lacks a field other than the color of some goods, which plain ones don't have. A voyage from before questions needs no fields for them.
 - A refusal names the file, says that it's damaged or can't be read and was left alone, and says what `--new` and `--voyage N` do. Any technical detail comes last, and the exit code is 1. The same goes for the record of your latest voyage.
 - Saves have no checksum. You can edit your own notes, but swapped spellings or a color that's lost from the bag open without a warning.
 - A save that's replaced or deleted during play isn't noticed, and the game writes its own at the next change.
