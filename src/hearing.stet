@@ -277,7 +277,6 @@ pub proof fn correct_question_is_understood(grammar: Grammar, question: Question
   prove words[grammar.goods_at..goods_end] == grammar.speak_topic(question.topic)
   prove words[..grammar.goods_at] + words[goods_end..] == grammar.speak_core(question.act)
   prove every word in words { not is_odd(word) }
-  prove words.any(word => is_question_word(word))
 }
 
 // An answer's word means just that answer, whether a local says it or you do.

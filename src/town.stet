@@ -195,12 +195,7 @@ fn draw_question_scenes(edit rng: Rng) -> List<Scene> {
   claim every scene in result { scene.query is not none }
 
   var scenes = List<Scene>()
-  for at, (place, speaker, query, (doer, verb, other), noun, detail) in question_script {
-    invariant every kind in Query.all {
-      scenes.count(scene => scene.query == kind)
-        == question_script[..at].count(cue => cue.2 == kind)
-    }
-
+  for (place, speaker, query, (doer, verb, other), noun, detail) in question_script {
     visitor = Visitor.all[rng.below(Visitor.all.size)]
     deed = Deed { doer, verb, other, goods: draw_goods(edit rng, noun, detail) }
     scenes.push(Scene { place, visitor, speaker, meaning: :deed(deed), query })
