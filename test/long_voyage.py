@@ -67,3 +67,20 @@ play([
 after = load()
 assert after["notes"] == game["notes"] and after["lexicon"] == game["lexicon"]
 assert len(after["journal"]) == len(game["journal"]) + 2
+
+# Watch the beach's other seven scenes, and ask "you give me what?" in this voyage's word order.
+spellings = {json.dumps(piece): spelling for piece, spelling in game["lexicon"]["spellings"]}
+question = "{} {}-{} {} {}-{}".format(*(spellings[json.dumps(piece)].lstrip("-") for piece in [
+    {"stem": {"question": "what"}},
+    {"stem": {"person": "speaker"}},
+    {"ending": "other"},
+    {"stem": {"person": "hearer"}},
+    {"stem": {"verb": "give"}},
+    {"ending": {"doer": "hearer"}},
+]))
+play([("", "Notebook"), (" " * 7, "answers:"), (f"s{question}\r", "understands")])
+
+journal = load()["journal"]
+assert len(journal) == len(after["journal"]) + 8
+assert journal[-1]["tried"]["reaction"]["questioned"][1] == {"noun": "shell"}
+play([("", "understands")])
