@@ -121,6 +121,8 @@ pub fn Lexicon.generate(edit rng: Rng) -> Lexicon {
   var peek = copy rng
   var spare = random.new(peek.next())
   add_spellings(edit spellings, edit spare, accent, question_pieces)
+
+  // allow(slow-guard): a few dozen spellings are checked once a voyage.
   Lexicon { spellings }
 }
 
