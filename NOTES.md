@@ -1,7 +1,7 @@
 # Notes
 
 ## Open questions
-- With the guesses "what" and "what color", typing "what color" adds both words, and makes a question that isn't followed. That's the rule that `Space` never waits after a whole guess, which the ticket for questions didn't change. "Color" or the arrows reach the second. Should `Space` wait there?
+- The ticket doesn't say what happens to the words of a longer guess that's left unfinished. With "take" and "take the boat", I made "take the fish" add "take" and search again from "the" if that's a spelling or a word of some other guess. If it isn't, "take the" stands for "take the boat", as "sea" does for "sea shell". Is that right?
 
 ## Rules that must always hold
 1. A correct sentence is understood as I meant it, even if no local has ever said it.
@@ -10,14 +10,16 @@
 4. Nothing that I say can strand me for good.
 5. I only get home by talking my way there: supper, then a bed, then the right ship.
 6. A saved game brings back the same language and every note, and nothing overwrites it by mistake.
-7. I can only say words and endings that I've met, and comparing one shows every sentence that has it.
+7. I can only say words and endings that I've met, and comparing one shows every sentence that has it, but for those that I've crossed out.
 8. What I'm shown is what the local heard and did.
 9. A sentence of words and endings that I've met, typed just as it's spelled, comes out as that sentence, whatever my guesses are.
-10. A guess that I type whole adds its own word or ending, once, unless it or its first words are also a spelling or another piece's guess, or it has a hyphen inside it.
+10. A guess that I type whole adds its own word or ending, once, unless it or its first words are a spelling, it or its first parts are also another piece's guess, it has a hyphen inside it, or I type on into a longer guess.
 11. A save that's refused is left exactly as it was.
 12. A sentence with a question word, however right or wrong, never changes my bag, errands or needs, or the cat's berth.
 13. Every answer that a local gives is true.
 14. I can work out the question words from scenes, and then get home without guessing.
+15. Crossing out takes at most one sentence off the page, and never a scene, a local's errand or question, or anything said at another stall.
+16. Crossing out never changes my bag, or how a local responds to what I say next.
 
 ## Other rules
 
@@ -49,8 +51,16 @@ These spoil the game.
 - The innkeeper's second errand is a promise, which you make by saying the negative sentence yourself. It only counts once the first is done. Before that she's seen to agree, but you have to say it again.
 - Supper is any fish or eggs that the cook fries for you, and any single bed will do. The cat needs its passage before you can ask for yours.
 - No scene has the sentences that ask for your supper, bed or passage.
-- Walking, watching or speaking brings you back from scrolling up.
+- Walking, watching, speaking or crossing out brings you back from scrolling up.
 - A sentence that's heard again with the same result moves to the end of the journal, and isn't listed twice.
+
+### Crossing out
+- Any sentence of yours can be crossed out, even one that did an errand or met a need, which stays done.
+- A word that you met only in a crossed-out answer stays in your notebook, with its guess, and can still be said. Comparing it shows no sentences.
+- The same words with two different results are two sentences, and are crossed out one at a time.
+- With nothing to cross out, `x` doesn't even bring you back from scrolling up.
+- A sentence that you've begun and not said is left alone, even if `r` began it. With nothing to rework, `r` opens that, as `s` does.
+- A crossed-out sentence is still in the save, marked as such, and is checked like any other. Versions from before crossing out refuse a save that has one.
 
 ### Questions
 - Six scenes show questions, two of each kind, after their stalls' other scenes. Their captions give the whole deed, and say which kind of question was asked about it.
@@ -68,10 +78,12 @@ These spoil the game.
 ### Speaking
 - A whole spelling outranks a guess, so that a sentence can always be typed as it's written. The arrows reach the guess.
 - `Space` waits after whole words of a guess that has more words after them, even words from its middle. The screen goes on showing what you've typed, and the same choice.
+- It also waits after a whole guess or part that's the first words of another piece's guess or part, with that shorter one as the choice. Words from the middle of a guess don't count here, and nor does a part that's just the same, so "I" doesn't wait for "I/me".
+- If you then type on through the longer guess, only its piece is added. If you leave it unfinished after whole words, and the word after the shorter guess is a spelling or a word of some other guess, the shorter one's piece is added, and that word begins the next search.
 - While it waits, a second `Space`, `Tab`, a hyphen or `Enter` adds the choice, and the last two then start an ending or say the sentence. `Backspace` takes back the space.
 - If the next word doesn't carry on any such guess, the waiting choice is added once, and that word begins the next search. A word that's cut short carries it on, as in "sea sh", unless it's itself a spelling or a word of some guess.
 - A part of a guess counts as a whole guess. If it's also all of another piece's guess, that piece comes first.
-- A part adds its piece at once, and typing on through that same guess adds nothing more. So with the guess "take, take away", typing "take away" gives one word. `Tab` between them makes two searches.
+- Unless `Space` waits for another piece's guess, a part adds its piece at once, and typing on through that same guess adds nothing more. So with the guess "take, take away", typing "take away" gives one word. `Tab` between them makes two searches.
 - Capitals, extra spaces and spaces around "/" or "," don't matter in a guess, which is shown and saved as you wrote it. Type one space between its words, since a second adds the choice.
 - A hyphen always starts an ending, even one at either end of a word's guess. A word takes each ending only once.
 
