@@ -50,10 +50,13 @@ pub type Game {
   // allow(slow-guard): likewise.
   claim every errand in @progress.errands { @town.errands.has(errand) }
 
-  // Nothing that you do changes the language or the town, or loses what you've heard.
+  // Nothing that you do changes the language or the town, or loses what you've heard. Only your own
+  // sentences can be crossed out.
   claim every method {
     identical((@number, @grammar, @lexicon, @town), old (@number, @grammar, @lexicon, @town))
-      and (every entry in old @journal { @journal.has(entry) })
+      and (every entry in old @journal {
+        @journal.has(entry) or (entry is :tried(attempt) and @journal.has(:crossed_out(attempt)))
+      })
       and (every piece in old @met { @met.has(piece) })
   }
 
@@ -87,7 +90,7 @@ pub fn Game.words_of(self, entry: Entry) -> List<Word> {
 
 // Records what you've watched or been told.
 fn Game.witness(edit self, entry: Entry) {
-  proved require entry is not :tried(_) and entry.could_happen(@grammar, @town)
+  proved require entry is :overheard(_) | :asked(_) and entry.could_happen(@grammar, @town)
   claim @journal == (old @journal).filter(earlier => earlier != entry) + [entry]
 
   prove every query in Query.all {
@@ -250,6 +253,14 @@ fn react_to(reply: Reply, edit so_far: Progress, grammar: Grammar, place: Place)
   }
 }
 
+// Crosses out the latest sentence that you said here. Returns false if there's none left.
+pub fn Game.cross_out(edit self) -> Bool {
+  at = @journal.find_last_where(entry => entry is :tried(attempt) and attempt.place == @place)
+    else return false
+  journal.cross_out(edit @journal, at)
+  true
+}
+
 pub fn Game.guess(self, piece: Piece) -> Str { @guesses.get(piece) else "" }
 
 pub fn Game.set_guess(edit self, piece: Piece, guess: Str) {
@@ -265,12 +276,16 @@ pub fn Game.set_guess(edit self, piece: Piece, guess: Str) {
 pub fn Game.entries_with(self, piece: Piece) -> List<Entry> {
   claim every entry in @journal {
     result.has(entry)
-      == (has_piece(entry.sentence(@grammar), piece) or has_piece(entry.response(@grammar), piece))
+      == (entry is not :crossed_out(_)
+        and (has_piece(entry.sentence(@grammar), piece)
+          or has_piece(entry.response(@grammar), piece)))
   }
 
   claim every entry in result { @journal.has(entry) }
 
-  @journal.filter(entry => entry.has(piece, @grammar))
+  @journal.filter(entry => entry is not :crossed_out(_) and entry.has(piece, @grammar))
 }
 
-pub fn Game.entries_here(self) -> List<Entry> { @journal.filter(entry => entry.place() == @place) }
+pub fn Game.entries_here(self) -> List<Entry> {
+  @journal.filter(entry => entry is not :crossed_out(_) and entry.place() == @place)
+}

@@ -3,6 +3,7 @@ import tasks
 import ./glosses { sentence }
 import ./meaning { Deed, Goods }
 import ./playing { get_ready_to_sail, passage_home, request, say_at, watch_everything }
+import ./saves
 
 test "a voyage begins with one word, and its number decides all of it" (number: Size) {
   expect Game.new(number).met == [:stem(:noun(:shell))]
@@ -102,4 +103,41 @@ test "comparing a piece finds just the sentences that are spelled with it" (numb
 
     expect found == expected and not found.is_empty()
   }
+}
+
+test "a sentence that's said and crossed out again and again is kept once" {
+  var game = Game.new(1)
+  for _ in 0..3 {
+    game.say(sentence("shell"))
+    expect game.entries_here().size == 2 and game.cross_out()
+    expect game.entries_here().size == 1 and not game.cross_out()
+  }
+
+  expect game.journal.size == 2
+}
+
+test "the same words with two results are crossed out one at a time" {
+  var game = playing.voyage_77()
+  gift = Deed { doer: :speaker, verb: :give, other: :cat, goods: Goods { noun: :coin } }
+  say_at(edit game, :beach, gift)
+  page = game.entries_here()
+  say_at(edit game, :beach, gift)
+  expect game.entries_here().size == page.size + 1
+  expect game.cross_out() and game.entries_here() == page
+}
+
+test "with every sentence crossed out, all is still done, and the save opens" (number: Size) {
+  var game = Game.new(number)
+  get_ready_to_sail(edit game)
+  before = copy game.progress
+  for place in Place.all {
+    game.walk_to(place)
+    locals = game.entries_here().filter(entry => entry is :overheard(_) | :asked(_))
+    while game.cross_out() {}
+    expect game.entries_here() == locals
+  }
+
+  expect game.progress == before and saves.decode_complete(saves.encode(game)) == game
+  say_at(edit game, :pier, passage_home(game))
+  expect game.progress.need is :nothing
 }

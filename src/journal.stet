@@ -19,13 +19,17 @@ pub type Reaction =
 pub data Attempt { place: Place, words: List<Word>, reaction: Reaction }
 
 // A sentence, and what came of it.
-pub type Entry = overheard(Scene) | asked(Errand) | tried(Attempt)
+pub type Entry =
+  | overheard(Scene)
+  | asked(Errand)
+  | tried(Attempt)
+  | crossed_out(Attempt)  // It's never shown, but still accounts for your notebook and progress.
 
 pub fn Entry.place(self) -> Place {
   match self {
     :overheard(scene) => scene.place
     :asked(errand) => errand.place
-    :tried(attempt) => attempt.place
+    :tried(attempt) | :crossed_out(attempt) => attempt.place
   }
 }
 
@@ -39,7 +43,7 @@ pub fn Entry.sentence(self, grammar: Grammar) -> List<Word> {
       some(question) => grammar.speak_question(question)
       none => grammar.speak(:deed(errand.deed))
     }
-    :tried(attempt) => attempt.words
+    :tried(attempt) | :crossed_out(attempt) => attempt.words
   }
 }
 
@@ -47,8 +51,12 @@ pub fn Entry.sentence(self, grammar: Grammar) -> List<Word> {
 pub fn Entry.answer(self) -> Answer? {
   match self {
     :overheard(scene) => scene.answer()
-    :tried(Attempt { reaction: :questioned(_, answer), .. }) => answer
-    else => none
+    :asked(_) => none
+    :tried(attempt) | :crossed_out(attempt) => if attempt.reaction is :questioned(_, answer) {
+      answer
+    } else {
+      none
+    }
   }
 }
 
@@ -65,26 +73,30 @@ pub fn Entry.could_happen(self, grammar: Grammar, town: Town) -> Bool {
   match self {
     :overheard(scene) => town.scenes.has(scene)
     :asked(errand) => town.errands.has(errand)
-    :tried(attempt) => hearing.hear(grammar, attempt.words) == match attempt.reaction {
-      :named(goods) | :replied(:goods(goods), _) => :understood(:naming(goods))
-      :mimed(lone) | :replied(:lone(lone), _) => :lone(lone)
-      :acted(deed, _) => :understood(:deed(deed))
-      :questioned(question, _) => :question(question)
-      :confused(confusion) => :confused(confusion)
-    }
+    :tried(attempt) | :crossed_out(attempt) => hearing.hear(grammar, attempt.words)
+      == match attempt.reaction {
+        :named(goods) | :replied(:goods(goods), _) => :understood(:naming(goods))
+        :mimed(lone) | :replied(:lone(lone), _) => :lone(lone)
+        :acted(deed, _) => :understood(:deed(deed))
+        :questioned(question, _) => :question(question)
+        :confused(confusion) => :confused(confusion)
+      }
   }
 }
 
 // In a town without questions, no local says a question word.
 pub proof fn asks_nothing(entry: Entry, grammar: Grammar, town: Town, query: Query) {
-  require entry is not :tried(_), entry.could_happen(grammar, town), not town.has_questions()
+  require entry is :overheard(_) | :asked(_),
+    entry.could_happen(grammar, town),
+    not town.has_questions()
   claim not entry.has(:stem(:question(query)), grammar)
 }
 
 // Whether any answer that you were given is true of the town.
 pub spec fn is_truthful(entry: Entry, town: Town) -> Bool {
-  :tried(Attempt { place, reaction: :questioned(question, some(answer)), .. }) =
-    entry else return true
+  :tried(attempt) | :crossed_out(attempt) = entry else return true
+  :questioned(question, some(answer)) = attempt.reaction else return true
+  place = attempt.place
   asking.is_no_secret(town.home, place, question, answer) or any errand in town.errands {
     errand.place == place and asking.tells_of(errand, question, answer)
   }
@@ -114,7 +126,8 @@ pub spec fn is_notebook_of(met: [Piece], entries: [Entry], grammar: Grammar) -> 
 pub type Feat = need(Need) | berth | errand(Errand)
 
 pub spec fn is_feat(entry: Entry, feat: Feat) -> Bool {
-  entry is :tried(attempt) and match (attempt.reaction, feat) {
+  :tried(attempt) | :crossed_out(attempt) = entry else return false
+  match (attempt.reaction, feat) {
     (:acted(_, outcome), :need(need)) => outcome == :need_met(need)
     (:acted(deed, outcome), :berth) =>
       outcome is not :refused(_) and progress.asks(deed, :ferry, :cat)
@@ -161,6 +174,12 @@ pub fn record(edit entries: List<Entry>, edit met: List<Piece>, grammar: Grammar
   meet(edit met, entry.response(grammar))
   entries.retain(earlier => earlier != entry)
   entries.push(entry)
+}
+
+// A sentence that's crossed out again is kept only once.
+pub fn cross_out(edit entries: List<Entry>, at: Size) {
+  :tried(attempt) = entries.remove(at) else panic("only your own sentences are crossed out")
+  entries.push_unique(:crossed_out(attempt))
 }
 
 fn meet(edit met: List<Piece>, words: [Word]) {

@@ -43,14 +43,19 @@ fn field_paths(node: json.Node, above: [Text]) -> List<List<Text>> {
 }
 
 // Its journal ends with a question and its answer.
-fn save_with_questions() -> Text {
+fn save_with_questions(is_crossed_out: Bool = false) -> Text {
   var played = playing.voyage_77()
   played.say(playing.spelled(played, "WHAT mei-wu wai puo-ik"))
+  if is_crossed_out { expect played.cross_out() }
   encode(played)
 }
 
 test "a save that has lost any one field is refused" {
-  text = each(first_version.utf8_lossy(), save_with_questions())
+  text = each(
+    first_version.utf8_lossy(),
+    save_with_questions(),
+    save_with_questions(is_crossed_out: true),
+  )
   whole = json.parse(text)
   for path in field_paths(whole.root(), []) {
     // Plain goods are written with no color, so that one can't be missed.
@@ -173,6 +178,7 @@ test "a save in which a local's answer isn't true is refused" {
   var played = playing.voyage_77()
   played.walk_to(:fish_stall)
   played.say(playing.spelled(played, "HOWMANY loo mei-al puo wai-ik"))
+  if each(false, true) { expect played.cross_out() }
   expect decode_complete(encode(played)) == played
   expect decode_complete(
     encode(played).replace(`{"number":4}]`, `{"number":3}]`)

@@ -136,7 +136,7 @@ spec fn goods_heard(entry: Entry) -> Goods? {
   match entry {
     :overheard(scene) => scene.meaning.goods()
     :asked(errand) => if errand.kind is :question(_) { errand.deed.goods } else { none }
-    :tried(attempt) => match attempt.reaction {
+    :tried(attempt) | :crossed_out(attempt) => match attempt.reaction {
       :named(goods) | :replied(:goods(goods), _) | :confused(:jumbled(goods)) => goods
       :acted(deed, _) => deed.goods
       :mimed(_) | :replied(:lone(_), _) | :questioned(_, _) | :confused(_) => none
@@ -151,7 +151,7 @@ pub fn caption(played: Game, entry: Entry) -> Caption {
   match entry {
     :overheard(scene) => scene_caption(scene)
     :asked(errand) => errand_caption(errand, is_done: not played.progress.errands.has(errand))
-    :tried(attempt) => attempt_caption(played, attempt)
+    :tried(attempt) | :crossed_out(attempt) => attempt_caption(played, attempt)
   }
 }
 
