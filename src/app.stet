@@ -20,7 +20,7 @@ pub type App {
   pub readonly draft: Draft = Draft.new(),
   pub readonly walker: Int,  // where you're drawn, which trails behind where you are
   pub readonly swell: u8 = 0,
-  pub readonly moves: Size = 0,  // how many times you've walked, watched or spoken
+  pub readonly moves: Size = 0,  // how many times you've walked, watched, spoken or crossed out
   pub readonly exit: Exit? = none,
 }
 
@@ -103,6 +103,7 @@ fn App.explore(edit self, key: Key) -> Bool {
     :char('c') => @screen = if @screen is :comparing { :exploring } else { :comparing }
     :char('s') => @screen = :speaking
     :char('r') => @retry()
+    :char('x') if @screen is :exploring => if @game.cross_out() { @show_move() }
     :char('n') => @screen = :notes
     :char('q') => @exit = :quit
     :char('?') => @screen = :help
@@ -159,7 +160,7 @@ fn App.show_move(edit self) {
   @moves += 1
 }
 
-// Opens the last thing that you said, to be changed.
+// Opens the last thing that you said and haven't crossed out, to be changed.
 fn App.retry(edit self) {
   if @game.journal.last_where(entry => entry is :tried(_)) is some(:tried(attempt)) {
     @draft = Draft.new(attempt.words)

@@ -228,6 +228,26 @@ test "a refusal says how to play on, and --new then leaves the damaged save alon
   })
 }
 
+test "a sentence that's crossed out of a voyage from before questions stays gone" with scenarios {
+  on_machine(() => {
+    quit(start("--voyage 77"))
+    write_file(voyage_77, playing.old_save)
+    first = start("")
+    press(first, "shelu\r", "│  helu ")
+    first.type_text("x")
+    expect becomes_true(2s, () => not screen(first).contains("│  helu "))
+    quit(first)
+
+    second = start("")
+    expect not screen(second).contains("│  helu ")
+    press(second, "?", "green sails")
+    expect screen(second).contains("x          Cross out") and screen(second).contains("Quit.")
+    quit(second)
+    played = saves.decode_complete(read_file(voyage_77) else panic("it wasn't saved"))
+    expect played.journal.last() is some(:crossed_out(_)) and not played.grammar.has_questions
+  })
+}
+
 test "a full disk is shown, and the save is tried again" with scenarios {
   on_machine(() => {
     process = start("--voyage 1")

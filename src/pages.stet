@@ -16,6 +16,7 @@ const keys: List<(Str, Str)> = [
   ("g Enter", "Write down a guess at it. Guesses appear under every sentence."),
   ("c", "Compare all the sentences that have it."),
   ("s r", "Speak, or rework the last thing that you said."),
+  ("x", "Cross out the last thing that you said at this stall."),
   ("n", "Keep other notes, such as the word order."),
   ("PgUp PgDn", "Scroll back through what you've heard."),
   ("q", "Quit. Everything is saved as you go."),

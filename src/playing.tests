@@ -121,6 +121,6 @@ pub fn voyage_77(more_guesses: [(Str, Str)] = []) -> Game {
 
 // The last version with no questions wrote this, once "three" had been said alone in voyage 77.
 // Never regenerate it.
-const old_save: [u8] = embed "golden/before_questions.json"
+pub const old_save: [u8] = embed "golden/before_questions.json"
 
 pub fn before_questions() -> Game { saves.decode_complete(old_save) }
