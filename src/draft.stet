@@ -8,7 +8,11 @@ import ./lexicon { Piece }
 import ./notebook
 
 // What you'd typed when you pressed Space, and the choice then.
-data Pause { typed: Text, choice: Piece }
+data Pause {
+  typed: Text,
+  choice: Piece,
+  is_whole: Bool = false,  // The search was by then a whole guess for the choice, or a whole part.
+}
 
 pub type Draft {
   pub readonly words: List<Word> = [],
@@ -66,12 +70,20 @@ fn match_of(played: Game, piece: Piece, search: Str) -> Match? {
 }
 
 fn Draft.ranked(self, played: Game) -> List<Match> {
-  var search = @search()
-  if @typed.is_empty() { _ = search.pop() }  // A waiting space doesn't change the choice.
+  // A waiting space doesn't change the choice.
+  var search = @search(), pauses = @waiting[..]
+  if @typed.is_empty() and search.pop() is not none { pauses = pauses[..pauses.size - 1] }
   var found = notebook.index(played).filter_map(piece => match @extent_of_added(played, piece) {
     none | some(:letters) => match_of(played, piece, search)
     extent => Match { piece, fit: :rest_of_added, extent }
   })
+
+  // A whole guess gives way only to one that begins with it.
+  if pauses.last_where(pause => pause.is_whole) is some(shorter) {
+    found.retain(
+      each => each.piece == shorter.choice or guesses.begins_with(played.guess(each.piece), search)
+    )
+  }
 
   found.sort_by(each => Int(each.fit))
   found
@@ -163,11 +175,17 @@ fn Draft.type_space(edit self, played: Game) {
   if @is_blank() { return }
   ranked = @ranked(played)
   best = ranked.first() else panic("Space only piles up after a search with no match")
-  is_whole = best.fit is :rest_of_added | :spelling | :guess | :part_of_guess
-  has_more = ranked.any(each => each.extent == :earlier_words)
+  is_whole = best.fit is :guess | :part_of_guess
+  has_more = match best.fit {
+    :rest_of_added | :spelling => false
+    :guess | :part_of_guess =>
+      ranked[1..].any(other => guesses.begins_with(played.guess(other.piece), "{@search()} "))
+    :start_of_spelling | :within_guess => ranked.any(each => each.extent == :earlier_words)
+  }
+
   is_second_space = @typed.is_empty()
-  if has_more and not is_whole and not is_second_space {
-    @waiting.push(Pause { typed: @typed, choice: best.piece })
+  if has_more and not is_second_space {
+    @waiting.push(Pause { typed: @typed, choice: best.piece, is_whole })
     (@typed, @added) = ("", none)
     return
   }

@@ -169,6 +169,63 @@ test "the question words are found by your guesses, and \"what color\" by its la
   expect after_keys(played, "what> ") == "huwi|"
 }
 
+test "Space waits after a whole guess or part that's the first words of another" {
+  played = playing.guessing(77, [
+    ("kipi", each("what", "what/which")),
+    ("huwi", each("what color", "hue, What  color")),
+    ("loo", "shell"),
+    ("mei", "give"),
+  ])
+  (keys, expected) = each(
+    ("shell what color-lu ", "loo huwi-lu|"),
+    ("what give-al ", "kipi mei-al|"),
+    ("what  ", "kipi|"),
+    ("kipi ", "kipi|"),
+    ("what ", "|what "),
+    ("what <", "|what"),
+    ("what \t", "kipi|"),
+    ("what -lu ", "kipi-lu|"),
+    ("what col ", "huwi|"),
+    ("what loo ", "kipi loo|"),
+    ("what qq", "kipi|qq"),
+    ("what what color ", "kipi huwi|"),
+    ("what  color ", "kipi huwi|"),
+    ("what> ", "huwi|"),
+    ("what >give ", "huwi mei|"),
+  )
+
+  expect after_keys(played, keys) == expected
+}
+
+test "a whole guess doesn't wait for the middle of another, an equal part or its own other part" {
+  (own, other) = each(("take", "to take off"), ("take", "take / lift"), ("take, take away", "lift"))
+  expect after_keys(voyage_77([("hika", own), ("have", other)]), "take ") == "hika|"
+}
+
+test "a spelling doesn't wait, even if it's a whole guess that begins another" {
+  expect after_keys(voyage_77([("lewa", "loo"), ("lua", "loo mei")]), "loo ") == "loo|"
+}
+
+test "only a guess that begins with the waiting one, or is its own, carries it on" {
+  played =
+    voyage_77([("hika", "take, take away"), ("have", "take off"), ("lawi", "to take you along")])
+  (keys, expected) = each(
+    ("take off ", "have|"),
+    ("take away ", "hika|"),
+    ("take you ", "hika wai|"),
+    ("take, take away ", "hika|"),
+  )
+
+  expect after_keys(played, keys) == expected
+}
+
+test "an ending's guess waits only for another ending's" {
+  played = voyage_77([("-lu", "by"), ("-la", "not"), ("lua", "not much")])
+  expect after_keys(played, "mei-by you ") == "mei-wu|"
+  expect after_keys(played, "mei-by loo ") == "mei-lu loo|"
+  expect after_keys(played, "mei-not ") == "mei-la|"
+}
+
 test "changing a guess while Space waits adds no word that you didn't choose" {
   var played = voyage_77(), draft = Draft.new()
   draft.type_text(played, "the ")
@@ -218,14 +275,27 @@ test "whatever you've guessed, a sentence can be typed as it's spelled" (
   expect draft == Draft.new(words)
 }
 
-// Whether the phrase, or its first words, are a spelling or another piece's guess.
+// Whether the phrase or its first words are a spelling, or it or its first parts are another
+// piece's guess.
 fn is_taken(played: Game, guesses: [Guessed], piece: Piece, phrase: Str) -> Bool {
   words = phrase.words().list()
   starts = List.filled_by(words.size, last => tight(words[..last + 1].join(" ")))
+  var parts = List<Text>()
+  for last, start in starts {
+    if words.get(last + 1) is none | some("/") { parts.push(start) }
+  }
+
   played.met.any(other => starts.has(played.lexicon.spell(other).trim_prefix("-")))
     or guesses.any(
-      other => other.piece != piece and other.phrases.any(theirs => starts.has(tight(theirs)))
+      other => other.piece != piece and other.phrases.any(theirs => parts.has(tight(theirs)))
     )
+}
+
+fn begins_another(guesses: [Guessed], piece: Piece, phrase: Str) -> Bool {
+  guesses.any(
+    other => other.piece != piece
+      and other.phrases.any(theirs => tight(theirs).starts_with("{tight(phrase)} "))
+  )
 }
 
 fn tight(phrase: Str) -> Text { phrase.replace(" / ", "/").replace(", ", ",") }
@@ -241,7 +311,10 @@ test "a guess that's typed whole adds its own piece, once" (seed: Int) {
 
     for phrase in phrases {
       if is_taken(played, guesses, piece, phrase) { continue }
-      for last_key in ["", " "] {
+
+      // It takes a second Space if a longer guess begins this way.
+      spaces = if begins_another(guesses, piece, phrase) { "  " } else { " " }
+      for last_key in ["", spaces] {
         var draft = Draft.new(sentence("fish"))
         draft.type_text(played, "{hyphen}{phrase}{last_key}")
         if last_key.is_empty() { expect draft.add_choice(played) }

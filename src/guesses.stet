@@ -23,6 +23,13 @@ pub fn ends_with_divider(typed: Str) -> Bool {
   typed.trim_end().bytes.last() is some(last) and dividers.has(last)
 }
 
+// Whether the guess, or a part of it, begins this way. After a space, more words have to follow.
+pub fn begins_with(guess: Str, typed: Str) -> Bool {
+  whole = "/{tidy(guess)}"
+  wanted = if typed.ends_with(" ") { "{tidy(typed)} " } else { tidy(typed) }
+  ["/", ",", "/-", ",-"].any(start => whole.contains("{start}{wanted}"))
+}
+
 // Typing may begin at any word of the guess.
 pub fn extent(guess: Str, typed: Str) -> Extent? {
   if guess.is_empty() { return none }
@@ -65,4 +72,15 @@ test extent {
   "café", "caf"                 => :letters
   "sea shell", "hell"           => none
   "sea shell", "-"              => none
+}
+
+test begins_with {
+  "What  color", "what "        => true
+  "what color", "what c"        => true
+  "which / what color", "what " => true
+  "-s, -by you", "-by "         => true
+  "take, take away", "take "    => true
+  "I / me", "i "                => false
+  "whatever else", "what "      => false
+  "so what now", "what "        => false
 }

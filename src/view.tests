@@ -251,10 +251,21 @@ test "a word that doesn't carry on the guess begins the next search" {
   expect player.drafted() == "mei wai"
 }
 
-test "Space doesn't wait after a whole guess, a whole part or the arrows" {
+test "Space waits after a whole guess that begins another, and shows the shorter one's piece" {
+  var player = Player.new(voyage_77([("hika", "take"), ("have", "take away")]))
+  screen = player.press("stake ")
+  expect player.drafted() == "" and screen.contains("│  take ") and screen.contains("│have ")
+  expect player.state.draft.choice(player.state.game) == :stem(:verb(:collect))
+
+  (keys, expected) = each(("\r", "hika"), ("away\r", "have"), ("you\r", "hika wai"))
+  _ = player.press(keys)
+  expect player.last_said() == expected
+}
+
+test "Space doesn't wait after any other whole guess or part, or the arrows" {
   played = voyage_77([("hika", "take"), ("have", "take away"), ("lawi", "Show,  to hold up")])
   (keys, expected) = each(
-    ("take ", "hika"),
+    ("take away ", "have"),
     ("take\x1b[B ", "have"),
     ("show ", "lawi"),
     ("hold up ", "lawi"),
