@@ -134,25 +134,58 @@ fn Draft.insert(edit self, piece: Piece) -> Bool {
   true
 }
 
-// Adds the waiting choice, so that what you've typed since begins the next search.
-fn Draft.stop_waiting(edit self) {
-  choice = @waiting.last()?.choice else return
-  if @insert(choice) { @waiting.clear() }
+// With "take" and "take the boat", "take the" is short for the longer guess. But if "the" is also
+// some other word of yours, it's two searches, and this returns where "take" is waiting.
+fn Draft.shorter_guess(self, played: Game) -> Size? {
+  at = try @waiting.find_last_where(pause => pause.is_whole)
+  words = @search().words().list()
+  next = try words.get(at + 1)
+  carried_on = words[..at + 2].join(" ")
+  stands_alone = played.met.any(
+    piece => match_of(played, piece, carried_on) is none
+      and match_of(played, piece, next) is some(found)
+      and found.is_by_whole_words()
+  )
+  if stands_alone { at } else { none }
+}
+
+// Adds a waiting choice, so that what you've typed since begins the next search. Returns false if
+// it can't be added.
+fn Draft.stop_waiting(edit self, played: Game) -> Bool {
+  at = @shorter_guess(played) else @waiting.size - 1
+  if not @insert(@waiting[at].choice) { return false }
+  rest = @waiting[at + 1..].map(pause => "{pause.typed} ").join("") + @typed
+  (@waiting, @typed) = ([], "")
+  for char in rest.chars { @type_char(played, char) }
+  true
 }
 
 // "sea sh" is short for "sea shell". But if "she" is a word of yours, "sea she" is two searches.
-fn Draft.end_word(edit self, played: Game) {
-  if @waiting.is_empty() or @moves != 0 { return }
+fn Draft.is_past_wait(self, played: Game) -> Bool {
   carries_on = @ranked(played).any(each => each.is_by_whole_words())
   stands_alone = played.met
     .filter_map(piece => match_of(played, piece, @typed))
     .any(each => each.is_by_whole_words())
-  if stands_alone and not carries_on { @stop_waiting() }
+  stands_alone and not carries_on
+}
+
+// Whether you've gone on from a whole guess into a longer one, and not to its end.
+fn Draft.is_unfinished(self, played: Game) -> Bool {
+  @shorter_guess(played) is not none and @ranked(played).all(each => each.extent == :earlier_words)
+}
+
+// What's typed again after a wait may begin another, so there can be several to end.
+fn Draft.end_word(edit self, played: Game, ends_search: Bool) {
+  while not @waiting.is_empty()
+      and @moves == 0
+      and (@is_past_wait(played) or (ends_search and @is_unfinished(played))) {
+    if not @stop_waiting(played) { return }
+  }
 }
 
 // Adds the choice, if there is one. Returns false if there's a problem with it.
 pub fn Draft.add_choice(edit self, played: Game) -> Bool {
-  @end_word(played)
+  @end_word(played, ends_search: true)
   match @choice(played) {
     none => if not @is_blank() { return false }
     some(piece) => if @extent_of_added(played, piece) is none and not @insert(piece) {
@@ -171,10 +204,10 @@ fn Draft.type_space(edit self, played: Game) {
     return
   }
 
-  @end_word(played)
+  @end_word(played, ends_search: @typed.is_empty())
   if @is_blank() { return }
   ranked = @ranked(played)
-  best = ranked.first() else panic("Space only piles up after a search with no match")
+  best = ranked.first() else return @type_letter(played, ' ')
   is_whole = best.fit is :guess | :part_of_guess
   has_more = match best.fit {
     :rest_of_added | :spelling => false
@@ -198,14 +231,17 @@ fn Draft.type_space(edit self, played: Game) {
 }
 
 fn Draft.type_letter(edit self, played: Game, letter: Char) {
-  // The arrows may have changed the choice that's waiting.
+  // The arrows may have changed the choice that's waiting, and then no shorter guess replaces it.
   if @typed.is_empty() and not @waiting.is_empty() and @choice(played) is some(choice) {
     @waiting[@waiting.size - 1].choice = choice
+    if @moves != 0 {
+      for edit pause in @waiting { pause.is_whole = false }
+    }
   }
 
   @typed.add(unicode.lower("{letter}"))
   @moves = 0
-  if not @waiting.is_empty() and @ranked(played).is_empty() { @stop_waiting() }
+  if not @waiting.is_empty() and @ranked(played).is_empty() { _ = @stop_waiting(played) }
 }
 
 // A sentence can be typed just as it's written, with spaces and hyphens.

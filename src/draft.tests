@@ -219,6 +219,35 @@ test "only a guess that begins with the waiting one, or is its own, carries it o
   expect after_keys(played, keys) == expected
 }
 
+test "a longer guess that's left unfinished adds the shorter, if the next word is another's" {
+  played = voyage_77([("hika", "take"), ("lua", "take the cat home"), ("lewa", "the fish")])
+  (keys, expected) = each(
+    ("take the cat home ", "lua|"),
+    ("take the cat h ", "lua|"),
+    ("take the fish ", "hika lewa|"),
+    ("take the cat you ", "hika wiu wai|"),
+    ("take the cat-to ", "hika wiu-ik|"),
+    ("take the cat\t", "hika wiu|"),
+    ("take the cat  ", "hika wiu|"),
+    ("take the cat qq", "hika wiu|qq"),
+    ("take the >you ", "lua wai|"),
+    ("take the <<<<you ", "hika wai|"),
+  )
+
+  expect after_keys(played, keys) == expected
+}
+
+test "a longer guess can be left unfinished, if its next word is nothing else" {
+  played = voyage_77([("kipi", "what"), ("huwi", "what color is it")])
+  expect after_keys(played, each("what color you ", "what color  you ", "what color is\tyou "))
+    == "huwi wai|"
+}
+
+test "what's searched for again may be something that you haven't met" {
+  played = voyage_77([("hika", "take, to take you / carry on"), ("lua", "take you home")])
+  expect after_keys(played, "take you / carry you ") == "hika wai|/ carry you "
+}
+
 test "an ending's guess waits only for another ending's" {
   played = voyage_77([("-lu", "by"), ("-la", "not"), ("lua", "not much")])
   expect after_keys(played, "mei-by you ") == "mei-wu|"
@@ -320,6 +349,10 @@ test "a guess that's typed whole adds its own piece, once" (seed: Int) {
         if last_key.is_empty() { expect draft.add_choice(played) }
         expect draft.words == expected
       }
+
+      var followed = Draft.new(sentence("fish"))
+      followed.type_text(played, "{hyphen}{phrase} wuhu ")
+      expect followed.words == expected + sentence("4")
     }
   }
 }
