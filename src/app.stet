@@ -52,6 +52,10 @@ pub fn App.handle(edit self, event: Event) -> Bool {
     or (old @screen is :speaking and event is :key(:enter, :plain))
   claim game.keeps_notes(old @game, @game)
 
+  // No other key crosses anything out, and nor does `x` on any other screen or in a guess.
+  claim game.keeps_sentences(old @game, @game)
+    or (old @screen is :exploring and not old @is_guessing and event is :key(:char('x'), :plain))
+
   match (@screen, event) {
     (:speaking, _) => @compose(event)
     (:exploring | :comparing, :key(key, :plain)) => if @is_guessing {

@@ -5,7 +5,7 @@ import ./town { Errand, Place }
 
 // Whether the answer is the part of the goods that was asked for, and all else that was said of
 // them is so.
-spec fn is_true_of(goods: Goods, topic: Topic, answer: Answer) -> Bool {
+fn is_true_of(goods: Goods, topic: Topic, answer: Answer) -> Bool {
   match (topic, answer) {
     (:what, :noun(noun)) => noun == goods.noun
     (:how_many(noun, color), :number(number)) =>
@@ -20,7 +20,7 @@ spec fn is_true_of(goods: Goods, topic: Topic, answer: Answer) -> Bool {
 
 // Whether the answer is true of goods with which the question's deed would do the errand. Nobody
 // answers their own question.
-pub spec fn tells_of(errand: Errand, question: Question, answer: Answer) -> Bool {
+pub fn tells_of(errand: Errand, question: Question, answer: Answer) -> Bool {
   goods = errand.deed.goods
   errand.kind is not :question(_)
     and answers(question.act.on(goods), errand.deed)
@@ -28,7 +28,7 @@ pub spec fn tells_of(errand: Errand, question: Question, answer: Answer) -> Bool
 }
 
 // Whether it's true of the ship home or the local's wares, which is what was asked about.
-pub spec fn is_no_secret(home: Color, place: Place, question: Question, answer: Answer) -> Bool {
+pub fn is_no_secret(home: Color, place: Place, question: Question, answer: Answer) -> Bool {
   ship = question.act.on(Goods { noun: :ship, color: home })
   if place is :pier and (asks(ship, :ferry, :speaker) or asks(ship, :ferry, :cat)) {
     return question.topic is :what_color(_, _) and is_true_of(ship.goods, question.topic, answer)

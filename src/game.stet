@@ -28,7 +28,7 @@ pub type Game {
   // together is refused, and the game never comes to write one. They have no messages, since with
   // those, `stet check` can't compare this type with the one in saved/.
   claim evidence.shows_every_piece(@grammar, meanings_of(@town.scenes))
-  claim every entry in @journal { is_possible(entry, @grammar, @town) }
+  claim every entry in @journal { entry.could_happen(@grammar, @town) }
   claim every entry in @journal { not entry.sentence(@grammar).is_empty() }
   claim @progress.home == @town.home
 
@@ -61,13 +61,6 @@ pub type Game {
   }
 
 pub Game is Json { is_saved = true }
-
-spec fn is_possible(entry: Entry, grammar: Grammar, town: Town) -> Bool {
-  // Otherwise the proof that a save reads back gets lost in how sentences are heard.
-  opaque
-
-  entry.could_happen(grammar, town)
-}
 
 pub fn Game.new(number: Size) -> Game {
   var rng = random.new(number)
@@ -103,6 +96,8 @@ fn Game.witness(edit self, entry: Entry) {
 }
 
 fn Game.hear_errand(edit self) {
+  claim keeps_sentences(old self, self)
+
   // Whatever you've just said stays at the end of the journal, or just before the errand.
   claim if (old @journal).last() is some(:tried(attempt)) {
     ends_with(self, attempt.words, attempt.reaction) or attempt.place != @place
@@ -124,8 +119,13 @@ pub spec fn keeps_notes(before: Game, after: Game) -> Bool {
   identical(after.guesses, before.guesses) and after.notes == before.notes
 }
 
+pub spec fn keeps_sentences(before: Game, after: Game) -> Bool {
+  every entry in before.journal { after.journal.has(entry) }
+}
+
 pub fn Game.walk_to(edit self, place: Place) {
   claim @place == place and identical(@progress, old @progress) and keeps_notes(old self, self)
+  claim keeps_sentences(old self, self)
 
   if place == @place { return }
   @place = place
@@ -137,6 +137,7 @@ pub fn Game.next_turn(self) -> Size { @next_turns.get(@place) else 0 }
 // A stall shows its scenes in turn. Then the local tells you their errand, and it all begins again.
 pub fn Game.watch(edit self) {
   claim @place == old @place and identical(@progress, old @progress) and keeps_notes(old self, self)
+  claim keeps_sentences(old self, self)
 
   // No scene is skipped, and none is gone for good.
   spec here = old @town.scenes_at(@place)
@@ -226,6 +227,7 @@ pub fn Game.say(edit self, words: [Word]) {
   claim if any word in words { word.stem is :question(_) } { identical(@progress, old @progress) }
 
   claim @place == old @place and keeps_notes(old self, self)
+  claim keeps_sentences(old self, self)
 
   reaction: Reaction = match hearing.hear(@grammar, words) {
     :understood(:naming(goods)) => react_to(:goods(goods), edit @progress, @grammar, @place)
@@ -253,11 +255,30 @@ fn react_to(reply: Reply, edit so_far: Progress, grammar: Grammar, place: Place)
   }
 }
 
+spec fn is_said_at(entry: Entry, place: Place) -> Bool {
+  entry is :tried(attempt) and attempt.place == place
+}
+
 // Crosses out the latest sentence that you said here. Returns false if there's none left.
 pub fn Game.cross_out(edit self) -> Bool {
+  claim match (old @journal).find_last_where(entry => is_said_at(entry, old @place)) {
+    some(at) => result and journal.listed(@journal) == journal.listed((old @journal).without(at))
+    none => not result and identical(self, old self)
+  }
+
+  // At most one sentence goes, and never a scene, an errand or anything from another stall.
+  claim journal.listed(@journal).size
+    == journal.listed(old @journal).size - if result { 1 } else { 0 }
+  claim every entry in old @journal { @journal.has(entry) or is_said_at(entry, @place) }
+
+  // It isn't an undo, and `say` claims a response that doesn't depend on the journal.
+  claim identical(self, Game { ..old self, journal: @journal })
+
   at = @journal.find_last_where(entry => entry is :tried(attempt) and attempt.place == @place)
     else return false
+  spec before = @journal
   journal.cross_out(edit @journal, at)
+  proof journal.same_notebook(@met, before, @journal, at, @grammar)
   true
 }
 
@@ -287,5 +308,9 @@ pub fn Game.entries_with(self, piece: Piece) -> List<Entry> {
 }
 
 pub fn Game.entries_here(self) -> List<Entry> {
+  claim every entry: Entry {
+    result.has(entry) == (journal.listed(@journal).has(entry) and entry.place() == @place)
+  }
+
   @journal.filter(entry => entry is not :crossed_out(_) and entry.place() == @place)
 }

@@ -92,14 +92,17 @@ pub proof fn asks_nothing(entry: Entry, grammar: Grammar, town: Town, query: Que
   claim not entry.has(:stem(:question(query)), grammar)
 }
 
-// Whether any answer that you were given is true of the town.
-pub spec fn is_truthful(entry: Entry, town: Town) -> Bool {
+// Whether any answer that you were given is true of the town. This, `is_feat` and their helpers
+// are only for claims, but as spec functions they put the proof that a save reads back out of
+// reach.
+pub fn is_truthful(entry: Entry, town: Town) -> Bool {
   :tried(attempt) | :crossed_out(attempt) = entry else return true
   :questioned(question, some(answer)) = attempt.reaction else return true
   place = attempt.place
-  asking.is_no_secret(town.home, place, question, answer) or any errand in town.errands {
-    errand.place == place and asking.tells_of(errand, question, answer)
-  }
+  asking.is_no_secret(town.home, place, question, answer)
+    or town.errands.any(
+      errand => errand.place == place and asking.tells_of(errand, question, answer)
+    )
 }
 
 spec fn has_all_of(met: [Piece], words: [Word]) -> Bool {
@@ -125,7 +128,7 @@ pub spec fn is_notebook_of(met: [Piece], entries: [Entry], grammar: Grammar) -> 
 // Something that you can only bring about by speaking.
 pub type Feat = need(Need) | berth | errand(Errand)
 
-pub spec fn is_feat(entry: Entry, feat: Feat) -> Bool {
+pub fn is_feat(entry: Entry, feat: Feat) -> Bool {
   :tried(attempt) | :crossed_out(attempt) = entry else return false
   match (attempt.reaction, feat) {
     (:acted(_, outcome), :need(need)) => outcome == :need_met(need)
@@ -176,8 +179,47 @@ pub fn record(edit entries: List<Entry>, edit met: List<Piece>, grammar: Grammar
   entries.push(entry)
 }
 
+pub spec fn listed(entries: [Entry]) -> [Entry] {
+  entries.filter(entry => entry is not :crossed_out(_))
+}
+
+proof fn keeps_its_pieces(attempt: Attempt, piece: Piece, grammar: Grammar) {
+  claim Entry.crossed_out(attempt).has(piece, grammar) == Entry.tried(attempt).has(piece, grammar)
+}
+
+// Crossing out `before[at]` leaves every word in the notebook accounted for.
+pub proof fn same_notebook(
+  met: [Piece],
+  before: [Entry],
+  after: [Entry],
+  at: Size,
+  grammar: Grammar,
+) {
+  require is_notebook_of(met, before, grammar), at < before.size
+  require before[at] is :tried(attempt)
+    and after.has(:crossed_out(attempt))
+    and every entry in after { before.has(entry) or entry == :crossed_out(attempt) }
+  require every entry in before { after.has(entry) or entry == before[at] }
+  claim is_notebook_of(met, after, grammar)
+
+  if before[at] is :tried(attempt) {
+    prove every piece in met { was_heard(piece, after, grammar) } by {
+      keeps_its_pieces(attempt, piece, grammar)
+    }
+  }
+}
+
 // A sentence that's crossed out again is kept only once.
 pub fn cross_out(edit entries: List<Entry>, at: Size) {
+  proved require at < entries.size and entries[at] is :tried(_)
+  claim listed(entries) == listed((old entries).without(at))
+  claim listed(entries).size == listed(old entries).size - 1
+  claim (old entries)[at] is :tried(attempt)
+    and entries.has(:crossed_out(attempt))
+    and every entry in entries { (old entries).has(entry) or entry == :crossed_out(attempt) }
+  claim every entry in old entries { entries.has(entry) or entry == (old entries)[at] }
+  claim every feat: Feat { shows(entries, feat) == shows(old entries, feat) }
+
   :tried(attempt) = entries.remove(at) else panic("only your own sentences are crossed out")
   entries.push_unique(:crossed_out(attempt))
 }

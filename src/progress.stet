@@ -144,7 +144,7 @@ table need_after(need: Need) -> Need {
 }
 
 // Whether you asked the local to do `verb` for `other`.
-pub spec fn asks(said: Deed, verb: Verb, other: Person) -> Bool {
+pub fn asks(said: Deed, verb: Verb, other: Person) -> Bool {
   said.doer is :hearer and said.verb == verb and said.other == other and not said.is_negated
 }
 
@@ -153,12 +153,12 @@ spec fn is_open(progress: Progress, place: Place) -> Bool {
 }
 
 // Whether a word of yours and a word of the local's are for the same person.
-spec fn is_same_person(yours: Person, theirs: Person) -> Bool {
+fn is_same_person(yours: Person, theirs: Person) -> Bool {
   (yours, theirs) is (:speaker, :hearer) | (:hearer, :speaker) | (:cat, :cat)
 }
 
 // Whether you said what the local asked for, from your own side.
-pub spec fn answers(said: Deed, asked: Deed) -> Bool {
+pub fn answers(said: Deed, asked: Deed) -> Bool {
   said.goods == asked.goods
     and said.is_negated == asked.is_negated
     and if said.verb == asked.verb {
@@ -171,7 +171,7 @@ pub spec fn answers(said: Deed, asked: Deed) -> Bool {
 }
 
 // Whether the deed's goods go from one person to the other, by giving or by taking.
-pub spec fn passes(deed: Deed, from: Person, to: Person) -> Bool {
+pub fn passes(deed: Deed, from: Person, to: Person) -> Bool {
   not deed.is_negated and match deed.verb {
     :give => deed.doer == from and deed.other == to
     :collect => deed.doer == to and deed.other == from
