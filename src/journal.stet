@@ -183,10 +183,6 @@ pub spec fn listed(entries: [Entry]) -> [Entry] {
   entries.filter(entry => entry is not :crossed_out(_))
 }
 
-proof fn keeps_its_pieces(attempt: Attempt, piece: Piece, grammar: Grammar) {
-  claim Entry.crossed_out(attempt).has(piece, grammar) == Entry.tried(attempt).has(piece, grammar)
-}
-
 // Crossing out `before[at]` leaves every word in the notebook accounted for.
 pub proof fn same_notebook(
   met: [Piece],
@@ -201,12 +197,6 @@ pub proof fn same_notebook(
     and every entry in after { before.has(entry) or entry == :crossed_out(attempt) }
   require every entry in before { after.has(entry) or entry == before[at] }
   claim is_notebook_of(met, after, grammar)
-
-  if before[at] is :tried(attempt) {
-    prove every piece in met { was_heard(piece, after, grammar) } by {
-      keeps_its_pieces(attempt, piece, grammar)
-    }
-  }
 }
 
 // A sentence that's crossed out again is kept only once.
