@@ -84,3 +84,18 @@ journal = load()["journal"]
 assert len(journal) == len(after["journal"]) + 8
 assert journal[-1]["tried"]["reaction"]["questioned"][1] == {"noun": "shell"}
 play([("", "understands")])
+
+# Cross out the question, the twenty clams and then a hundred more, and see that they stay gone.
+play([("", "understands"), ("x" * 102 + "c", "sentences with")])
+crossed = load()
+assert sum("crossed_out" in entry for entry in crossed["journal"]) == 102
+assert len(crossed["journal"]) == len(journal) and crossed["notes"] == game["notes"]
+
+# With all the rest crossed out too, only the beach's scenes are left to compare.
+crossed["journal"] = [
+    {"crossed_out": entry["tried"]} if "tried" in entry else entry for entry in crossed["journal"]
+]
+with open(SAVE, "w") as file:
+    json.dump(crossed, file)
+play([("", "9 of 9 scenes"), ("xc", " 9 sentences with")])
+assert load() == crossed
