@@ -23,13 +23,16 @@ It needs a terminal of 80 by 24 or more.
 | `g` or `Enter` | Write down a guess. It appears beneath that word in every sentence. |
 | `c` | Compare every sentence that has it. |
 | `s`, `r` | Speak, or rework the last thing that you said. |
+| `x` | Cross out the last thing that you said at this stall. It isn't an undo. |
 | `n`, `?`, `q` | Free notes, help, quit. `PgUp` and `PgDn` scroll, and `Esc` goes back. |
 
 To speak, type the start of a word's spelling or of your own guess for it, or choose it with `↑` `↓`. `Space` adds it, `-` starts an ending, `←` `→` and `Backspace` mend the sentence, and `Enter` says it. Begin by asking the child for shells.
 
-A guess of several words, such as "sea shell", can be typed whole. `Space` waits for the rest of it, and a second `Space` or `Tab` adds the choice at once. In a guess such as "I/me" or "show, hold up", each part will do. `Space` never waits after a whole spelling or a whole guess, or once you've chosen with the arrows. So with the guesses "take" and "take away", it adds the first, and the arrows reach the other.
+A guess of several words, such as "sea shell", can be typed whole. `Space` waits for the rest of it, and a second `Space` or `Tab` adds the choice at once. In a guess such as "I/me" or "show, hold up", each part will do. With the guesses "take" and "take away", `Space` waits after "take" too. Type on to "away" for the second, or go on to your next word for the first. It never waits after a whole spelling, or once you've chosen with the arrows.
 
-To ask a question, say a deed with "what" in place of its goods, "how many" in place of their number, or "what color" in place of their color. The answer is one word, under your question. You'll have to ask about two secret errands, and ask the captain the color of your ship. Three locals have a question for you too, which you answer with one word, or by naming goods. If you've guessed both "what" and "what color", type "color" for the second. A voyage that was saved before there were questions plays on without them.
+A sentence that you cross out goes, with its caption and any answer, from the stall's page and from comparing, and `r` passes over it. Press `x` again for the one before. Your bag, your errands and your notebook stay as they are, and you can say it again.
+
+To ask a question, say a deed with "what" in place of its goods, "how many" in place of their number, or "what color" in place of their color. The answer is one word, under your question. You'll have to ask about two secret errands, and ask the captain the color of your ship. Three locals have a question for you too, which you answer with one word, or by naming goods. A voyage that was saved before there were questions plays on without them.
 
 Each voyage is saved as you play, in a file of its own in `$XDG_DATA_HOME/stranded` or `~/.local/share/stranded`. `--folder DIR` keeps them elsewhere. A voyage's number is in its file's name, as in `voyage-77.json`. Quit before you restore a backup, since a running game doesn't notice it, and saves over it.
 
@@ -47,8 +50,9 @@ These cover every call that returns. That none panics is only tested.
 - No sentence undoes a meal, a night's sleep, an errand or the cat's berth, and a refused one costs you nothing. No key but `Enter`, while you speak, changes any of those.
 - No mistake can strand you. From any game that can be played or opened, watching the scenes and then saying only words and endings that you've met gets you home. The proof's player knows the language, the secret errands and the ship, so finding those out is only tested.
 - The caption of a scene, of a local's question, or of any sentence of yours whose goods were heard, names the number, color and noun of those goods. There's no picture with any other errand, or with a question of yours. The rest of the wording, and drawing it, are only tested.
-- Playing never changes the language or the town, or drops a sentence or a word that you've met. Walking, watching and speaking leave your guesses and notes alone. Comparing a piece finds just the journal's sentences that have it, or whose answers do.
-- A game always hangs together. Every sentence has a word, its notebook has just the journal's words, its journal has only the town's scenes and errands and what your words were heard as, every answer that you were given in it is true, and it shows each need, berth and errand that you've seen to.
+- Playing never changes the language or the town, or drops a word that you've met, or a sentence that you haven't crossed out. Walking, watching and speaking leave your guesses and notes alone. Comparing a piece finds just the journal's sentences that have it, or whose answers do, and that aren't crossed out.
+- Crossing out takes just the latest sentence that you said at that stall, if there's one left, and never a scene, a local's errand or question, or anything said elsewhere. It changes nothing but the journal, so your bag, and what a local makes of your next sentence and does about it, stay the same. No key but `x` crosses out, and never while you compare or type, or on the way home. That `x` does, and what `r` then opens, are only tested.
+- A game always hangs together. Counting what's crossed out, every sentence has a word, its notebook has just the journal's words, its journal has only the town's scenes and errands and what your words were heard as, every answer that you were given in it is true, and it shows each need, berth and errand that you've seen to.
 - The JSON that's written for a game decodes to the same game, with its language and every note. That it then passes the check for missing fields is only tested.
 - Opening a save only reads files, and a voyage isn't saved unless it opened. That nothing else touches a refused save, even a later `--new`, is only tested.
 
@@ -65,7 +69,7 @@ These cover every call that returns. That none panics is only tested.
 - That a voyage's number gives the spellings, grammar, errand goods and ship that it did before there were questions.
 - That the save reaches the disk whole and in time, through signals, Ctrl-Z, a power cut, a failing disk and a second copy of the game. That no save is overwritten by mistake, that the voyage you carry on with is one that was saved, and that saves from earlier versions still open, and play on without questions.
 - What you're told when a save is refused.
-- The screen, its pictures, and the keys for the notebook and for speaking. Tests draw overlapping guesses, and check that a spelled sentence comes out as it was typed, and that a whole guess adds its piece once.
+- The screen, its pictures, and the keys for the notebook and for speaking, including when `Space` waits. Tests draw overlapping guesses, and check that a spelled sentence comes out as it was typed, and that a whole guess adds its piece once.
 
 ## The code
 In src/, `meaning`, `grammar`, `hearing` and `lexicon` are the language, `town`, `evidence`, `progress` and `asking` are the port and its rules, and `game` joins them and the `journal` into a voyage. `story` puts events into English, `app` and `draft` handle keys, `guesses` matches typing to a guess, `view` and its helpers draw, and `saves` and `main` deal with the disk and the terminal. `way_home` is the proof that you can't be stranded, and isn't part of the built game.
