@@ -39,21 +39,33 @@ Each voyage is saved as you play, in a file of its own in `$XDG_DATA_HOME/strand
 ## What's checked
 **Proved**
 
-These cover every call that returns. That none panics is only tested.
-- Under every grammar, a sentence or question that's put as a local would put it is heard as just what it means, acted on as that, and recorded so in your journal. The proof starts from the chosen words and endings. Spelling them and typing them in are only tested.
-- How any other sentence is heard depends only on the grammar and its words. Nobody hears a noun, color, verb or person that you didn't say, or misses the verb's negative ending in a deed that they understand. A sentence that confuses them neither gains nor costs you anything. Nor does naming goods, a number or a color, unless it's the right answer to their question.
+The proofs are about the game's rules, and take a sentence as the words and endings that you chose. Spelling and typing them, drawing the screen, and that nothing crashes are only tested. So are the boxes in which you type guesses and notes, which the rules about keys leave out.
+
+Being understood
+- Under every grammar, a sentence or question that's put as a local would put it is heard as just what it means, acted on as that, and recorded so in your journal.
+- How any other sentence is heard depends only on the grammar and its words. Nobody hears a noun, color, verb or person that you didn't say, or misses the "not" in a request or offer that they understand.
+- A sentence that confuses a local neither gains nor costs you anything. Nor does naming goods, a number or a color, unless it's the right answer to their question.
 - A sentence with a question word, however right or wrong, never changes your bag, errands or needs, or the cat's berth.
-- A local answers just the questions that fit their next errand, their wares or the ship home, and never their own. Every answer is true, and its word means just that.
-- A local's next errand is done just when you say to them the sentence that it asks for, with its goods in your bag unless it's a promise. A gift can be put as giving or as taking. If the errand is a question, it's done just when what was asked about, and any noun that you say, are heard as they are.
+- A local answers just the questions that fit their next errand, their wares or the ship home, and never the one that they've asked you. Every answer is true, and is given in the right word.
+- The caption of a scene, or of a local's question, names the number, color and noun of its goods. So does that of a sentence of yours whose goods were heard, unless it's a question. There's no picture with any other errand, or with a question of yours. The rest of the wording is only tested.
+
+Getting home
+- A local's next errand is done just when you tell them that you'll do what it asks, with its goods in your bag unless it's a promise. A gift can be put as giving or as taking. That the local's own words ask for that same errand is only tested.
+- If the errand is a question, it's done just when they hear the right noun, number or color, and no wrong noun with it. Where colors take an ending, a color said alone needs the one for that noun.
 - Supper, a bed and passage come in that order, each just when you ask the right local for it once their errands are done. The cat's berth and yours both need the ship home, and the cat's comes first.
-- Your bag changes only by the goods that you named. It gains them when you ask a stall whose errands are done for its own wares, which never run out. It loses them when you give them to the cat, or for an errand.
-- No sentence undoes a meal, a night's sleep, an errand or the cat's berth, and a refused one costs you nothing. No key but `Enter`, while you speak, changes any of those.
-- No mistake can strand you. From any game that can be played or opened, watching the scenes and then saying only words and endings that you've met gets you home. The proof's player knows the language, the secret errands and the ship, so finding those out is only tested.
-- The caption of a scene, of a local's question, or of any sentence of yours whose goods were heard, names the number, color and noun of those goods. There's no picture with any other errand, or with a question of yours. The rest of the wording, and drawing it, are only tested.
-- Playing never changes the language or the town, or drops a word that you've met, or a sentence that you haven't crossed out. Walking, watching and speaking leave your guesses and notes alone. Comparing a piece finds just the journal's sentences that have it, or whose answers do, and that aren't crossed out.
-- Crossing out takes just the latest sentence that you said at that stall, if there's one left, and never a scene, a local's errand or question, or anything said elsewhere. It changes nothing but the journal, so your bag, and what a local makes of your next sentence and does about it, stay the same. No key but `x` crosses out, and never while you compare or type, or on the way home. That `x` does, and what `r` then opens, are only tested.
-- A game always hangs together. Counting what's crossed out, every sentence has a word, its notebook has just the journal's words, its journal has only the town's scenes and errands and what your words were heard as, every answer that you were given in it is true, and it shows each need, berth and errand that you've seen to.
-- The JSON that's written for a game decodes to the same game, with its language and every note. That it then passes the check for missing fields is only tested.
+- Your bag changes only by the goods that you named. It gains them when you ask a stall whose errands are done for its own wares, other than beds and ships, and those never run out. It loses them when you give them to the cat, or for an errand.
+- No sentence undoes a meal, a night's sleep, an errand or the cat's berth, and a refused one costs you nothing. No key changes any of those, or your bag, but `Enter` while you speak.
+- No mistake can strand you. From any game that can be played or opened, there's a way home by watching the scenes and then saying only words and endings that you've met. That you can find it, by working out the language, the secret errands and the ship, is only tested.
+
+Your journal and notebook
+- Playing never changes the language or the town. It never drops a word that you've met, or a sentence that you haven't crossed out. Walking, watching and speaking leave your guesses and notes alone.
+- Comparing a word or ending finds just the sentences that have it, or whose answers do, and that aren't crossed out.
+- Crossing out takes just the latest sentence that you said at that stall, if there's one left, and never a scene, a local's errand or question, or anything said elsewhere. No key but `x` crosses out, and never while you compare or type, or on the way home. That `x` does cross out, and what `r` then opens, are only tested.
+- Crossing out changes nothing but the journal. Your bag stays the same, and so does how a local hears, answers and acts on your next sentence. When a local repeats their errand is only tested.
+- A game always hangs together, counting what's crossed out. The notebook has just the journal's words and endings. The journal has only the town's scenes and errands, and your own sentences as they were heard, none of them empty. Every answer that you got in it is true, and it shows each need, berth and errand that you've seen to.
+
+Saving
+- The text that's saved for a game reads back as the same game, with its language and every note. That it then passes the check for missing fields is only tested.
 - Opening a save only reads files, and a voyage isn't saved unless it opened. That nothing else touches a refused save, even a later `--new`, is only tested.
 
 **Checked as the game runs**
