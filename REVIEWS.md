@@ -1,7 +1,7 @@
 # Reviews
 
 ## 2027-01-07, at bb42605
-One small bug. Nothing gave a wrong response, lost a note or stranded a player. Examples are from voyage 77, with every scene watched.
+One small bug. In ordinary play, no local responded wrongly, no note was lost and nobody was stranded. Examples are from voyage 77, with every scene watched.
 
 ### Tried
 - The built game on an 80 by 24 terminal: a whole voyage, crossing out at every step and reopening, both old saves, resizing down to 1 by 1, odd pasted text, 1.4 MB of notes, a sentence of 4,000 words, and 72,000 random keys.
@@ -9,7 +9,7 @@ One small bug. Nothing gave a wrong response, lost a note or stranded a player. 
 - From throwaway callers: 400 voyages of garbled sentences, crossings out and saves that were read back, and 30,000 phrases typed with likely, overlapping guesses.
 
 ### Bug
-1. **`Backspace` does nothing while you speak, on a terminal where that key sends Ctrl-H** (byte 8, as with `stty erase ^H`). Press `s`, type `loo lx`, and send that byte three times. That should empty the sentence, since README.md says that `Backspace` mends it, and the same key does erase in a guess and in the notes. But `loo lx` stays, and `Enter` is refused. No key that the help or README.md lists clears it, not even `Esc`. Byte 127 works.
+1. **`Backspace` does nothing while you speak, on a terminal where that key sends Ctrl-H** (byte 8, as with `stty erase ^H`). Press `s`, type `loo lx`, and send that byte three times. That should empty the sentence, since README.md says that `Backspace` mends it, and the same key does erase in a guess and in the notes. But `loo lx` stays, `Enter` won't say it, and it's still there after `Esc` and `s`. Byte 127 works.
 
 ### For the owner to decide
 I saw each of these. All but the last follow the rules in NOTES.md, or are gaps that it names.
