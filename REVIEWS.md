@@ -1,5 +1,30 @@
 # Reviews
 
+## 2027-01-07, second review, at 1a15cc6
+One small bug, in mending a sentence. The code hasn't changed since the review below, so this one looked elsewhere. Examples are from voyage 77, with every scene watched, unless they name another.
+
+### Tried
+- The built game on an 80 by 24 terminal: mending and reworking with the arrows, the mouse, other terminals' key codes, `NO_COLOR`, guesses in Japanese, Hebrew and emoji, control characters in an edited save, a bag with all 20 kinds of goods, and the way home.
+- A second voyage begun with `v`, and then resized, or ended by each of four signals. Both voyages kept their notes.
+- About 30 ways to name or lay out the folder for saves, and moving or deleting it during play. The game that's printed when a save fails opens again, with its notes.
+- From throwaway callers: voyages 0 to 1,000,000, none of which panicked, repeated a scene or took over 5 ms to generate. The test player that only watches got home in each of the first 5,000.
+
+### Bug
+1. **`←` drags the last word or ending that you typed along with the cursor,** unless `Space` or `Tab` has added it first. At the beach, press `s`, type `loo mei-wu wai puo-ik`, press `←` four times to get to the front, type the missing `vape`, and press `Enter`.
+   - That should say `vape loo mei-wu wai puo-ik`, and get two shells. README.md says that the arrows mend the sentence, the key line calls them "move", and those keys do work if a space follows `-ik`.
+   - Instead the box shows `-ikvape loo mei-wu wai puo` and "Nothing in your notebook is spelled or guessed like that", and nothing is said.
+   - The scrambled sentence can also be said. `vili loo mua-lu`, `←` and `Enter` says `vili loo-lu mua`, and the child winces. `vili mua-lu loo`, `←` twice and `Enter` says `loo vili mua-lu`. The box does show the piece moving.
+
+### For the owner to decide
+I saw each of these.
+1. **Some words are rude, or close to slurs,** though the generator has a list to keep such words out. Voyage 170 opens with `nigu` for "shell". Voyage 876 has `fago`, 933 has `puta`, and 23 has `hore`. Each of those is in 0.08% to 0.4% of voyages. Should more be kept out? That would change the language that some numbers give.
+2. **An ending can be spelled like the obvious guess for another.** In voyage 46, `-to` means "the cat does it". With the guesses "cat" for `hoi` and "to" for `-ah`, typing `cat-to` gives `hoi-to`, with no warning. That follows rule 10 in NOTES.md, but "to" is the guess in README.md's own picture, and the English words that are kept out of a language include no endings.
+3. **A missing file starts you afresh without a word.** If the latest voyage's save has been moved away, a plain run begins that voyage again with an empty notebook, and saves it under the old name. If it's `latest` that's missing, a new voyage begins, though the old save is there. No save is overwritten, but it looks as if the notes were lost. Should it say so?
+4. **A save that's a link to another folder is refused,** as when you keep it with files that are synced. The first thing printed is advice to a programmer about package.stet and `Path.any_links`, and the game's own reason is "access is denied". NOTES.md wants technical detail last. Linking the whole folder works.
+5. **`↑` and then `Enter` says a piece that isn't in the box.** Press `r`, `↑` and `Enter`, and the sentence is said with `-wu` on its end. Only the notebook showed that choice.
+6. **`r` replaces a sentence that you've begun.** `Esc` keeps it while you look something up, but only `s` brings it back. After `r` it's gone.
+7. **`PgUp` and the mouse wheel don't scroll long notes,** though README.md's line on the notes says that `PgUp` and `PgDn` scroll.
+
 ## 2027-01-07, at bb42605
 One small bug. In ordinary play, no local responded wrongly, no note was lost and nobody was stranded. Examples are from voyage 77, with every scene watched.
 
