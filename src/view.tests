@@ -292,6 +292,30 @@ test "an ending's spelling outranks a guess, which the arrows reach" {
 // Voyage 77, with every scene watched and each local's first errand heard. You're at the beach.
 fn newcomer() -> Player { Player.new(playing.guessing(77, [])) }
 
+test "the left and right arrows add what you've typed, and then move" {
+  (keys, expected) = each(
+    ("vili loo mua-lu{left}", "vili loo mua-lu"),
+    ("vili mua-lu loo{left}{left}", "vili mua-lu loo"),
+    ("loo mei-wu wai puo-ik{left.repeat(4)}vape", "vape loo mei-wu wai puo-ik"),
+    ("loo mei-wu wai puo-ik{left.repeat(4)}vape{right}", "vape loo mei-wu wai puo-ik"),
+  )
+
+  var player = newcomer()
+  screen = player.press("s{keys}\r")
+  expect player.last_said() == expected
+  expect screen.contains("2 plain shells") == expected.starts_with("vape")
+}
+
+test "the cursor stays with what can't be added" {
+  var player = newcomer()
+  expect player.press("sloo lx{left}").contains("│  loo  lx ")
+  _ = player.press("\x7f\x7fvape\r")
+  expect player.last_said() == "loo vape"
+
+  expect player.press("sloo {left}-ik{right}").contains("An ending needs a word before it.")
+  expect player.state.draft.cursor == 0
+}
+
 // What's listed of your own sentences at this stall.
 fn Player.said_here(self) -> Text {
   played = @state.game
