@@ -316,6 +316,43 @@ test "the cursor stays with what can't be added" {
   expect player.state.draft.cursor == 0
 }
 
+// Ways to type a word with voyage 77's usual guesses, and the word. Space waits after some.
+const typings: List<(Str, Str)> = [
+  ("vili", "vili"),
+  ("mua-lu", "mua-lu"),
+  ("mei-wu-la", "mei-wu-la"),
+  ("sea", "loo"),
+  ("the cat-to", "wiu-ik"),
+  ("hand over-by you", "mei-wu"),
+  ("me", "puo"),
+]
+
+type Arrow = left | right
+
+// A word, whether Space follows it, and then the arrows. With none of those, Tab ends it.
+data Typing { word: u8, has_space: Bool, arrows: List<Arrow> }
+
+test "wherever the arrows take you, each word stays whole and where you typed it" (
+  steps: List<Typing>,
+) {
+  var player = Player.new(voyage_77()), expected = List<Str>(), cursor = 0
+  _ = player.press("s")
+  for step in steps.first_items(6) {
+    (typed, word) = typings[step.word % typings.size]
+    _ = player.press(if step.has_space { "{typed} " } else { typed })
+    expected.insert(cursor, word)
+    cursor += 1
+
+    if step.arrows.is_empty() { _ = player.press("\t") }
+    for arrow in step.arrows.first_items(4) {
+      _ = player.press(if arrow is :left { left } else { right })
+      cursor = if arrow is :left { max(cursor - 1, 0) } else { min(cursor + 1, expected.size) }
+    }
+
+    expect player.drafted() == expected.join(" ") and player.state.draft.cursor == cursor
+  }
+}
+
 // What's listed of your own sentences at this stall.
 fn Player.said_here(self) -> Text {
   played = @state.game
