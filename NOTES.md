@@ -20,6 +20,7 @@
 14. I can work out the question words from scenes, and then get home without guessing.
 15. Crossing out takes at most one sentence off the page, and never a scene, a local's errand or question, or anything said at another stall.
 16. Crossing out never changes my bag, or how a local responds to what I say next.
+17. `←` and `→` never take an ending off its word, or change the order of the words that I've typed.
 
 ## Other rules
 
@@ -85,6 +86,7 @@ These spoil the game.
 - A part of a guess counts as a whole guess. If it's also all of another piece's guess, that piece comes first.
 - Unless `Space` waits for another piece's guess, a part adds its piece at once, and typing on through that same guess adds nothing more. So with the guess "take, take away", typing "take away" gives one word. `Tab` between them makes two searches.
 - Capitals, extra spaces and spaces around "/" or "," don't matter in a guess, which is shown and saved as you wrote it. Type one space between its words, since a second adds the choice.
+- `←` and `→` first add just what `Tab` would, even a piece that you chose only with `↑` `↓`, and even at the end of the sentence, where they can't move.
 - A hyphen always starts an ending, even one at either end of a word's guess. A word takes each ending only once.
 
 ### Saving

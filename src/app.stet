@@ -140,8 +140,8 @@ fn App.compose(edit self, event: Event) -> Bool {
     :key(:char('u'), :ctrl) => @draft = Draft.new()
     :key(:up, :plain) => @draft.move_choice(-1)
     :key(:down, :plain) => @draft.move_choice(1)
-    :key(:left, :plain) => @draft.move_cursor(-1)
-    :key(:right, :plain) => @draft.move_cursor(1)
+    :key(:left, :plain) => @draft.move_cursor(@game, -1)
+    :key(:right, :plain) => @draft.move_cursor(@game, 1)
     :key(:enter, :plain) => @say_draft()
     :key(:escape, :plain) => @screen = :exploring
     else => return false

@@ -102,8 +102,9 @@ pub fn Draft.choice(self, played: Game) -> Piece? {
 
 pub fn Draft.move_choice(edit self, step: Int) { @moves += step }
 
-pub fn Draft.move_cursor(edit self, step: Int) {
-  if 0 <= @cursor + step <= @words.size { (@cursor, @added) = (@cursor + step, none) }
+// The search belongs where it was typed, so the cursor can't leave until it's been added.
+pub fn Draft.move_cursor(edit self, played: Game, step: Int) {
+  if @add_choice(played) and 0 <= @cursor + step <= @words.size { @cursor += step }
 }
 
 // Why what you've typed can't be added.

@@ -85,7 +85,7 @@ test "the arrows choose from the whole notebook" {
 
 test "a sentence can be mended in the middle" {
   var draft = Draft.new(sentence("you give-not me fish"))
-  draft.move_cursor(-2)
+  draft.move_cursor(with_guesses(), -2)
   draft.erase()
   expect draft.words == sentence("you give me fish")
   draft.erase()
@@ -368,7 +368,7 @@ test "a draft only ever holds pieces that you've met" (scenes: u8, edits: List<E
       :add => _ = draft.add_choice(played)
       :erase => draft.erase()
       :choose(step) => draft.move_choice(step)
-      :step(step) => draft.move_cursor(step)
+      :step(step) => draft.move_cursor(played, step)
     }
 
     expect lexicon.pieces_of(draft.words).all(piece => played.met.has(piece))
