@@ -83,6 +83,15 @@ const english = Set.of(
   ).words().list()
 )
 
+const rude_beginnings: List<Str> = ["nig", "neg", "fag", "fuk", "kyk", "dyk"]
+const rude_words: List<Str> = ["hore", "pedo", "puta", "puto"]
+
+fn is_kept_out(spelling: Str) -> Bool {
+  english.has(spelling)
+    or rude_words.has(spelling)
+    or rude_beginnings.any(beginning => spelling.starts_with(beginning))
+}
+
 fn sound(edit rng: Rng, sounds: Str) -> Text {
   rng.choice(sounds.words().list()) else panic("an accent has sounds of each kind")
 }
@@ -112,6 +121,7 @@ fn opening(spelling: Str) -> Str {
 
 pub fn Lexicon.generate(edit rng: Rng) -> Lexicon {
   claim every piece in question_pieces { result.has(piece) }
+  claim every _, spelling in result.spellings { not is_kept_out(spelling) }
 
   accent = Accent.all[rng.below(Accent.all.size)]
   var spellings = Map<Piece, Text>()
