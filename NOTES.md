@@ -21,6 +21,8 @@
 15. Crossing out takes at most one sentence off the page, and never a scene, a local's errand or question, or anything said at another stall.
 16. Crossing out never changes my bag, or how a local responds to what I say next.
 17. `←` and `→` never take an ending off its word, or change the order of the words that I've typed.
+18. No new voyage has a word that's on the list of rude ones.
+19. A voyage's number gives the voyage that it always has, but for the spellings of such words.
 
 ## Other rules
 
@@ -33,6 +35,7 @@ These spoil the game.
 - A number or color said alone is mimed, with no picture. Where colors take a class ending, it needs just one, of either class.
 - One thing has no number word, and goods with no color word are plain ones, not ones of any color.
 - Every language has a negative ending, and two or three of these: a plural, an ending on the person who isn't the doer, a verb ending for the doer, and a color ending for the noun's class.
+- No word of a new voyage begins with `nig`, `neg`, `fag`, `fuk`, `kyk` or `dyk`, or is `hore`, `pedo`, `puta` or `puto`. Nor is it one of the plain English or rude words that src/lexicon.stet lists as `english`.
 
 ### Mistakes
 - A number or color on the wrong side of its noun goes unheard, and so does a color with the wrong class ending.

@@ -34,6 +34,8 @@ A sentence that you cross out goes, with its caption and any answer, from the st
 
 To ask a question, say a deed with "what" in place of its goods, "how many" in place of their number, or "what color" in place of their color. The answer is one word, under your question. You'll have to ask about two secret errands, and ask the captain the color of your ship. Three locals have a question for you too, which you answer with one word, or by naming goods. A voyage that was saved before there were questions plays on without them.
 
+The words are made up at random, and a new voyage keeps out some rude ones and slurs. That's a fixed list, which won't catch everything. A voyage that's already saved keeps its words.
+
 Each voyage is saved as you play, in a file of its own in `$XDG_DATA_HOME/stranded` or `~/.local/share/stranded`. `--folder DIR` keeps them elsewhere. A voyage's number is in its file's name, as in `voyage-77.json`. Quit before you restore a backup, since a running game doesn't notice it, and saves over it.
 
 ## What's checked
@@ -64,6 +66,9 @@ Your journal and notebook
 - Crossing out changes nothing but the journal. Your bag stays the same, and so does how a local hears, answers and acts on your next sentence. When a local repeats their errand is only tested.
 - A game always hangs together, counting what's crossed out. The notebook has just the journal's words and endings. The journal has only the town's scenes and errands, and your own sentences as they were heard, none of them empty. Every answer that you got in it is true, and it shows each need, berth and errand that you've seen to.
 
+New words
+- No newly made language has a word that's on the list of those kept out, and respelling one leaves every other spelling alone. That the list has the right words is only tested.
+
 Saving
 - The text that's saved for a game reads back as the same game, with its language and every note. That it then passes the check for missing fields is only tested.
 - Opening a save only reads files, and a voyage isn't saved unless it opened. That nothing else touches a refused save, even a later `--new`, is only tested.
@@ -78,7 +83,7 @@ Saving
 - That a caption says who did what to whom, whether it happened, and why not. A test reads every form of answer, at every stall and stage of one voyage, back into the deed that was heard.
 - How each kind of mistake is heard, and which reason a refusal gives.
 - Which errands are secret or are questions, and that a question is put again after a wrong answer. That a secret errand's words, a question's caption and the help give nothing away.
-- That a voyage's number gives the spellings, grammar, errand goods and ship that it did before there were questions.
+- That a voyage's number gives the spellings, grammar, scenes, errands and ship that it did in earlier versions, but for rude words and what questions added.
 - That the save reaches the disk whole and in time, through signals, Ctrl-Z, a power cut, a failing disk and a second copy of the game. That no save is overwritten by mistake, that the voyage you carry on with is one that was saved, and that saves from earlier versions still open, and play on without questions.
 - What you're told when a save is refused.
 - The screen, its pictures, and the keys for the notebook and for speaking, including when `Space` waits. Tests draw overlapping guesses, and check that a spelled sentence comes out as it was typed, and that a whole guess adds its piece once.

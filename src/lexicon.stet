@@ -74,7 +74,8 @@ table Accent | onsets: Str              | vowels: Str   | codas: Str {
   highland   | "ch k l m p r s t y x"   | "a e i o u"   | "k l n p t"
 }
 
-// A word that's spelled like one of these would pass for a guess, or be rude.
+// A word that's spelled like one of these would pass for a guess, or be rude. These are
+// passed over as words are drawn, so adding one would change the rest of some voyages.
 const english = Set.of(
   (
     "red two you bed not give take show four fish hat man men one see has had him her his "
@@ -83,6 +84,7 @@ const english = Set.of(
   ).words().list()
 )
 
+// These are respelled once every word has been drawn, which changes nothing else in the voyage.
 const rude_beginnings: List<Str> = ["nig", "neg", "fag", "fuk", "kyk", "dyk"]
 const rude_words: List<Str> = ["hore", "pedo", "puta", "puto"]
 
@@ -127,10 +129,12 @@ pub fn Lexicon.generate(edit rng: Rng) -> Lexicon {
   var spellings = Map<Piece, Text>()
   add_spellings(edit spellings, edit rng, accent, statement_pieces)
 
-  // The question words take nothing from `rng`, so that a number gives the town that it always has.
+  // The question words and the respellings take nothing from `rng`, and come in this order, so that
+  // a number gives the town and the other words that it always has.
   var peek = copy rng
   var spare = random.new(peek.next())
   add_spellings(edit spellings, edit spare, accent, question_pieces)
+  respell_rude_words(edit spellings, edit spare, accent)
 
   // allow(slow-guard): a few dozen spellings are checked once a voyage.
   Lexicon { spellings }
@@ -140,11 +144,36 @@ fn add_spellings(edit spellings: Map<Piece, Text>, edit rng: Rng, accent: Accent
   claim every piece in pieces { spellings.has(piece) }
 
   for piece in pieces {
-    while not spellings.has(piece) {
-      spelling = invent_spelling(edit rng, accent, piece)
-      is_taken = spellings.any((_, other) => opening(other) == opening(spelling))
-      if not english.has(spelling) and not is_taken { spellings[piece] = spelling }
+    spellings[piece] = unused_spelling(edit rng, accent, piece, spellings)
+  }
+}
+
+fn unused_spelling(edit rng: Rng, accent: Accent, piece: Piece, taken: Map<Piece, Text>) -> Text {
+  loop {
+    spelling = invent_spelling(edit rng, accent, piece)
+    is_taken = taken.any((_, other) => opening(other) == opening(spelling))
+    if not english.has(spelling) and not is_taken { return spelling }
+  }
+}
+
+fn respell_rude_words(edit spellings: Map<Piece, Text>, edit rng: Rng, accent: Accent) {
+  claim every _, spelling in spellings { not is_kept_out(spelling) }
+
+  // Every other word stays as it was.
+  claim every piece, spelling in old spellings {
+    spellings.has(piece) and (spellings[piece] == spelling or is_kept_out(spelling))
+  }
+
+  drawn = copy spellings
+  for piece, first in drawn {
+    invariant every other, spelling in spellings { _rest.has(other) or not is_kept_out(spelling) }
+
+    var spelling = first
+    while is_kept_out(spelling) {
+      spelling = unused_spelling(edit rng, accent, piece, spellings)
     }
+
+    spellings[piece] = spelling
   }
 }
 
