@@ -255,6 +255,69 @@ test "an ending's guess waits only for another ending's" {
   expect after_keys(played, "mei-not ") == "mei-la|"
 }
 
+test "a word's whole guess doesn't wait for an ending's, unless a hyphen began the search" {
+  played = playing.guessing(77, [
+    ("wai", "you"),
+    ("-wu", "you give"),
+    ("mei", "give"),
+    ("puo", "me"),
+    ("loo", "shell"),
+  ])
+  (keys, expected) = each(
+    ("you give me shell\t", "wai mei puo loo|"),
+    ("shell you give me\t", "loo wai mei puo|"),
+    ("shell give-you give you me-ik\t", "loo mei-wu wai puo-ik|"),
+    ("you ", "wai|"),
+  )
+
+  expect after_keys(played, keys) == expected
+}
+
+test "a word's guess that waits for another word's isn't carried on by an ending's" {
+  played = voyage_77([("mei", "give"), ("-wu", "you give"), ("wiu", "you all")])
+  expect after_keys(played, "loo you give me ") == "loo wai mei puo|"
+  expect after_keys(played, "loo you all ") == "loo wiu|"
+}
+
+test "a part of a word's guess comes before an ending's whole guess, which the arrows reach" {
+  played = playing.guessing(77, [("mei", "give"), ("-al", each("I", "-I")), ("puo", "I/me")])
+  expect after_keys(played, "give-I I\t") == "mei-al puo|"
+  expect after_keys(played, "give I> ") == "mei-al|"
+}
+
+test "a guess or part is whole without its final question mark" {
+  played = playing.guessing(77, [
+    ("kipi", each("what?", "what?/which?", "huh, what?")),
+    ("huwi", "what color?"),
+    ("mei", "give"),
+    ("loo", "shell"),
+    ("hika", "take?"),
+    ("have", "take away"),
+    ("lewa", "fish"),
+  ])
+  (keys, expected) = each(
+    ("what give-al\t", "kipi mei-al|"),
+    ("what? give-al\t", "kipi mei-al|"),
+    ("shell what color-lu\t", "loo huwi-lu|"),
+    ("take fish\t", "hika lewa|"),
+    ("take away fish\t", "have lewa|"),
+  )
+
+  expect after_keys(played, keys) == expected
+}
+
+test "two guesses that differ only by a question mark can each be typed" {
+  (marked, plain) = each(("hika", "have"), ("have", "hika"))
+  (with_mark, without) = each(("take?", "take"), ("get/take?", "take/lift"))
+  played = voyage_77([(marked, with_mark), (plain, without)])
+  expect after_keys(played, "take? take ") == "{marked} {plain}|"
+}
+
+test "a question mark that follows a space can be typed or left out" {
+  played = voyage_77([("hika", "take ?"), ("have", "to take off")])
+  expect after_keys(played, each("take ? you ", "take you ")) == "hika wai|"
+}
+
 test "changing a guess while Space waits adds no word that you didn't choose" {
   var played = voyage_77(), draft = Draft.new()
   draft.type_text(played, "the ")

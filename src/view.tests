@@ -262,6 +262,14 @@ test "Space waits after a whole guess that begins another, and shows the shorter
   expect player.last_said() == expected
 }
 
+test "a guess that's typed without its question mark keeps it in the notebook" {
+  var player = Player.new(voyage_77([("kipi", "what?"), ("huwi", "what color?")]))
+  screen = player.press("swhat ")
+  expect screen.contains("│kipi    what? ") and screen.contains("│huwi    what color? ")
+  _ = player.press("you\r")
+  expect player.last_said() == "kipi wai"
+}
+
 test "Space doesn't wait after any other whole guess or part, or the arrows" {
   played = voyage_77([("hika", "take"), ("have", "take away"), ("lawi", "Show,  to hold up")])
   (keys, expected) = each(
