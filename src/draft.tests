@@ -327,10 +327,10 @@ test "changing a guess while Space waits adds no word that you didn't choose" {
 }
 
 // There are few, so that guesses overlap. Some are voyage 77's spellings, or the start of one.
-const vocabulary = "the them cat by me I take away? loo look mei ik ΟΔΟΣ".words().list()
+const vocabulary = "the them cat by me I take take? away? loo look mei ik ΟΔΟΣ".words().list()
 const joints: List<Str> = [" ", " ", " ", " ", "/", " / ", ",", ", "]
 
-// A guess, and each way to type it whole: all of it, or one part.
+// A guess, and each way to type it whole: all of it or one part, with or without a last "?".
 data Guessed { piece: Piece, phrases: List<Text> }
 
 fn pick(edit rng: Rng, choices: [Str]) -> Text { choices[rng.below(choices.size)] }
@@ -348,7 +348,8 @@ fn guess_wildly(edit played: Game, seed: Int) -> List<Guessed> {
     played.set_guess(piece, if rng.chance(0.3) { unicode.upper(written) } else { written })
 
     parts = guess.replace("/", ",").split(',').map(part => Text(part.trim()))
-    guesses.push(Guessed { piece, phrases: parts + [guess] })
+    phrases = (parts + [guess]).flat_map(phrase => [phrase, Text(phrase.trim_suffix("?"))])
+    guesses.push(Guessed { piece, phrases: Set.of(phrases).keys() })
   }
 
   guesses
@@ -367,25 +368,33 @@ test "whatever you've guessed, a sentence can be typed as it's spelled" (
   expect draft == Draft.new(words)
 }
 
-// Whether the phrase or its first words are a spelling, or it or its first parts are another
-// piece's guess.
+// Endings are typed here with their hyphen, so words compete with words, and endings with endings.
+fn are_rivals(one: Piece, other: Piece) -> Bool {
+  one != other and (one is :stem(_)) == (other is :stem(_))
+}
+
+// Whether the phrase or its first words are a spelling, it's a rival's guess, or its first parts
+// are any other piece's.
 fn is_taken(played: Game, guesses: [Guessed], piece: Piece, phrase: Str) -> Bool {
   words = phrase.words().list()
   starts = List.filled_by(words.size, last => tight(words[..last + 1].join(" ")))
   var parts = List<Text>()
   for last, start in starts {
-    if words.get(last + 1) is none | some("/") { parts.push(start) }
+    if words.get(last + 1) is some("/") { parts.push(start) }
   }
 
   played.met.any(other => starts.has(played.lexicon.spell(other).trim_prefix("-")))
     or guesses.any(
-      other => other.piece != piece and other.phrases.any(theirs => parts.has(tight(theirs)))
+      other => other.phrases.any(
+        theirs => (are_rivals(piece, other.piece) and tight(theirs) == tight(phrase))
+          or (other.piece != piece and parts.has(tight(theirs)))
+      )
     )
 }
 
 fn begins_another(guesses: [Guessed], piece: Piece, phrase: Str) -> Bool {
   guesses.any(
-    other => other.piece != piece
+    other => are_rivals(piece, other.piece)
       and other.phrases.any(theirs => tight(theirs).starts_with("{tight(phrase)} "))
   )
 }
@@ -416,6 +425,37 @@ test "a guess that's typed whole adds its own piece, once" (seed: Int) {
       var followed = Draft.new(sentence("fish"))
       followed.type_text(played, "{hyphen}{phrase} wuhu ")
       expect followed.words == expected + sentence("4")
+    }
+  }
+}
+
+// A word, the guess for it, and what's typed. Some wait for each other, but none is ambiguous.
+const clear_guesses: List<(Str, Str, Str)> = [
+  ("wai", "you", "you"),
+  ("mei", "give?", "give"),
+  ("puo", "I/me", "I"),
+  ("wiu", "the cat", "the cat"),
+  ("hika", "take", "take"),
+  ("have", "take away, remove", "take away"),
+  ("kipi", "what?", "what"),
+  ("huwi", "what color?", "what color"),
+]
+
+test "whatever your guesses at endings are, words' guesses typed in a row give those words" (
+  seed: Int,
+) {
+  var rng = random.new(seed), guesses = clear_guesses.map(((word, guess, _)) => (word, guess))
+  words = clear_guesses.flat_map(((_, _, typed)) => typed.words().list())
+  endings = ["-wu", "-al", "-ik", "-la", "-lu", "-le"].map(ending => {
+    guess = List.filled_by(1 + rng.below(3), _ => pick(edit rng, words))
+    (ending, pick(edit rng, ["", "-"]) + guess.join(pick(edit rng, joints)))
+  })
+
+  for (ending, guess) in endings { guesses.push((ending, guess)) }
+  played = playing.guessing(77, guesses)
+  for (first, _, first_typed) in clear_guesses {
+    for (second, _, second_typed) in clear_guesses {
+      expect after_keys(played, "{first_typed} {second_typed}\t") == "{first} {second}|"
     }
   }
 }
