@@ -13,7 +13,7 @@
 7. I can only say words and endings that I've met, and comparing one shows every sentence that has it, but for those that I've crossed out.
 8. What I'm shown is what the local heard and did.
 9. A sentence of words and endings that I've met, typed just as it's spelled, comes out as that sentence, whatever my guesses are.
-10. A guess that I type whole adds its own word or ending, once, unless it or its first words are a spelling, it or its first parts are also another piece's guess, it has a hyphen inside it, or I type on into a longer guess.
+10. A guess that I type whole, with or without its final question mark, adds its own word or ending, once, unless it or its first words are a spelling, it or its first parts are also another piece's guess, it has a hyphen inside it, or I type on into a longer guess. An ending's also needs its hyphen if its first words are a word's guess.
 11. A save that's refused is left exactly as it was.
 12. A sentence with a question word, however right or wrong, never changes my bag, errands or needs, or the cat's berth.
 13. Every answer that a local gives is true.
@@ -82,11 +82,11 @@ These spoil the game.
 ### Speaking
 - A whole spelling outranks a guess, so that a sentence can always be typed as it's written. The arrows reach the guess.
 - `Space` waits after whole words of a guess that has more words after them, even words from its middle. The screen goes on showing what you've typed, and the same choice.
-- It also waits after a whole guess or part that's the first words of another piece's guess or part, with that shorter one as the choice. Words from the middle of a guess don't count here, and nor does a part that's just the same, so "I" doesn't wait for "I/me".
+- It also waits after a whole guess or part that's the first words of another piece's guess or part, with that shorter one as the choice. But a word's never waits for an ending's, or carries on into one. Words from the middle of a guess don't count here, and nor does a part that's just the same, so "I" doesn't wait for "I/me".
 - If you then type on through the longer guess, only its piece is added. If you leave it unfinished after whole words, and the word after the shorter guess is a spelling or a word of some other guess, the shorter one's piece is added, and that word begins the next search.
 - While it waits, a second `Space`, `Tab`, a hyphen or `Enter` adds the choice, and the last two then start an ending or say the sentence. `Backspace` takes back the space.
 - If the next word doesn't carry on any such guess, the waiting choice is added once, and that word begins the next search. A word that's cut short carries it on, as in "sea sh", unless it's itself a spelling or a word of some guess.
-- A part of a guess counts as a whole guess. If it's also all of another piece's guess, that piece comes first.
+- A part of a guess counts as a whole guess, and so does either without its final question mark. Where several fit, words come before endings, then all of a guess before a part, and then one that's typed exactly before one that lacks its question mark.
 - Unless `Space` waits for another piece's guess, a part adds its piece at once, and typing on through that same guess adds nothing more. So with the guess "take, take away", typing "take away" gives one word. `Tab` between them makes two searches.
 - Capitals, extra spaces and spaces around "/" or "," don't matter in a guess, which is shown and saved as you wrote it. Type one space between its words, since a second adds the choice.
 - `←` and `→` first add just what `Tab` would, even a piece that you chose only with `↑` `↓`, and even at the end of the sentence, where they can't move.

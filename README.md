@@ -30,6 +30,8 @@ To speak, type the start of a word's spelling or of your own guess for it, or ch
 
 A guess of several words, such as "sea shell", can be typed whole. `Space` waits for the rest of it, and a second `Space` or `Tab` adds the choice at once. In a guess such as "I/me" or "show, hold up", each part will do. With the guesses "take" and "take away", `Space` waits after "take" too. Type on to "away" for the second, or go on to your next word for the first. It never waits after a whole spelling, or once you've chosen with the arrows.
 
+You can leave off a guess's final question mark. Unless you begin with a hyphen, a word's whole guess or part comes before any ending's, and doesn't wait for one. Guesses that overlap can still pick a piece that you didn't mean, so look before you press `Enter`. A spelling always works.
+
 A sentence that you cross out goes, with its caption and any answer, from the stall's page and from comparing, and `r` passes over it. Press `x` again for the one before. Your bag, your errands and your notebook stay as they are, and you can say it again.
 
 To ask a question, say a deed with "what" in place of its goods, "how many" in place of their number, or "what color" in place of their color. The answer is one word, under your question. You'll have to ask about two secret errands, and ask the captain the color of your ship. Three locals have a question for you too, which you answer with one word, or by naming goods. A voyage that was saved before there were questions plays on without them.
@@ -86,7 +88,7 @@ Saving
 - That a voyage's number gives the spellings, grammar, scenes, errands and ship that it did in earlier versions, but for rude words and what questions added.
 - That the save reaches the disk whole and in time, through signals, Ctrl-Z, a power cut, a failing disk and a second copy of the game. That no save is overwritten by mistake, that the voyage you carry on with is one that was saved, and that saves from earlier versions still open, and play on without questions.
 - What you're told when a save is refused.
-- The screen, its pictures, and the keys for the notebook and for speaking, including when `Space` waits. Tests draw overlapping guesses, and check that a spelled sentence comes out as it was typed, and that a whole guess adds its piece once.
+- The screen, its pictures, and the keys for the notebook and for speaking, including when `Space` waits. Tests draw overlapping guesses, and check that a spelled sentence comes out as it was typed, that a whole guess adds its piece once, and that no guess at an ending takes a word's place. Others draw words and arrows, and check that each word stays whole and where it was typed.
 
 ## The code
 In src/, `meaning`, `grammar`, `hearing` and `lexicon` are the language, `town`, `evidence`, `progress` and `asking` are the port and its rules, and `game` joins them and the `journal` into a voyage. `story` puts events into English, `app` and `draft` handle keys, `guesses` matches typing to a guess, `view` and its helpers draw, and `saves` and `main` deal with the disk and the terminal. `way_home` is the proof that you can't be stranded, and isn't part of the built game.

@@ -43,12 +43,27 @@ fn Draft.extent_of_added(self, played: Game, piece: Piece) -> Extent? {
 }
 
 // The best kind comes first.
-type Fit = rest_of_added | spelling | guess | part_of_guess | start_of_spelling | within_guess
+type Fit = rest_of_added | spelling | whole_guess | start_of_spelling | within_guess
 
 data Match { piece: Piece, fit: Fit, extent: Extent? }
 
 fn Match.is_by_whole_words(self) -> Bool {
   @fit is :spelling or @extent is not (none | some(:letters))
+}
+
+// Of whole guesses and parts, the words' come before the endings'.
+fn Match.rank(self) -> (Int, Bool, Int) {
+  if @fit is :whole_guess and @extent is some(extent) {
+    (Int(@fit), @piece is :ending(_), Int(extent))
+  } else {
+    (Int(@fit), false, 0)
+  }
+}
+
+// A whole guess gives way only to one that begins with it, and a word's never to an ending's.
+fn gives_way(played: Game, shorter: Piece, longer: Piece, search: Str) -> Bool {
+  (shorter is :ending(_) or longer is :stem(_))
+    and guesses.begins_with(played.guess(longer), search)
 }
 
 // A hyphen searches only the endings.
@@ -59,8 +74,7 @@ fn match_of(played: Game, piece: Piece, search: Str) -> Match? {
 
   fit: Fit = match extent {
     _ if spelling == search => :spelling
-    some(:whole) => :guess
-    some(:part) => :part_of_guess
+    some(:whole | :whole_but_mark | :part | :part_but_mark) => :whole_guess
     _ if spelling.starts_with(search) => :start_of_spelling
     some(_) => :within_guess
     none => return none
@@ -78,14 +92,13 @@ fn Draft.ranked(self, played: Game) -> List<Match> {
     extent => Match { piece, fit: :rest_of_added, extent }
   })
 
-  // A whole guess gives way only to one that begins with it.
   if pauses.last_where(pause => pause.is_whole) is some(shorter) {
     found.retain(
-      each => each.piece == shorter.choice or guesses.begins_with(played.guess(each.piece), search)
+      each => each.piece == shorter.choice or gives_way(played, shorter.choice, each.piece, search)
     )
   }
 
-  found.sort_by(each => Int(each.fit))
+  found.sort_by(each => each.rank())
   found
 }
 
@@ -209,11 +222,11 @@ fn Draft.type_space(edit self, played: Game) {
   if @is_blank() { return }
   ranked = @ranked(played)
   best = ranked.first() else return @type_letter(played, ' ')
-  is_whole = best.fit is :guess | :part_of_guess
+  is_whole = best.fit is :whole_guess
   has_more = match best.fit {
     :rest_of_added | :spelling => false
-    :guess | :part_of_guess =>
-      ranked[1..].any(other => guesses.begins_with(played.guess(other.piece), "{@search()} "))
+    :whole_guess =>
+      ranked[1..].any(other => gives_way(played, best.piece, other.piece, "{@search()} "))
     :start_of_spelling | :within_guess => ranked.any(each => each.extent == :earlier_words)
   }
 
@@ -224,10 +237,12 @@ fn Draft.type_space(edit self, played: Game) {
     return
   }
 
-  // If that was only a part of the guess, the rest may follow.
+  // If that wasn't all of the guess, the rest may follow.
   var typed = @search()
   if best.fit is :rest_of_added and @added is some(added) { typed = "{added.typed} {typed}" }
-  may_go_on = best.fit is :rest_of_added | :part_of_guess or guesses.ends_with_divider(typed)
+  may_go_on = best.fit is :rest_of_added
+    or (is_whole and best.extent != :whole)
+    or guesses.ends_with_divider(typed)
   if @add_choice(played) and may_go_on { @added = Pause { typed, choice: best.piece } }
 }
 

@@ -4,7 +4,9 @@ import unicode
 // How much of a guess has been typed. The best kind comes first.
 pub type Extent =
   | whole
-  | part           // all of one part, such as "me" of "I/me"
+  | whole_but_mark  // all but a final question mark
+  | part            // all of one part, such as "me" of "I/me"
+  | part_but_mark
   | earlier_words  // whole words, with more after them
   | last_words
   | letters  // It stops in the middle of a word.
@@ -18,6 +20,8 @@ fn tidy(text: Str) -> Text {
   spaced = unicode.words(folded).join(" ")
   spaced.replace(" /", "/").replace("/ ", "/").replace(" ,", ",").replace(", ", ",")
 }
+
+fn without_mark(text: Str) -> Str { text.trim_suffix("?").trim_end() }
 
 pub fn ends_with_divider(typed: Str) -> Bool {
   typed.trim_end().bytes.last() is some(last) and dividers.has(last)
@@ -40,7 +44,10 @@ pub fn extent(guess: Str, typed: Str) -> Extent? {
   wanted = tidy(typed)
   if wanted.is_empty() or not whole.contains(wanted) { return none }
   if whole == wanted { return :whole }
-  if whole.split_in(dividers).any(part => part.trim_prefix("-") == wanted) { return :part }
+  if without_mark(whole) == wanted { return :whole_but_mark }
+  parts = whole.split_in(dividers).map(part => part.trim_prefix("-"))
+  if parts.has(wanted) { return :part }
+  if parts.any(part => without_mark(part) == wanted) { return :part_but_mark }
 
   var found = List<Extent>()
   for at in 0..whole.size {
@@ -62,6 +69,10 @@ test extent {
   " Sea \t shell", "sea shell " => :whole
   "-not", "-not"                => :whole
   "I / me", "i/me"              => :whole
+  "What?", "what?"              => :whole
+  "What?", "what"               => :whole_but_mark
+  "-s?, -es", "s"               => :part_but_mark
+  "what", "what?"               => none
   "-s, -es", "es"               => :part
   "to hold up", "hold"          => :earlier_words
   "show, hold", "show,"         => :earlier_words
