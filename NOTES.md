@@ -1,8 +1,5 @@
 # Notes
 
-## Open questions
-- The ticket doesn't say what happens to the words of a longer guess that's left unfinished. With "take" and "take the boat", I made "take the fish" add "take" and search again from "the" if that's a spelling or a word of some other guess. If it isn't, "take the" stands for "take the boat", as "sea" does for "sea shell". Is that right?
-
 ## Rules that must always hold
 1. A correct sentence is understood as I meant it, even if no local has ever said it.
 2. The same mistake is always misunderstood in the same way, by everybody.
@@ -83,7 +80,7 @@ These spoil the game.
 - A whole spelling outranks a guess, so that a sentence can always be typed as it's written. The arrows reach the guess.
 - `Space` waits after whole words of a guess that has more words after them, even words from its middle. The screen goes on showing what you've typed, and the same choice.
 - It also waits after a whole guess or part that's the first words of another piece's guess or part, with that shorter one as the choice. But a word's never waits for an ending's, or carries on into one. Words from the middle of a guess don't count here, and nor does a part that's just the same, so "I" doesn't wait for "I/me".
-- If you then type on through the longer guess, only its piece is added. If you leave it unfinished after whole words, and the word after the shorter guess is a spelling or a word of some other guess, the shorter one's piece is added, and that word begins the next search.
+- If you then type on through the longer guess, only its piece is added. If you leave it unfinished after whole words, and the word after the shorter guess is a spelling or a word of some other guess, the shorter one's piece is added, and that word begins the next search. Otherwise what you typed stands for the longer guess, as "take the" does for "take the boat".
 - While it waits, a second `Space`, `Tab`, a hyphen or `Enter` adds the choice, and the last two then start an ending or say the sentence. `Backspace` takes back the space.
 - If the next word doesn't carry on any such guess, the waiting choice is added once, and that word begins the next search. A word that's cut short carries it on, as in "sea sh", unless it's itself a spelling or a word of some guess.
 - A part of a guess counts as a whole guess, and so does either without its final question mark. Where several fit, words come before endings, then all of a guess before a part, and then one that's typed exactly before one that lacks its question mark.
