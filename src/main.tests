@@ -248,6 +248,19 @@ test "a sentence that's crossed out of a voyage from before questions stays gone
   })
 }
 
+test "Alt-B goes back a word in the notes, and Esc then closes them" with scenarios {
+  on_machine(() => {
+    quit(start("--voyage 77"))
+    write_file(voyage_77, saves.encode(playing.guessing(77, [])))
+    process = start("")
+    press(process, "shelu\r", "makes nothing of it")
+    press(process, "nthe b", "the b")
+    press(process, "\x1bbox", "the oxb")
+    press(process, "\x1b", "makes nothing of it")
+    quit(process)
+  })
+}
+
 test "a full disk is shown, and the save is tried again" with scenarios {
   on_machine(() => {
     process = start("--voyage 1")
