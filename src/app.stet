@@ -56,6 +56,9 @@ pub fn App.handle(edit self, event: Event) -> Bool {
   claim game.keeps_sentences(old @game, @game)
     or (old @screen is :exploring and not old @is_guessing and event is :key(:char('x'), :plain))
 
+  // A key with Alt does nothing here, on any screen.
+  claim if event is :key(_, mods) and mods.has_alt { not result and identical(self, old self) }
+
   match (@screen, event) {
     (:speaking, _) => @compose(event)
     (:exploring | :comparing, :key(key, :plain)) => if @is_guessing {

@@ -261,6 +261,37 @@ test "Alt-B goes back a word in the notes, and Esc then closes them" with scenar
   })
 }
 
+test "Alt and a letter never leaves a screen, or runs a command" with scenarios {
+  (keys, title) = each(
+    ("", "Beach: 9 of 9"),
+    ("c", "sentences with"),
+    ("g", "I think"),
+    ("cg", "I think"),
+    ("s", "Say to"),
+    ("n", "Word order, endings"),
+    ("?", "put ashore"),
+  )
+
+  var played = playing.guessing(77, [])
+  played.say(playing.spelled(played, "helu"))
+  on_machine(() => {
+    quit(start("--voyage 77"))
+    write_file(voyage_77, saves.encode(played))
+    process = start("")
+    press(process, keys, title)
+    key_line = Text(screen(process).lines()[23])
+    for letter in "abcdefghijklmnopqrstuvwxyzABCDEFGHIJKLMNOPQRSTUVWXYZé".chars {
+      process.type_text("\x1b{letter}")
+      _ = tasks.sleep(100ms)
+      shown = screen(process)
+      expect shown.contains(title) and shown.lines()[23] == key_line
+    }
+
+    process.type_text("\x03")
+    expect process.wait_for_exit(5s) == 130 and read_file(voyage_77) == saves.encode(played)
+  })
+}
+
 test "a full disk is shown, and the save is tried again" with scenarios {
   on_machine(() => {
     process = start("--voyage 1")
