@@ -26,6 +26,8 @@ It needs a terminal of 80 by 24 or more.
 | `x` | Cross out the last thing that you said at this stall. It isn't an undo. |
 | `n`, `?`, `q` | Free notes, help, quit. `PgUp` and `PgDn` scroll, and `Esc` goes back. |
 
+Alt and a letter never closes anything or runs a command. In a guess or the notes, Alt-B and Alt-F move by a word, and Alt-D deletes one. A terminal sends Alt as `Esc`, so `Esc` and a letter or another key within a twentieth of a second is taken as Alt and that key.
+
 To speak, type the start of a word's spelling or of your own guess for it, or choose it with `↑` `↓`. `Space` adds it, `-` starts an ending, `←` `→` and `Backspace` mend the sentence, and `Enter` says it. `←` and `→` first add what you've typed, and don't move if it can't be added. Begin by asking the child for shells.
 
 A guess of several words, such as "sea shell", can be typed whole. `Space` waits for the rest of it, and a second `Space` or `Tab` adds the choice at once. In a guess such as "I/me" or "show, hold up", each part will do. With the guesses "take" and "take away", `Space` waits after "take" too. Type on to "away" for the second, or go on to your next word for the first. It never waits after a whole spelling, or once you've chosen with the arrows.

@@ -61,7 +61,7 @@ fn play(folder: Path, choice: Choice) -> Exit? {
   if is_fresh { state.app.show_help() }
 
   (ending, received) = terminal.full_screen(time_to_stop, screen => with ScreenIo = screen.io() {
-    ui.run(edit state, ui.Options { uses_alt: false }, (edit draft, edit provider) => {
+    ui.run(edit state, (edit draft, edit provider) => {
       with ui.View = edit provider {
         view.show(edit draft.app)
         autosave(slot, edit draft)

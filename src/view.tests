@@ -27,7 +27,7 @@ fn Player.new(take played: Game, size: (Int, Int) = (80, 24)) -> Player {
 
 // Types the keys, and returns the text on the screen.
 fn Player.press(edit self, keys: Str) -> Text {
-  @session.send_keys(keys, uses_alt: false)
+  @session.send_keys(keys)
   @session.render((edit provider) => with ui.View = edit provider { show(edit @state) }).text()
 }
 
@@ -691,6 +691,7 @@ const some_keys = [
   "-",
   "k",
   "界",
+  "\x1bb",
   "\t",
   "\r",
   "\r",
