@@ -324,6 +324,12 @@ test "the cursor stays with what can't be added" {
   expect player.state.draft.cursor == 0
 }
 
+test "Backspace mends a sentence on a terminal where it sends Ctrl-H" {
+  var player = newcomer()
+  _ = player.press("sloo lx\x08\x08\x08vili\r")
+  expect player.last_said() == "vili"
+}
+
 // Ways to type a word with voyage 77's usual guesses, and the word. Space waits after some.
 const typings: List<(Str, Str)> = [
   ("vili", "vili"),
