@@ -728,6 +728,17 @@ test "no keys at any size panic, or lose a note that isn't being edited" (
   }
 }
 
+test "after any keys, Backspace does the same whichever byte it sends" (picks: List<u8>) {
+  opening = each("", "sloo mei-wu the ", "gclam", "nverb last")
+  var one = Player.new(voyage_77()), other = Player.new(voyage_77())
+  expect one.press(opening) == other.press(opening)
+  for pick in picks.first_items(8) {
+    key = some_keys[pick % some_keys.size]
+    expect one.press("\x7f{key}") == other.press("\x08{key}")
+    expect one.state.game == other.state.game
+  }
+}
+
 data Addition { entry: Entry }
 
 Addition is Json
