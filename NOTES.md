@@ -87,6 +87,7 @@ These spoil the game.
 - Unless `Space` waits for another piece's guess, a part adds its piece at once, and typing on through that same guess adds nothing more. So with the guess "take, take away", typing "take away" gives one word. `Tab` between them makes two searches.
 - Capitals, extra spaces and spaces around "/" or "," don't matter in a guess, which is shown and saved as you wrote it. Type one space between its words, since a second adds the choice.
 - `←` and `→` first add just what `Tab` would, even a piece that you chose only with `↑` `↓`, and even at the end of the sentence, where they can't move.
+- Ctrl-H does just what `Backspace` does, since some terminals send it for that key.
 - A hyphen always starts an ending, even one at either end of a word's guess. A word takes each ending only once.
 
 ### Saving

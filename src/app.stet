@@ -139,7 +139,7 @@ fn App.compose(edit self, event: Event) -> Bool {
     :key(:char(char), :plain) => @draft.type_char(@game, char)
     :paste(text) => for char in text.chars { @draft.type_char(@game, char) }
     :key(:tab, :plain) => _ = @draft.add_choice(@game)
-    :key(:backspace, :plain) => @draft.erase()
+    :key(:backspace, :plain) | :key(:char('h'), :ctrl) => @draft.erase()
     :key(:char('u'), :ctrl) => @draft = Draft.new()
     :key(:up, :plain) => @draft.move_choice(-1)
     :key(:down, :plain) => @draft.move_choice(1)
