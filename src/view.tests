@@ -7,7 +7,7 @@ import ./grammar { Word }
 import ./lexicon
 import ./progress { Outcome }
 import ./saves
-import ./meaning { Answer, Deed, Goods, Meaning, Noun, Query, Question }
+import ./meaning { Answer, Color, Deed, Goods, Meaning, Noun, Query, Question }
 import ./playing { get_ready_to_sail, passage_home, request, voyage_77, watch_everything }
 import ./town { Place }
 import ./way_home
@@ -637,6 +637,18 @@ test "one of a thing shows in the bag" {
   var player = listener()
   text = player.spelled(request(:give, :speaker, Goods { noun: :shell, color: :red }))
   expect player.press("s{text}\r").contains("Bag:  1 plain coin  1 red shell")
+}
+
+test "a bag that's too long for its line wraps between items" {
+  var player = newcomer()
+  for color in [none, some(Color.red), some(Color.green)] {
+    shells = Goods { noun: :shell, count: 3, color }
+    _ = player.press("s{player.spelled(request(:give, :speaker, shells))}\r")
+  }
+
+  rows = player.press("").lines().map(row => Text(row.trim_end()))
+  expect rows[21] == " Need: a cooked supper   Bag:  1 plain coin  3 plain shells  3 red shells"
+  expect rows[22] == "  3 green shells" and rows[23].ends_with("q quit")
 }
 
 test "what you said at one stall can be reworked at another" {
