@@ -651,6 +651,30 @@ test "a bag that's too long for its line wraps between items" {
   expect rows[22] == "  3 green shells" and rows[23].ends_with("q quit")
 }
 
+test "whatever is in your bag, each item is whole on one line, in order" (
+  wanted: List<Goods>,
+  extra_columns: u8,
+) {
+  var played = Game.new(1)
+  get_ready_to_sail(edit played)
+  for goods in wanted.first_items(30) {
+    playing.say_at(edit played, town.seller_of(goods.noun), request(:give, :speaker, goods))
+  }
+
+  var expected = List<Text>()
+  for item, count in played.progress.bag {
+    name = "{item.color?.name else "plain"} {story.noun_word(item.noun, count)}"
+    if count > 0 { expected.push("{count} {name}") }
+  }
+
+  var player = Player.new(played, (80 + extra_columns % 50, 24))
+  screen = player.press(each("", "s", "?"))
+  (_, some(rest)) = screen.cut_text("Bag:") else panic("it isn't shown")
+  rows = rest.trim_end().lines()
+  shown = rows[..rows.size - 1].flat_map(row => row.trim().split_text("  ").map(item => Text(item)))
+  expect shown == expected
+}
+
 test "what you said at one stall can be reworked at another" {
   var player = listener()
   _ = player.press("2s{player.spelled(request(:give, :speaker, three_blue_shells))}\r")
