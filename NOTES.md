@@ -46,6 +46,7 @@ These spoil the game.
 - You can't lose, and there's no clock.
 - Guesses are confirmed only on the way home, when every word and ending that you've met is explained beside your guess.
 - You start with one plain coin, which nobody wants.
+- A bag that's too long for its line wraps between items, and never inside one.
 - The child gives shells freely. Any other local will show their wares, but serves you only after their errands, and then for nothing and without limit.
 - An errand needs its exact number and color. A gift that isn't the errand is handed back, but what's given to the cat is gone.
 - "I take it from you" comes to the same as "you give it to me".

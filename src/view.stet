@@ -200,13 +200,19 @@ fn status_line(played: Game) {
 
   var runs: List<Run> = [Run { text: " Need: ", style: Style { bold: true } }, goal]
   runs.push(Run { text: "   Bag:", style: Style { bold: true } })
-  for item, count in played.progress.bag {
-    if count == 0 { continue }
-    text = "  {count} {item.color?.name else "plain"} {story.noun_word(item.noun, count)}"
-    runs.push(Run { text, style: Style { color: harbor.ink(item.color) } })
-  }
 
-  ui.styled_text(runs)
+  // Left to itself, the text would wrap at a space inside an item.
+  ui.with_size(height: :fit, (columns, _) => {
+    var rows: List<List<Run>> = [runs]
+    for item, count in played.progress.bag {
+      if count == 0 { continue }
+      text = "  {count} {item.color?.name else "plain"} {story.noun_word(item.noun, count)}"
+      if tui.row_width(rows[rows.size - 1]) + text.size > columns { rows.push([]) }
+      rows[rows.size - 1].push(Run { text, style: Style { color: harbor.ink(item.color) } })
+    }
+
+    for row in rows { ui.styled_text(row) }
+  })
 }
 
 fn key_line(keys: [(Str, Str)]) {
