@@ -810,3 +810,16 @@ test "whatever sentence is added to a save, it's refused or every key works on i
   for key in ["g", "\t", "\r", "c", escape, "r", "\r"] { _ = player.press(key) }
   expect player.state.moves == 1
 }
+
+test "a save that's edited to have a huge bag plays on, and opens again" {
+  var player = newcomer()
+  _ = player.press("svili loo mei-wu wai puo-ik\r")
+  edited = saves.encode(player.state.game)
+    .replace(`{"noun":"shell"},3]`, `{"noun":"shell"},72057594037927935]`)
+  player = Player.new(saves.decode_complete(edited))
+
+  screen = player.press("svape loo mei-wu wai puo-ik\r")
+  expect player.last_said() == "vape loo mei-wu wai puo-ik"
+  expect screen.contains("two plain shells") and screen.contains("72057594037927935 plain shells")
+  expect saves.decode_complete(saves.encode(player.state.game)) == player.state.game
+}
