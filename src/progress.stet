@@ -226,6 +226,9 @@ spec fn meets_need(before: Progress, place: Place, said: Deed) -> Bool {
 }
 
 pub fn Progress.respond(edit self, place: Place, said: Deed) -> Outcome {
+  // Every deed gets a response, whatever is in your bag.
+  claim never panics
+
   // Each need is met in its turn, just when you ask for it rightly, and the result says so.
   claim if meets_need(old self, place, said) {
     result == :need_met(old @need)

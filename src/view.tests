@@ -823,3 +823,21 @@ test "a save that's edited to have a huge bag plays on, and opens again" {
   expect screen.contains("two plain shells") and screen.contains("72057594037927935 plain shells")
   expect saves.decode_complete(saves.encode(player.state.game)) == player.state.game
 }
+
+const digits = ascii_set("0123456789")
+
+test "whichever number in a save is made extreme, it's refused or plays on and opens again" {
+  var played = playing.guessing(77, [])
+  played.say(playing.spelled(played, "vili loo mei-wu wai puo-ik"))
+  text = saves.encode(played)
+  extreme = each(-1, 0, Size.largest() - 4, Size.largest() - 3, Size.largest(), Int.max_value())
+  for at in 1..text.size {
+    if not text[at].is_digit() or text[at - 1].is_digit() { continue }
+    end = text.bytes.skip(at, digits)
+    edited = "{text[..at]}{extreme}{text[end..]}"
+    var player = Player.new(saves.decode_complete(edited) catch _ { continue })
+    _ = player.press("swuhu loo mei-wu wai puo-ik\rr\rsloo mei-al puo wiu-ik\r 2 3 4 5 6 7 ")
+    expect player.state.moves == 16
+    expect saves.decode_complete(saves.encode(player.state.game)) == player.state.game
+  }
+}
