@@ -47,7 +47,7 @@ These spoil the game.
 - Guesses are confirmed only on the way home, when every word and ending that you've met is explained beside your guess.
 - You start with one plain coin, which nobody wants.
 - A bag that's too long for its line wraps between items, and never inside one.
-- The child gives shells freely. Any other local will show their wares, but serves you only after their errands, and then for nothing and without limit.
+- The child gives shells freely. Any other local will show their wares, but serves you only after their errands, and then for nothing and without limit. But a bag can't count past 2^56 of one item, which only an edited save comes near. A request that would go past that is refused, and the caption says that the bag can't hold any more.
 - An errand needs its exact number and color. A gift that isn't the errand is handed back, but what's given to the cat is gone.
 - "I take it from you" comes to the same as "you give it to me".
 - The innkeeper's second errand is a promise, which you make by saying the negative sentence yourself. It only counts once the first is done. Before that she's seen to agree, but you have to say it again.

@@ -45,7 +45,7 @@ Each voyage is saved as you play, in a file of its own in `$XDG_DATA_HOME/strand
 ## What's checked
 **Proved**
 
-The proofs are about the game's rules, and take a sentence as the words and endings that you chose. Spelling and typing them, drawing the screen, and that nothing crashes are only tested. So are the boxes in which you type guesses and notes, which the rules about keys leave out.
+The proofs are about the game's rules, and take a sentence as the words and endings that you chose. Spelling and typing them, drawing the screen, and that the game as a whole doesn't crash are only tested. So are the boxes in which you type guesses and notes, which the rules about keys leave out.
 
 Being understood
 - Under every grammar, a sentence or question that's put as a local would put it is heard as just what it means, acted on as that, and recorded so in your journal.
@@ -59,7 +59,7 @@ Getting home
 - A local's next errand is done just when you tell them that you'll do what it asks, with its goods in your bag unless it's a promise. A gift can be put as giving or as taking. That the local's own words ask for that same errand is only tested.
 - If the errand is a question, it's done just when they hear the right noun, number or color, and no wrong noun with it. Where colors take an ending, a color said alone needs the one for that noun.
 - Supper, a bed and passage come in that order, each just when you ask the right local for it once their errands are done. The cat's berth and yours both need the ship home, and the cat's comes first.
-- Your bag changes only by the goods that you named. It gains them when you ask a stall whose errands are done for its own wares, other than beds and ships, and those never run out. It loses them when you give them to the cat, or for an errand.
+- Your bag changes only by the goods that you named. It gains them when you ask a stall whose errands are done for its own wares, other than beds and ships, and those never run out, though it holds at most 2^56 of one item. It loses them when you give them to the cat, or for an errand. However full it is, deciding and doing a deed can't crash.
 - No sentence undoes a meal, a night's sleep, an errand or the cat's berth, and a refused one costs you nothing. No key changes any of those, or your bag, but `Enter` while you speak.
 - No mistake can strand you. From any game that can be played or opened, there's a way home by watching the scenes and then saying only words and endings that you've met. That you can find it, by working out the language, the secret errands and the ship, is only tested.
 
@@ -89,7 +89,7 @@ Saving
 - Which errands are secret or are questions, and that a question is put again after a wrong answer. That a secret errand's words, a question's caption and the help give nothing away.
 - That a voyage's number gives the spellings, grammar, scenes, errands and ship that it did in earlier versions, but for rude words and what questions added.
 - That the save reaches the disk whole and in time, through signals, Ctrl-Z, a power cut, a failing disk and a second copy of the game. That no save is overwritten by mistake, that the voyage you carry on with is one that was saved, and that saves from earlier versions still open, and play on without questions.
-- What you're told when a save is refused.
+- What you're told when a save is refused. That a save with one number made extreme is refused, or plays on and opens again.
 - The screen, its pictures, and the keys for the notebook and for speaking, including when `Space` waits. Tests draw overlapping guesses, and check that a spelled sentence comes out as it was typed, that a whole guess adds its piece once, and that no guess at an ending takes a word's place. Others draw words and arrows, and check that each word stays whole and where it was typed.
 
 ## The code

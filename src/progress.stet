@@ -24,6 +24,7 @@ pub type Refusal =
   | sails_tomorrow
   | wrong_ship
   | cat_left_behind
+  | bag_full  // It couldn't count any more, which only an edited save can bring about.
 
 pub type Outcome =
   | done  // It happens, or if it's negated, it's agreed that it won't.
@@ -61,6 +62,10 @@ pub fn Progress.errand_at(self, place: Place) -> Errand? {
 }
 
 pub fn Progress.held(self, item: Item) -> Size { @bag.get(item) else 0 }
+
+fn Progress.has_room_for(self, goods: Goods) -> Bool {
+  @held(item_of(goods)) <= Size.largest() - goods.count
+}
 
 // "I take it from you" comes to the same as "you give it to me".
 pub fn as_giving(deed: Deed) -> Deed {
@@ -115,6 +120,7 @@ fn Progress.judge_request(self, place: Place, deed: Deed) -> Outcome {
   if @errand_at(place) is not none { return :refused(:errand_first) }
 
   match deed.verb {
+    :give if deed.other is :speaker and not @has_room_for(deed.goods) => :refused(:bag_full)
     :give | :collect | :show => :done
     :cook => if deed.other is :speaker and @need is :supper { :need_met(:supper) } else { :done }
     :lodge => if deed.other is :cat { :refused(:no_cats) } else { @judge_lodging() }
@@ -192,9 +198,13 @@ spec fn gain(before: Progress, place: Place, said: Deed, outcome: Outcome) -> In
   goods = said.goods
   if goods.noun is :bed | :ship { return 0 }
 
-  // An open stall never runs out of its own wares.
+  // An open stall never runs out of its own wares, though a bag can only count to 2^56.
   if passes(said, :hearer, :speaker) and goods.noun == place.wares and is_open(before, place) {
-    return goods.count
+    return if stock(before, goods.noun, goods.color) + goods.count <= 1 << 56 {
+      goods.count
+    } else {
+      0
+    }
   }
 
   // The cat takes anything that you have, and a local only what their errand is for.

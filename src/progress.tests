@@ -65,6 +65,20 @@ test "showing keeps the goods, and the cat keeps what it's given" {
   expect you.say(:inn, "me collect cat red shell") == :refused(:cat_declines)
 }
 
+test "a bag fills up to the most that it can count, and can then only be emptied" {
+  var you = Progress { ..newcomer(), bag: Map.of_pairs([(red_shell, Size.largest() - 2)]) }
+  too_many = each("you give me 3 red shell", "me collect you 3 red shell")
+  expect you.say(:beach, too_many) == :refused(:bag_full)
+  expect you.say(:beach, "you give me 2 red shell") == :done
+  expect you.held(red_shell) == Size.largest()
+
+  for other in ["you give me shell", "you give cat red shell", "you show me red shell"] {
+    expect you.say(:beach, other) == :done
+  }
+
+  expect you.say(:fish_stall, "me give you 2 red shell") == :errand_done
+}
+
 test "a local shows their wares before their errand is done" {
   var you = newcomer()
   expect you.say(:fish_stall, "you show me 2 fish") == :done and you == newcomer()

@@ -3,6 +3,7 @@
 import ./game { Game }
 import ./journal { Attempt, Reaction }
 import ./meaning { Answer, Color, Deed, Goods, Noun, Person, Question, Topic, Verb }
+import ./playing
 import ./progress { Outcome }
 import ./story
 import ./town { Errand, Place, Role, Scene }
@@ -184,6 +185,9 @@ fn all_answers(played: Game) -> Set<(Place, Deed, Outcome)> {
     so_far = way_home.after_step(so_far, played.grammar, step)
   }
 
+  // Only an edited save has a full bag.
+  shells = playing.request(:give, :speaker, Goods { noun: :shell, count: 2 })
+  answers.add((:beach, shells, :refused(:bag_full)))
   answers
 }
 
@@ -199,6 +203,7 @@ fn telltale(outcome: Outcome) -> Text {
     :refused(:cat_declines) => "washes its ears"
     :refused(:you_cannot) => "no way to"
     :refused(:you_lack) => "bag falls short"
+    :refused(:bag_full) => "can't hold any more"
     :refused(:unwanted) => "won't take"
     :refused(:elsewhere(place)) => ", and points to the {place.name.replace("_", " ")}"
     :refused(:errand_first) => "one thing first"
@@ -229,5 +234,5 @@ test "any answer reads back as the deed that was heard, and says whether it happ
   }
 
   // That's all of them, with one for each of the seven stalls that you can be pointed to.
-  expect telltales.size == 24
+  expect telltales.size == 25
 }

@@ -281,6 +281,7 @@ fn describe_refusal(refusal: Refusal, said: Deed, cast: Cast) -> Text {
     :cat_declines => "waits for the cat to {act}. The cat washes its ears."
     :you_cannot => "waits for you to {act}, but you have no way to."
     :you_lack => "waits for you to {act}, but your bag falls short."
+    :bag_full => "starts to {act}, but your bag can't hold any more."
     :unwanted => "won't take {goods} from you."
     :elsewhere(place) => "can't {act}, and points to the {place.title.lower_ascii()}."
     :errand_first => "won't {act} yet, and raises a finger: one thing first."
