@@ -65,6 +65,7 @@ pub Game is Json { is_saved = true }
 pub fn Game.new(number: Size) -> Game {
   var rng = random.new(number)
   grammar = Grammar.generate(edit rng)
+  prove grammar.has_questions
   lexicon = Lexicon.generate(edit rng)
   town = Town.generate(edit rng, grammar)
   progress = Progress.new(town.errands, town.home)
