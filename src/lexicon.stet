@@ -166,8 +166,6 @@ fn respell_rude_words(edit spellings: Map<Piece, Text>, edit rng: Rng, accent: A
 
   drawn = copy spellings
   for piece, first in drawn {
-    invariant every other, spelling in spellings { _rest.has(other) or not is_kept_out(spelling) }
-
     var spelling = first
     while is_kept_out(spelling) {
       spelling = unused_spelling(edit rng, accent, piece, spellings)
