@@ -60,7 +60,7 @@ Getting home
 - If the errand is a question, it's done just when they hear the right noun, number or color, and no wrong noun with it. Where colors take an ending, a color said alone needs the one for that noun.
 - Supper, a bed and passage come in that order, each just when you ask the right local for it once their errands are done. The cat's berth and yours both need the ship home, and the cat's comes first.
 - Your bag changes only by the goods that you named. It gains them when you ask a stall whose errands are done for its own wares, other than beds and ships, and those never run out, though it holds at most 2^56 of one item. It loses them when you give them to the cat, or for an errand. However full it is, deciding and doing a deed can't crash.
-- No sentence undoes a meal, a night's sleep, an errand or the cat's berth, and a refused one costs you nothing. No key changes any of those, or your bag, but `Enter` while you speak.
+- No sentence undoes a meal, a night's sleep, an errand or the cat's berth, and a refused one costs you nothing. No key changes any of those, or your bag, but `Enter` while you speak. No key with Alt runs a command. That the terminal's bytes are read as Alt is only tested.
 - No mistake can strand you. From any game that can be played or opened, there's a way home by watching the scenes and then saying only words and endings that you've met. That you can find it, by working out the language, the secret errands and the ship, is only tested.
 
 Your journal and notebook
