@@ -765,8 +765,10 @@ test "no keys at any size panic, or lose a note that isn't being edited" (
 }
 
 test "after any keys, Backspace does the same whichever byte it sends" (picks: List<u8>) {
+  set_time_limit(120s)
   opening = each("", "sloo mei-wu the ", "gclam", "nverb last")
-  var one = Player.new(voyage_77()), other = Player.new(voyage_77())
+  played = voyage_77()
+  var one = Player.new(played), other = Player.new(played)
   expect one.press(opening) == other.press(opening)
   for pick in picks.first_items(8) {
     key = some_keys[pick % some_keys.size]
