@@ -261,6 +261,20 @@ test "Alt-B goes back a word in the notes, and Esc then closes them" with scenar
   })
 }
 
+test "Alt-B and Alt-F move by a word in the notes, and Alt-D deletes one" with scenarios {
+  on_machine(() => {
+    quit(start("--voyage 77"))
+    write_file(voyage_77, saves.encode(playing.guessing(77, [])))
+    process = start("")
+    press(process, "nred fish", "red fish")
+    press(process, "\x1bb\x1bb\x1bd\x1bfy", "fishy")
+    press(process, "\x1b", "Beach: 9 of 9")
+    quit(process)
+    played = saves.decode_complete(read_file(voyage_77) else panic("it wasn't saved"))
+    expect played.notes == " fishy"
+  })
+}
+
 test "Alt and a letter never leaves a screen, or runs a command" with scenarios {
   (keys, title) = each(
     ("", "Beach: 9 of 9"),
@@ -336,6 +350,15 @@ test "it says so if there's no terminal, or an option is wrong" with scenarios {
     result = run_command("")
     expect result.exit_code == 1 and result.stderr.contains("can't use the terminal")
     expect run_command(each("--new --voyage 1", "--voyage -1")).exit_code == 2
+  })
+}
+
+test "with neither HOME nor XDG_DATA_HOME, it asks for a folder" with scenarios {
+  scenarios.run(main, autostart: false, () => {
+    expect run_command("") == scenarios.CommandResult {
+      exit_code: 1,
+      stderr: "stranded: HOME isn't set, so use --folder to say where to save\n",
+    }
   })
 }
 

@@ -125,6 +125,28 @@ test "a number or a color is mimed when it's said alone" {
   expect last_action(played) == action
 }
 
+test "the cat drops a shell that it's given, and yawns at one that it's shown" {
+  var played = playing.guessing(77, [])
+  (said, action) = each(
+    ("loo mei-wu wai wiu-ik", "The child hands a plain shell to the cat. Splash."),
+    (
+      "loo lawi-wu wai wiu-ik",
+      "The child holds up a plain shell for the cat to see. The cat yawns.",
+    ),
+  )
+
+  played.say(playing.spelled(played, said))
+  expect last_action(played) == action
+}
+
+test "the innkeeper agrees to a promise that's made too soon, but it doesn't count" {
+  var played = playing.guessing(77, [])
+  played.walk_to(:inn)
+  played.say(playing.spelled(played, "lua monu-le pole-al-la puo wiu-ik"))
+  expect last_action(played).ends_with("agrees that you won't tuck the cat into a blue bed.")
+  expect played.progress.errands.count(errand => errand.place is :inn) == 3
+}
+
 test "a faulty question isn't followed, and costs you nothing" {
   var played = playing.voyage_77()
   shells = Goods { noun: :shell, count: 4, color: :green }

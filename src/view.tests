@@ -150,6 +150,17 @@ test "comparing shows a word's sentences from every stall" {
   expect player.press(escape).contains("1 Beach")
 }
 
+test "walking closes a comparison, and the harbor marks each friend and each errand" {
+  var player = newcomer()
+  expect player.press("c").contains("sentences with")
+  screen = player.press("2")
+  expect screen.contains("Fish stall: 8 of 8 scenes") and not screen.contains("sentences with")
+  expect screen.contains("Voyage 77, dusk")
+
+  harbor_rows = screen.lines()[1..=harbor.height].join("\n")
+  expect harbor_rows.count("♥") == 1 and harbor_rows.count("!") == 6
+}
+
 test "the notes take any keys, on several lines" {
   var player = Player.new(Game.new(1))
   _ = player.press("nverb last?\rq 1 é{escape}")
@@ -312,6 +323,26 @@ test "the left and right arrows add what you've typed, and then move" {
   screen = player.press("s{keys}\r")
   expect player.last_said() == expected
   expect screen.contains("2 plain shells") == expected.starts_with("vape")
+}
+
+test "the left arrow adds a piece that was only chosen with the arrows, and then moves" {
+  var player = newcomer()
+  _ = player.press("s{down}{left}vili\r")
+  expect player.last_said() == "vili have"
+}
+
+test "an ending that's typed twice is said once" {
+  var player = newcomer()
+  _ = player.press("sloo mei-wu-wu wai puo-ik\r")
+  expect player.last_said() == "loo mei-wu wai puo-ik"
+}
+
+test "r opens the sentence that you've begun only if there's nothing to rework" {
+  (earlier_keys, expected) = each(("", "loo"), ("svili\r", "vili"))
+  var player = newcomer()
+  _ = player.press("{earlier_keys}sloo {escape}")
+  _ = player.press("r\r")
+  expect player.said_here() == expected and player.state.screen is :exploring
 }
 
 test "the cursor stays with what can't be added" {
