@@ -3,9 +3,9 @@
 import unicode
 import ./game { Game }
 import ./grammar { Word }
-import ./guesses { Extent }
+import ./guesses
 import ./lexicon { Piece }
-import ./notebook
+import ./ranking { Added, Match, gives_way, match_of }
 
 // What you'd typed when you pressed Space, and the choice then.
 data Pause {
@@ -20,9 +20,7 @@ pub type Draft {
   waiting: List<Pause> = [],      // each word of a guess after which Space has waited
   pub readonly typed: Text = "",  // what you've typed since those
   moves: Int = 0,                 // how far the arrows have moved the choice
-
-  // Space adds "take, take away" at "take". This is kept so that "away" doesn't add it again.
-  added: Pause? = none,
+  added: Added? = none,
 } where cursor <= words.size
 
 pub fn Draft.new(take words: List<Word> = []) -> Draft {
@@ -35,71 +33,17 @@ pub fn Draft.search(self) -> Text { @waiting.map(pause => "{pause.typed} ").join
 
 fn Draft.is_blank(self) -> Bool { @waiting.is_empty() and @typed.is_empty() }
 
-// How far the search carries on the guess by which `piece` has just been added, if it does.
-fn Draft.extent_of_added(self, played: Game, piece: Piece) -> Extent? {
-  added = try @added
-  if added.choice != piece or @is_blank() { return none }
-  guesses.extent(played.guess(piece), "{added.typed} {@search()}")
-}
-
-// The best kind comes first.
-type Fit = rest_of_added | spelling | whole_guess | start_of_spelling | within_guess
-
-data Match { piece: Piece, fit: Fit, extent: Extent? }
-
-fn Match.is_by_whole_words(self) -> Bool {
-  @fit is :spelling or @extent is not (none | some(:letters))
-}
-
-// Of whole guesses and parts, the words' come before the endings'.
-fn Match.rank(self) -> (Int, Bool, Int) {
-  if @fit is :whole_guess and @extent is some(extent) {
-    (Int(@fit), @piece is :ending(_), Int(extent))
-  } else {
-    (Int(@fit), false, 0)
-  }
-}
-
-// A whole guess gives way only to one that begins with it, and a word's never to an ending's.
-fn gives_way(played: Game, shorter: Piece, longer: Piece, search: Str) -> Bool {
-  (shorter is :ending(_) or longer is :stem(_))
-    and guesses.begins_with(played.guess(longer), search)
-}
-
-// A hyphen searches only the endings.
-fn match_of(played: Game, piece: Piece, search: Str) -> Match? {
-  if search.starts_with("-") and piece is :stem(_) { return none }
-  spelling = played.lexicon.spell(piece)
-  extent = guesses.extent(played.guess(piece), search)
-
-  fit: Fit = match extent {
-    _ if spelling == search => :spelling
-    some(:whole | :whole_but_mark | :part | :part_but_mark) => :whole_guess
-    _ if spelling.starts_with(search) => :start_of_spelling
-    some(_) => :within_guess
-    none => return none
-  }
-
-  Match { piece, fit, extent }
-}
-
+// A waiting space doesn't change the matches, so they're those of what you'd typed before it.
 fn Draft.ranked(self, played: Game) -> List<Match> {
-  // A waiting space doesn't change the choice.
-  var search = @search(), pauses = @waiting[..]
-  if @typed.is_empty() and search.pop() is not none { pauses = pauses[..pauses.size - 1] }
-  var found = notebook.index(played).filter_map(piece => match @extent_of_added(played, piece) {
-    none | some(:letters) => match_of(played, piece, search)
-    extent => Match { piece, fit: :rest_of_added, extent }
-  })
+  text = @search()
+  space = if @typed.is_empty() and not @waiting.is_empty() { 1 } else { 0 }
+  shorter = @waiting[..@waiting.size - space].last_where(pause => pause.is_whole)
+  ranking.ranked(played, text[..text.size - space], @added, shorter?.choice)
+}
 
-  if pauses.last_where(pause => pause.is_whole) is some(shorter) {
-    found.retain(
-      each => each.piece == shorter.choice or gives_way(played, shorter.choice, each.piece, search)
-    )
-  }
-
-  found.sort_by(each => each.rank())
-  found
+// Whether the search is only more of the guess by which `piece` has just been added.
+fn Draft.repeats(self, played: Game, piece: Piece) -> Bool {
+  @added?.carried_on(played, piece, @search()) is not none
 }
 
 pub fn Draft.matches(self, played: Game) -> List<Piece> { @ranked(played).map(each => each.piece) }
@@ -202,9 +146,7 @@ pub fn Draft.add_choice(edit self, played: Game) -> Bool {
   @end_word(played, ends_search: true)
   match @choice(played) {
     none => if not @is_blank() { return false }
-    some(piece) => if @extent_of_added(played, piece) is none and not @insert(piece) {
-      return false
-    }
+    some(piece) => if not @repeats(played, piece) and not @insert(piece) { return false }
   }
 
   (@waiting, @typed, @moves, @added) = ([], "", 0, none)
@@ -243,7 +185,7 @@ fn Draft.type_space(edit self, played: Game) {
   may_go_on = best.fit is :rest_of_added
     or (is_whole and best.extent != :whole)
     or guesses.ends_with_divider(typed)
-  if @add_choice(played) and may_go_on { @added = Pause { typed, choice: best.piece } }
+  if @add_choice(played) and may_go_on { @added = Added { piece: best.piece, typed } }
 }
 
 fn Draft.type_letter(edit self, played: Game, letter: Char) {

@@ -3,6 +3,7 @@ import unicode
 import ./glosses { sentence }
 import ./lexicon
 import ./meaning { Meaning }
+import ./notebook
 import ./playing { voyage_77, watch_everything }
 
 fn well_traveled(number: Size) -> Game {
