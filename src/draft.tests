@@ -49,7 +49,7 @@ test "a guess with a hyphen is found by either half" {
 test "what's typed after an unknown word stays as it was typed" {
   var draft = Draft.new()
   draft.type_text(with_guesses(), "give qqq fish-not")
-  expect draft.words == sentence("give") and draft.typed == "qqq fish-not"
+  expect draft.words == sentence("give") and draft.search.typed == "qqq fish-not"
 }
 
 test "a spelling outranks a guess that looks like it" {
@@ -77,11 +77,11 @@ test "the arrows choose from the whole notebook" {
   played = with_guesses()
   pieces = notebook.index(played)
   var draft = Draft.new()
-  expect draft.choice(played) is none
+  expect draft.search.choice(played) is none
   draft.move_choice(2)
-  expect draft.choice(played) == pieces[1]
+  expect draft.search.choice(played) == pieces[1]
   draft.move_choice(-3)
-  expect draft.choice(played) == pieces.last()
+  expect draft.search.choice(played) == pieces.last()
 }
 
 test "a sentence can be mended in the middle" {
@@ -106,7 +106,7 @@ fn after_keys(played: Game, keys: Str) -> Text {
     }
   }
 
-  "{played.lexicon.write(draft.words)}|{draft.search()}"
+  "{played.lexicon.write(draft.words)}|{draft.search.text()}"
 }
 
 test "the word after a waiting space carries on the guess, or begins the next search" {
@@ -486,11 +486,11 @@ test "Backspace takes back any key that only added to the search" (seed: Int, pi
   for key in picks.first_items(20).map(at => keys[at % keys.size]).join("").chars {
     before = copy draft
     draft.type_char(played, key)
-    if draft.search().size > before.search().size and draft.words == before.words {
+    if draft.search.text().size > before.search.text().size and draft.words == before.words {
       var undone = copy draft
       undone.erase()
-      expect undone.search() == before.search() and undone.words == before.words
-      expect undone.choice(played) == before.choice(played)
+      expect undone.search.text() == before.search.text() and undone.words == before.words
+      expect undone.search.choice(played) == before.search.choice(played)
     }
 
     if draft.problem(played) == :unmet and key == ' ' { draft = Draft.new(draft.words) }

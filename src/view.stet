@@ -140,7 +140,10 @@ fn entry_list(name: Str, played: Game, entries: [Entry], marked: Piece?, is_live
 fn draft_panel(played: Game, sentence: Draft) {
   ui.panel("Say to {played.place.local}", height: :fit, () => {
     var cells = sentence.words.map(word => passages.cell(played, word, none))
-    cursor = [Run { text: sentence.search() }, Run { text: " ", style: Style { reverse: true } }]
+    cursor = [
+      Run { text: sentence.search.text() },
+      Run { text: " ", style: Style { reverse: true } },
+    ]
     cells.insert(sentence.cursor, passages.Cell { spelling: cursor })
     ui.with_size(height: :fit, (columns, _) => {
       for row in passages.sentence_rows(cells, columns) { ui.styled_text(row, wraps: false) }
@@ -157,7 +160,7 @@ fn draft_panel(played: Game, sentence: Draft) {
 // While you speak, the notebook shows just what matches your typing.
 fn notebook_panel(state: App) {
   (pieces, marked): (List<Piece>, Piece?) = if state.screen is :speaking {
-    (state.draft.matches(state.game), state.draft.choice(state.game))
+    (state.draft.search.matches(state.game), state.draft.search.choice(state.game))
   } else {
     (notebook.index(state.game), state.marked)
   }

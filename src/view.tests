@@ -237,7 +237,7 @@ test "Space waits for the rest of a guess, and shows what's typed and the choice
   var player = Player.new(voyage_77())
   screen = player.press("sthe ")
   expect player.drafted() == "" and screen.contains("│  the ") and screen.contains("│wiu ")
-  expect player.state.draft.choice(player.state.game) == :stem(:person(:cat))
+  expect player.state.draft.search.choice(player.state.game) == :stem(:person(:cat))
 
   expect not player.press(each("cat ", " ", "\t")).contains("│  the  ")
   expect player.drafted() == "wiu"
@@ -247,7 +247,7 @@ test "Backspace takes back a space that's waiting" {
   var player = Player.new(voyage_77())
   before = player.press("sthe")
   expect player.press(" \x7f") == before
-  expect player.drafted() == "" and player.state.draft.typed == "the"
+  expect player.drafted() == "" and player.state.draft.search.typed == "the"
 }
 
 test "a hyphen or Enter adds the waiting choice, and goes on" {
@@ -266,7 +266,7 @@ test "Space waits after a whole guess that begins another, and shows the shorter
   var player = Player.new(voyage_77([("hika", "take"), ("have", "take away")]))
   screen = player.press("stake ")
   expect player.drafted() == "" and screen.contains("│  take ") and screen.contains("│have ")
-  expect player.state.draft.choice(player.state.game) == :stem(:verb(:collect))
+  expect player.state.draft.search.choice(player.state.game) == :stem(:verb(:collect))
 
   (keys, expected) = each(("\r", "hika"), ("away\r", "have"), ("you\r", "hika wai"))
   _ = player.press(keys)
@@ -544,7 +544,7 @@ test "x does nothing while you compare, and is a letter wherever you type" {
   expect player.press("x") == screen
   _ = player.press("cgbox\rnsix{escape}")
   _ = player.press("sx")
-  expect player.said_here() == "helu" and player.state.draft.typed == "x"
+  expect player.said_here() == "helu" and player.state.draft.search.typed == "x"
   expect player.state.game.guess(player.state.marked) == "box" and player.state.game.notes == "six"
 }
 
