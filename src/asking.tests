@@ -3,7 +3,7 @@ import ./glosses { like_english, sentence }
 import ./hearing
 import ./journal { Entry }
 import ./meaning { Act, Deed, Noun }
-import ./playing { request, say_at, voyage_77 }
+import ./playing { request, say_at, watched }
 import ./saves
 import ./story
 
@@ -24,7 +24,7 @@ fn ask(edit played: Game, place: Place, text: Str) -> Text {
 }
 
 test "a local answers about their errand, and the caption doesn't translate that" {
-  var played = voyage_77()
+  var played = watched(77)
   (question, answer) = each(
     ("WHAT mei-al puo wai-ik", "loo"),
     ("WHAT hika-wu wai puo-ik", "loo"),
@@ -40,7 +40,7 @@ test "a local answers about their errand, and the caption doesn't translate that
 }
 
 test "comparing an answer shows the question that it answered" {
-  var played = voyage_77()
+  var played = watched(77)
   _ = ask(edit played, :fish_stall, "HOWMANY loo mei-al puo wai-ik")
   expect played.entries_with(:stem(:number(4))).has(latest(played))
   expect story.caption(played, latest(played)).action
@@ -48,7 +48,7 @@ test "comparing an answer shows the question that it answered" {
 }
 
 test "a question that doesn't fit the errand is understood, and has no answer" {
-  var played = voyage_77()
+  var played = watched(77)
   question = each(
     "HOWMANY lewa mei-al puo wai-ik",
     "HOWMANY loo helu-lu mei-al puo wai-ik",
@@ -65,7 +65,7 @@ test "a question that doesn't fit the errand is understood, and has no answer" {
 }
 
 test "a local names their wares, unless those are beds or ships" {
-  var played = voyage_77()
+  var played = watched(77)
   (place, wares): (Place, Str) =
     each((:fish_stall, "lewa"), (:beach, "loo"), (:bank, "voa"), (:inn, ""), (:pier, ""))
   expect ask(edit played, place, each("WHAT mei-wu wai puo-ik", "WHAT hika-al puo wai-ik")) == wares
@@ -73,7 +73,7 @@ test "a local names their wares, unless those are beds or ships" {
 }
 
 test "the captain tells the color of the ship home, and nobody else does" {
-  var played = voyage_77()
+  var played = watched(77)
   passenger = each("puo-ik", "wiu-ik")
   expect ask(edit played, :pier, "nohi WHICH-lu have-wu wai {passenger}") == "mua-lu"
   expect not played.progress.cat_has_berth
@@ -97,7 +97,7 @@ fn answer_in_english(played: Game, place: Place, glosses: Str) -> Answer? {
 }
 
 test "only the next errand is answered for, and one bed has no number" {
-  var played = voyage_77()
+  var played = watched(77)
   expect answer_in_english(played, :inn, "me lodge-not cat what") is none
   playing.get_as_far_as(edit played, copy played.town.errands[4])
   expect answer_in_english(played, :inn, "me give you what") is none

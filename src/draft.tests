@@ -4,16 +4,10 @@ import ./glosses { sentence }
 import ./lexicon
 import ./meaning { Meaning }
 import ./notebook
-import ./playing { voyage_77, watch_everything }
-
-fn well_traveled(number: Size) -> Game {
-  var played = Game.new(number)
-  watch_everything(edit played)
-  played
-}
+import ./playing { usual_guesses, watched }
 
 fn with_guesses() -> Game {
-  var played = well_traveled(1)
+  var played = watched(1)
   played.set_guess(:stem(:verb(:give)), "Give")
   played.set_guess(:stem(:noun(:fish)), "maybe fish?")
   played.set_guess(:stem(:noun(:coin)), "coin")
@@ -26,7 +20,7 @@ fn Draft.type_text(edit self, played: Game, text: Str) {
 }
 
 test "any sentence can be typed as it's spelled" (number: Size, meaning: Meaning) {
-  played = well_traveled(number)
+  played = watched(number)
   words = played.grammar.speak(meaning)
   var draft = Draft.new()
   draft.type_text(played, "{played.lexicon.write(words)}  ")
@@ -110,12 +104,11 @@ fn after_keys(played: Game, keys: Str) -> Text {
 }
 
 test "the word after a waiting space carries on the guess, or begins the next search" {
-  played = voyage_77([
-    ("lawi", "to hold up"),
-    ("hika", "go look"),
-    ("have", "ha ha"),
-    ("lua", "one big ship"),
-  ])
+  played = watched(
+    77,
+    usual_guesses
+      + [("lawi", "to hold up"), ("hika", "go look"), ("have", "ha ha"), ("lua", "one big ship")],
+  )
   (keys, expected) = each(
     ("sea sh", "|sea sh"),
     ("sea sh ", "loo|"),
@@ -137,14 +130,17 @@ test "the word after a waiting space carries on the guess, or begins the next se
 }
 
 test "an ending that's waiting can't begin a sentence, and doesn't hide a word's guess" {
-  played = voyage_77([("lua", "by sea")])
+  played = watched(77, usual_guesses + [("lua", "by sea")])
   expect after_keys(played, "by sea ") == "lua|"
   expect after_keys(played, "-by  ") == "|-by "
   expect after_keys(played, "-by loo mei") == "|-by loo mei"
 }
 
 test "a part adds its word at once, and the rest of that guess adds nothing" {
-  played = voyage_77([("hika", "take, take away"), ("have", "away"), ("lawi", "Show,  to hold up")])
+  played = watched(
+    77,
+    usual_guesses + [("hika", "take, take away"), ("have", "away"), ("lawi", "Show,  to hold up")],
+  )
   (keys, expected) = each(
     ("take ", "hika|"),
     ("take away ", "hika|"),
@@ -160,18 +156,19 @@ test "a part adds its word at once, and the rest of that guess adds nothing" {
 }
 
 test "Space waits between the parts of a guess that's typed with its dividers" {
-  played = voyage_77([("have", "get/grab / lift"), ("hika", "get/grab / steal")])
+  played = watched(77, usual_guesses + [("have", "get/grab / lift"), ("hika", "get/grab / steal")])
   expect after_keys(played, "get/grab / steal ") == "hika|"
 }
 
 test "the question words are found by your guesses, and \"what color\" by its last word" {
-  played = voyage_77([("kipi", "what"), ("peo", "how many"), ("huwi", "what color")])
+  played =
+    watched(77, usual_guesses + [("kipi", "what"), ("peo", "how many"), ("huwi", "what color")])
   expect after_keys(played, "what how many color ") == "kipi peo huwi|"
   expect after_keys(played, "what> ") == "huwi|"
 }
 
 test "Space waits after a whole guess or part that's the first words of another" {
-  played = playing.guessing(77, [
+  played = watched(77, [
     ("kipi", each("what", "what/which")),
     ("huwi", each("what color", "hue, What  color")),
     ("loo", "shell"),
@@ -200,16 +197,21 @@ test "Space waits after a whole guess or part that's the first words of another"
 
 test "a whole guess doesn't wait for the middle of another, an equal part or its own other part" {
   (own, other) = each(("take", "to take off"), ("take", "take / lift"), ("take, take away", "lift"))
-  expect after_keys(voyage_77([("hika", own), ("have", other)]), "take ") == "hika|"
+  expect after_keys(watched(77, usual_guesses + [("hika", own), ("have", other)]), "take ")
+    == "hika|"
 }
 
 test "a spelling doesn't wait, even if it's a whole guess that begins another" {
-  expect after_keys(voyage_77([("lewa", "loo"), ("lua", "loo mei")]), "loo ") == "loo|"
+  expect after_keys(watched(77, usual_guesses + [("lewa", "loo"), ("lua", "loo mei")]), "loo ")
+    == "loo|"
 }
 
 test "only a guess that begins with the waiting one, or is its own, carries it on" {
-  played =
-    voyage_77([("hika", "take, take away"), ("have", "take off"), ("lawi", "to take you along")])
+  played = watched(
+    77,
+    usual_guesses
+      + [("hika", "take, take away"), ("have", "take off"), ("lawi", "to take you along")],
+  )
   (keys, expected) = each(
     ("take off ", "have|"),
     ("take away ", "hika|"),
@@ -221,7 +223,10 @@ test "only a guess that begins with the waiting one, or is its own, carries it o
 }
 
 test "a longer guess that's left unfinished adds the shorter, if the next word is another's" {
-  played = voyage_77([("hika", "take"), ("lua", "take the cat home"), ("lewa", "the fish")])
+  played = watched(
+    77,
+    usual_guesses + [("hika", "take"), ("lua", "take the cat home"), ("lewa", "the fish")],
+  )
   (keys, expected) = each(
     ("take the cat home ", "lua|"),
     ("take the cat h ", "lua|"),
@@ -239,25 +244,28 @@ test "a longer guess that's left unfinished adds the shorter, if the next word i
 }
 
 test "a longer guess can be left unfinished, if its next word is nothing else" {
-  played = voyage_77([("kipi", "what"), ("huwi", "what color is it")])
+  played = watched(77, usual_guesses + [("kipi", "what"), ("huwi", "what color is it")])
   expect after_keys(played, each("what color you ", "what color  you ", "what color is\tyou "))
     == "huwi wai|"
 }
 
 test "what's searched for again may be something that you haven't met" {
-  played = voyage_77([("hika", "take, to take you / carry on"), ("lua", "take you home")])
+  played = watched(
+    77,
+    usual_guesses + [("hika", "take, to take you / carry on"), ("lua", "take you home")],
+  )
   expect after_keys(played, "take you / carry you ") == "hika wai|/ carry you "
 }
 
 test "an ending's guess waits only for another ending's" {
-  played = voyage_77([("-lu", "by"), ("-la", "not"), ("lua", "not much")])
+  played = watched(77, usual_guesses + [("-lu", "by"), ("-la", "not"), ("lua", "not much")])
   expect after_keys(played, "mei-by you ") == "mei-wu|"
   expect after_keys(played, "mei-by loo ") == "mei-lu loo|"
   expect after_keys(played, "mei-not ") == "mei-la|"
 }
 
 test "a word's whole guess doesn't wait for an ending's, unless a hyphen began the search" {
-  played = playing.guessing(77, [
+  played = watched(77, [
     ("wai", "you"),
     ("-wu", "you give"),
     ("mei", "give"),
@@ -275,19 +283,19 @@ test "a word's whole guess doesn't wait for an ending's, unless a hyphen began t
 }
 
 test "a word's guess that waits for another word's isn't carried on by an ending's" {
-  played = voyage_77([("mei", "give"), ("-wu", "you give"), ("wiu", "you all")])
+  played = watched(77, usual_guesses + [("mei", "give"), ("-wu", "you give"), ("wiu", "you all")])
   expect after_keys(played, "loo you give me ") == "loo wai mei puo|"
   expect after_keys(played, "loo you all ") == "loo wiu|"
 }
 
 test "a part of a word's guess comes before an ending's whole guess, which the arrows reach" {
-  played = playing.guessing(77, [("mei", "give"), ("-al", each("I", "-I")), ("puo", "I/me")])
+  played = watched(77, [("mei", "give"), ("-al", each("I", "-I")), ("puo", "I/me")])
   expect after_keys(played, "give-I I\t") == "mei-al puo|"
   expect after_keys(played, "give I> ") == "mei-al|"
 }
 
 test "a guess or part is whole without its final question mark" {
-  played = playing.guessing(77, [
+  played = watched(77, [
     ("kipi", each("what?", "what?/which?", "huh, what?")),
     ("huwi", "what color?"),
     ("mei", "give"),
@@ -310,17 +318,17 @@ test "a guess or part is whole without its final question mark" {
 test "two guesses that differ only by a question mark can each be typed" {
   (marked, plain) = each(("hika", "have"), ("have", "hika"))
   (with_mark, without) = each(("take?", "take"), ("get/take?", "take/lift"))
-  played = voyage_77([(marked, with_mark), (plain, without)])
+  played = watched(77, usual_guesses + [(marked, with_mark), (plain, without)])
   expect after_keys(played, "take? take ") == "{marked} {plain}|"
 }
 
 test "a question mark that follows a space can be typed or left out" {
-  played = voyage_77([("hika", "take ?"), ("have", "to take off")])
+  played = watched(77, usual_guesses + [("hika", "take ?"), ("have", "to take off")])
   expect after_keys(played, each("take ? you ", "take you ")) == "hika wai|"
 }
 
 test "changing a guess while Space waits adds no word that you didn't choose" {
-  var played = voyage_77(), draft = Draft.new()
+  var played = watched(77, usual_guesses), draft = Draft.new()
   draft.type_text(played, "the ")
   played.set_guess(:stem(:person(:cat)), "puss")
   draft.type_text(played, "  ")
@@ -360,7 +368,7 @@ test "whatever you've guessed, a sentence can be typed as it's spelled" (
   seed: Int,
   meaning: Meaning,
 ) {
-  var played = well_traveled(77), draft = Draft.new()
+  var played = watched(77), draft = Draft.new()
   _ = guess_wildly(edit played, seed)
   words = played.grammar.speak(meaning)
   spelled = played.lexicon.write(words)
@@ -403,7 +411,7 @@ fn begins_another(guesses: [Guessed], piece: Piece, phrase: Str) -> Bool {
 fn tight(phrase: Str) -> Text { phrase.replace(" / ", "/").replace(", ", ",") }
 
 test "a guess that's typed whole adds its own piece, once" (seed: Int) {
-  var played = well_traveled(77)
+  var played = watched(77)
   guesses = guess_wildly(edit played, seed)
   for Guessed { piece, phrases } in guesses {
     (hyphen, expected): (Str, List<Word>) = match piece {
@@ -453,7 +461,7 @@ test "whatever your guesses at endings are, words' guesses typed in a row give t
   })
 
   for (ending, guess) in endings { guesses.push((ending, guess)) }
-  played = playing.guessing(77, guesses)
+  played = watched(77, guesses)
   for (first, _, first_typed) in clear_guesses {
     for (second, _, second_typed) in clear_guesses {
       expect after_keys(played, "{first_typed} {second_typed}\t") == "{first} {second}|"
@@ -480,7 +488,7 @@ test "a draft only ever holds pieces that you've met" (scenes: u8, edits: List<E
 }
 
 test "Backspace takes back any key that only added to the search" (seed: Int, picks: List<u8>) {
-  var played = well_traveled(77), draft = Draft.new()
+  var played = watched(77), draft = Draft.new()
   _ = guess_wildly(edit played, seed)
   keys = vocabulary.map(word => "{word} ") + [" ", "-", "/", ", ", "t"]
   for key in picks.first_items(20).map(at => keys[at % keys.size]).join("").chars {

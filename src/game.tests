@@ -2,7 +2,7 @@ import sim
 import tasks
 import ./glosses { sentence }
 import ./meaning { Deed, Goods }
-import ./playing { get_ready_to_sail, passage_home, request, say_at, watch_everything }
+import ./playing { get_ready_to_sail, passage_home, request, say_at, watched }
 import ./saves
 
 test "a voyage begins with one word, and its number decides all of it" (number: Size) {
@@ -34,16 +34,14 @@ test "a stall shows its scenes, then its errand, and then starts again" {
 }
 
 test "a local who refuses you says what they want first" {
-  var game = Game.new(1)
-  watch_everything(edit game)
+  var game = watched(1)
   say_at(edit game, :fish_stall, request(:give, :speaker, Goods { noun: :fish }))
   [.., :tried(attempt), :asked(errand)] = game.journal else panic("no errand followed")
   expect attempt.reaction is :acted(_, :refused(:errand_first)) and errand.place is :fish_stall
 }
 
 test "a local who hands back a gift says what they want" {
-  var game = Game.new(1)
-  watch_everything(edit game)
+  var game = watched(1)
   gift = Deed { doer: :speaker, verb: :give, other: :hearer, goods: Goods { noun: :coin } }
   say_at(edit game, :bank, gift)
   [.., :tried(attempt), :asked(errand)] = game.journal else panic("no errand followed")
@@ -68,8 +66,7 @@ test "correct sentences get you home" (number: Size) {
 }
 
 test "every local takes the same words the same way" (number: Size, deed: Deed, seed: Int) {
-  var game = Game.new(number), rng = random.new(seed)
-  watch_everything(edit game)
+  var game = watched(number), rng = random.new(seed)
   var words = game.grammar.speak(:deed(deed))
   words.swap(rng.below(words.size), rng.below(words.size))
 
@@ -117,7 +114,7 @@ test "a sentence that's said and crossed out again and again is kept once" {
 }
 
 test "the same words with two results are crossed out one at a time" {
-  var game = playing.voyage_77()
+  var game = watched(77)
   gift = Deed { doer: :speaker, verb: :give, other: :cat, goods: Goods { noun: :coin } }
   say_at(edit game, :beach, gift)
   page = game.entries_here()

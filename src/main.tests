@@ -5,10 +5,11 @@ import extra/tui
 import server/scenarios {
   HostProcess, becomes_true, read_file, run_command, start_command, write_file,
 }
-import ./playing
+import ./playing { usual_guesses, watched }
 
 const save_folder = "/home/ann/.local/share/stranded"
-const first_voyage = "{save_folder}/voyage-1.json"
+const voyage_1_file = "{save_folder}/voyage-1.json"
+const voyage_77_file = "{save_folder}/voyage-77.json"
 
 fn on_machine(scene: fn()) {
   scenarios.run(main, autostart: false, settings: ["HOME=/home/ann"], scene)
@@ -39,7 +40,7 @@ fn quit(process: HostProcess) {
 }
 
 fn saved_voyage() -> Game {
-  json.decode<Game>(read_file(first_voyage) else panic("it wasn't saved"))
+  json.decode<Game>(read_file(voyage_1_file) else panic("it wasn't saved"))
 }
 
 test "the language, the place and every note come back" with scenarios {
@@ -187,36 +188,34 @@ test "a damaged save is reported and left alone" with scenarios {
 
   on_machine(() => {
     quit(start("--voyage 1"))
-    write_file(first_voyage, damaged)
+    write_file(voyage_1_file, damaged)
     result = run_command("", has_terminal: true)
     expect result.exit_code == 1 and result.stderr.contains("left alone")
-    expect read_file(first_voyage) == damaged
+    expect read_file(voyage_1_file) == damaged
   })
 }
 
-const voyage_77 = "{save_folder}/voyage-77.json"
-
 test "a save in which a sentence of yours has no words is refused and left alone" with scenarios {
   wordless = `{"tried":{"place":"pier","words":[],"reaction":{"confused":"nonsense"}}}`
-  damaged = saves.encode(playing.voyage_77()).replace(`],"met":`, ",{wordless}],\"met\":")
+  damaged = saves.encode(watched(77, usual_guesses)).replace(`],"met":`, ",{wordless}],\"met\":")
   expect json.parse(damaged) succeeds
 
   on_machine(() => {
     quit(start("--voyage 77"))
-    write_file(voyage_77, damaged)
+    write_file(voyage_77_file, damaged)
     expect start_command("", has_terminal: true).wait_for_exit(5s) == 1
-    expect read_file(voyage_77) == damaged
+    expect read_file(voyage_77_file) == damaged
   })
 }
 
 test "a refusal says how to play on, and --new then leaves the damaged save alone" with scenarios {
-  played = playing.voyage_77()
+  played = watched(77, usual_guesses)
   var tree = json.parse(saves.encode(played)).tree()
   expect tree.remove_at(["met", "{played.met.size - 1}"]) is not none
 
   on_machine(() => {
     quit(start("--voyage 77"))
-    write_file(voyage_77, tree.json())
+    write_file(voyage_77_file, tree.json())
     result = run_command("", has_terminal: true)
     expect result.exit_code == 1
     for words in ["voyage-77.json", "damaged", "--new", "--voyage"] {
@@ -224,14 +223,14 @@ test "a refusal says how to play on, and --new then leaves the damaged save alon
     }
 
     quit(start("--new"))
-    expect read_file(voyage_77) == tree.json()
+    expect read_file(voyage_77_file) == tree.json()
   })
 }
 
 test "a sentence that's crossed out of a voyage from before questions stays gone" with scenarios {
   on_machine(() => {
     quit(start("--voyage 77"))
-    write_file(voyage_77, playing.old_save)
+    write_file(voyage_77_file, playing.old_save)
     first = start("")
     press(first, "shelu\r", "│  helu ")
     first.type_text("x")
@@ -243,7 +242,7 @@ test "a sentence that's crossed out of a voyage from before questions stays gone
     press(second, "?", "green sails")
     expect screen(second).contains("x          Cross out") and screen(second).contains("Quit.")
     quit(second)
-    played = saves.decode_complete(read_file(voyage_77) else panic("it wasn't saved"))
+    played = saves.decode_complete(read_file(voyage_77_file) else panic("it wasn't saved"))
     expect played.journal.last() is some(:crossed_out(_)) and not played.grammar.has_questions
   })
 }
@@ -251,7 +250,7 @@ test "a sentence that's crossed out of a voyage from before questions stays gone
 test "Alt-B goes back a word in the notes, and Esc then closes them" with scenarios {
   on_machine(() => {
     quit(start("--voyage 77"))
-    write_file(voyage_77, saves.encode(playing.guessing(77, [])))
+    write_file(voyage_77_file, saves.encode(watched(77)))
     process = start("")
     press(process, "shelu\r", "makes nothing of it")
     press(process, "nthe b", "the b")
@@ -264,13 +263,13 @@ test "Alt-B goes back a word in the notes, and Esc then closes them" with scenar
 test "Alt-B and Alt-F move by a word in the notes, and Alt-D deletes one" with scenarios {
   on_machine(() => {
     quit(start("--voyage 77"))
-    write_file(voyage_77, saves.encode(playing.guessing(77, [])))
+    write_file(voyage_77_file, saves.encode(watched(77)))
     process = start("")
     press(process, "nred fish", "red fish")
     press(process, "\x1bb\x1bb\x1bd\x1bfy", "fishy")
     press(process, "\x1b", "Beach: 9 of 9")
     quit(process)
-    played = saves.decode_complete(read_file(voyage_77) else panic("it wasn't saved"))
+    played = saves.decode_complete(read_file(voyage_77_file) else panic("it wasn't saved"))
     expect played.notes == " fishy"
   })
 }
@@ -286,11 +285,11 @@ test "Alt and a letter never leaves a screen, or runs a command" with scenarios 
     ("?", "put ashore"),
   )
 
-  var played = playing.guessing(77, [])
+  var played = watched(77)
   played.say(playing.spelled(played, "helu"))
   on_machine(() => {
     quit(start("--voyage 77"))
-    write_file(voyage_77, saves.encode(played))
+    write_file(voyage_77_file, saves.encode(played))
     process = start("")
     press(process, keys, title)
     key_line = Text(screen(process).lines()[23])
@@ -302,7 +301,7 @@ test "Alt and a letter never leaves a screen, or runs a command" with scenarios 
     }
 
     process.type_text("\x03")
-    expect process.wait_for_exit(5s) == 130 and read_file(voyage_77) == saves.encode(played)
+    expect process.wait_for_exit(5s) == 130 and read_file(voyage_77_file) == saves.encode(played)
   })
 }
 
@@ -378,7 +377,7 @@ test "once you're home, v begins another voyage and keeps the last" with scenari
   request = played.lexicon.write(played.grammar.speak(:deed(playing.passage_home(played))))
   on_machine(() => {
     quit(start("--voyage 1"))
-    write_file(first_voyage, saves.encode(played))
+    write_file(voyage_1_file, saves.encode(played))
     process = start("")
     press(process, "s{request}\r", "Homeward bound")
     press(process, "v", "put ashore")

@@ -7,7 +7,7 @@ import ./saves
 import ./town { Errand, ErrandKind, Place }
 import ./way_home
 
-pub fn watch_everything(edit played: Game) {
+fn watch_everything(edit played: Game) {
   for place in Place.all {
     played.walk_to(place)
     for _ in played.town.scenes_at(place) { played.watch() }
@@ -91,8 +91,9 @@ pub fn passage_home(played: Game) -> Deed {
   request(:ferry, :speaker, Goods { noun: :ship, color: played.town.home })
 }
 
-// A voyage with every scene watched, and a guess at each of these spellings. You're at the beach.
-pub fn guessing(number: Size, guesses: [(Str, Str)]) -> Game {
+// A voyage with every scene watched, each local's first errand heard, and a guess at each of these
+// spellings. You're at the beach.
+pub fn watched(number: Size, guesses: [(Str, Str)] = []) -> Game {
   var played = Game.new(number)
   watch_everything(edit played)
   played.walk_to(:beach)
@@ -104,7 +105,8 @@ pub fn guessing(number: Size, guesses: [(Str, Str)]) -> Game {
   played
 }
 
-const usual_guesses: List<(Str, Str)> = [
+// These are for voyage 77. Some have several words or parts.
+pub const usual_guesses: List<(Str, Str)> = [
   ("loo", "sea shell"),
   ("wiu", "the cat"),
   ("mei", "hand over"),
@@ -114,10 +116,6 @@ const usual_guesses: List<(Str, Str)> = [
   ("-wu", "by you"),
   ("-al", "by me"),
 ]
-
-pub fn voyage_77(more_guesses: [(Str, Str)] = []) -> Game {
-  guessing(77, usual_guesses + more_guesses)
-}
 
 // The last version with no questions wrote this, once "three" had been said alone in voyage 77.
 // Never regenerate it.

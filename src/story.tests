@@ -1,6 +1,6 @@
 import ./glosses { sentence }
 import ./meaning { Meaning }
-import ./playing { request, say_at, watch_everything }
+import ./playing { request, say_at, watched }
 
 const two_red_fish = Goods { noun: :fish, count: 2, color: :red }
 
@@ -60,8 +60,7 @@ test "changing one part of a deed changes what you see" (deed: Deed, from: Deed)
 }
 
 test "a local shows what they took you to mean" {
-  var played = Game.new(1)
-  watch_everything(edit played)
+  var played = watched(1)
   say_at(edit played, :beach, request(:give, :speaker, Goods { noun: :shell, count: 3 }))
   expect last_action(played) == "The child hands three plain shells to you."
 
@@ -89,8 +88,7 @@ test "an errand that forbids something asks for your word" {
 }
 
 test "an errand is shown as done once it is, and no other is" {
-  var played = Game.new(1)
-  watch_everything(edit played)
+  var played = watched(1)
   first = copy played.town.errands[0]
   say_at(edit played, :beach, request(:give, :speaker, first.deed.goods))
   say_at(edit played, first.place, progress.reply_to(first))
@@ -100,8 +98,8 @@ test "an errand is shown as done once it is, and no other is" {
 }
 
 test "each kind of confusion looks different" {
-  var played = Game.new(1)
-  watch_everything(edit played)
+  var played = watched(1)
+  played.walk_to(:pier)
   played.say(sentence("give fish-not"))
   odd = played.lexicon.write(sentence("fish-not"))
   expect last_action(played) == "The captain repeats \"{odd}\", and winces at how it ends."
@@ -114,7 +112,7 @@ test "each kind of confusion looks different" {
 }
 
 test "a number or a color is mimed when it's said alone" {
-  var played = playing.voyage_77()
+  var played = watched(77)
   (said, action) = each(
     ("vili", "The child nods, and mimes three."),
     ("helu-le", "The child nods, and mimes red."),
@@ -126,7 +124,7 @@ test "a number or a color is mimed when it's said alone" {
 }
 
 test "the cat drops a shell that it's given, and yawns at one that it's shown" {
-  var played = playing.guessing(77, [])
+  var played = watched(77)
   (said, action) = each(
     ("loo mei-wu wai wiu-ik", "The child hands a plain shell to the cat. Splash."),
     (
@@ -140,7 +138,7 @@ test "the cat drops a shell that it's given, and yawns at one that it's shown" {
 }
 
 test "the innkeeper agrees to a promise that's made too soon, but it doesn't count" {
-  var played = playing.guessing(77, [])
+  var played = watched(77)
   played.walk_to(:inn)
   played.say(playing.spelled(played, "lua monu-le pole-al-la puo wiu-ik"))
   expect last_action(played).ends_with("agrees that you won't tuck the cat into a blue bed.")
@@ -148,7 +146,7 @@ test "the innkeeper agrees to a promise that's made too soon, but it doesn't cou
 }
 
 test "a faulty question isn't followed, and costs you nothing" {
-  var played = playing.voyage_77()
+  var played = watched(77)
   shells = Goods { noun: :shell, count: 4, color: :green }
   say_at(edit played, :beach, request(:give, :speaker, shells))
   played.walk_to(:fish_stall)

@@ -8,7 +8,7 @@ import ./lexicon
 import ./progress { Outcome }
 import ./saves
 import ./meaning { Answer, Color, Deed, Goods, Meaning, Noun, Query, Question }
-import ./playing { get_ready_to_sail, passage_home, request, voyage_77, watch_everything }
+import ./playing { get_ready_to_sail, passage_home, request, usual_guesses, watched }
 import ./town { Place }
 import ./way_home
 
@@ -124,8 +124,7 @@ test "Tab goes through a sentence, so that each piece can be guessed in turn" {
 fn range_of(size: Size) -> List<Text> { List.filled_by(size, number => "{number}") }
 
 test "the arrows reach every entry of a notebook that's longer than the screen" {
-  var played = Game.new(1)
-  watch_everything(edit played)
+  var played = watched(1)
   var player = Player.new(played), reached = Set<Piece>()
   arrow = each(up, down)
   for _ in played.met {
@@ -138,8 +137,7 @@ test "the arrows reach every entry of a notebook that's longer than the screen" 
 }
 
 test "comparing shows a word's sentences from every stall" {
-  var played = Game.new(1)
-  watch_everything(edit played)
+  var played = watched(1)
   var player = Player.new(played, (200, 80))
   screen = player.press("c")
   expect screen.contains("12 sentences with {played.lexicon.spell(shell)}")
@@ -151,7 +149,7 @@ test "comparing shows a word's sentences from every stall" {
 }
 
 test "walking closes a comparison, and the harbor marks each friend and each errand" {
-  var player = newcomer()
+  var player = Player.new(watched(77))
   expect player.press("c").contains("sentences with")
   screen = player.press("2")
   expect screen.contains("Fish stall: 8 of 8 scenes") and not screen.contains("sentences with")
@@ -174,15 +172,8 @@ fn Player.spelled(self, deed: Deed) -> Text {
 
 const three_blue_shells = Goods { noun: :shell, count: 3, color: :blue }
 
-fn listener() -> Player {
-  var played = Game.new(1)
-  watch_everything(edit played)
-  played.walk_to(:beach)
-  Player.new(played)
-}
-
 test "a request that's typed or pasted is acted on" {
-  var player = listener()
+  var player = Player.new(watched(1))
   text = player.spelled(request(:give, :speaker, three_blue_shells))
   screen = player.press(each("s{text}\r", "s\x1b[200~{text}\n\x1b[201~\r"))
   expect screen.contains("The child hands three blue shells to you.")
@@ -192,7 +183,7 @@ test "a request that's typed or pasted is acted on" {
 }
 
 test "an answer is shown under your question, where Tab reaches it" {
-  var player = Player.new(voyage_77([("wuhu", "lots")]))
+  var player = Player.new(watched(77, usual_guesses + [("wuhu", "lots")]))
   question = playing.spelled(player.state.game, "HOWMANY loo mei-al puo wai-ik")
   rows = player.press("2s{player.state.game.lexicon.write(question)}\r").lines()
   at = rows.find_last_where(row => row.contains("She answers:")) else panic("it isn't shown")
@@ -205,14 +196,14 @@ test "an answer is shown under your question, where Tab reaches it" {
 }
 
 test "a draft waits while you look something up" {
-  var player = listener()
+  var player = Player.new(watched(1))
   _ = player.press("s{player.spelled(request(:give, :speaker, three_blue_shells))}{escape}")
   _ = player.press("c{down}{escape}")
   expect player.press("s\r").contains("3 blue shells")
 }
 
 test "nothing is said while a word is unknown, or if there are no words" {
-  var player = listener()
+  var player = Player.new(watched(1))
   before = copy player.state.game
   expect player.press("sqqq\r").contains("Nothing in your notebook")
   expect player.press("\x15\r").contains("Say to the child") and player.state.game == before
@@ -226,7 +217,7 @@ fn Player.last_said(self) -> Text {
 }
 
 test "guesses of several words can be typed or pasted whole" {
-  var player = Player.new(voyage_77())
+  var player = Player.new(watched(77, usual_guesses))
   text = "sea shell hand over-by you you me-to"
   screen = player.press(each("s{text}\r", "s\x1b[200~{text}\x1b[201~\r"))
   expect player.last_said() == "loo mei-wu wai puo-ik"
@@ -234,7 +225,7 @@ test "guesses of several words can be typed or pasted whole" {
 }
 
 test "Space waits for the rest of a guess, and shows what's typed and the choice" {
-  var player = Player.new(voyage_77())
+  var player = Player.new(watched(77, usual_guesses))
   screen = player.press("sthe ")
   expect player.drafted() == "" and screen.contains("│  the ") and screen.contains("│wiu ")
   expect player.state.draft.search.choice(player.state.game) == :stem(:person(:cat))
@@ -244,26 +235,26 @@ test "Space waits for the rest of a guess, and shows what's typed and the choice
 }
 
 test "Backspace takes back a space that's waiting" {
-  var player = Player.new(voyage_77())
+  var player = Player.new(watched(77, usual_guesses))
   before = player.press("sthe")
   expect player.press(" \x7f") == before
   expect player.drafted() == "" and player.state.draft.search.typed == "the"
 }
 
 test "a hyphen or Enter adds the waiting choice, and goes on" {
-  var player = Player.new(voyage_77())
+  var player = Player.new(watched(77, usual_guesses))
   _ = player.press("shand -to the \r")
   expect player.last_said() == "mei-ik wiu"
 }
 
 test "a word that doesn't carry on the guess begins the next search" {
-  var player = Player.new(voyage_77())
+  var player = Player.new(watched(77, usual_guesses))
   _ = player.press("shand you ")
   expect player.drafted() == "mei wai"
 }
 
 test "Space waits after a whole guess that begins another, and shows the shorter one's piece" {
-  var player = Player.new(voyage_77([("hika", "take"), ("have", "take away")]))
+  var player = Player.new(watched(77, usual_guesses + [("hika", "take"), ("have", "take away")]))
   screen = player.press("stake ")
   expect player.drafted() == "" and screen.contains("│  take ") and screen.contains("│have ")
   expect player.state.draft.search.choice(player.state.game) == :stem(:verb(:collect))
@@ -274,7 +265,7 @@ test "Space waits after a whole guess that begins another, and shows the shorter
 }
 
 test "a guess that's typed without its question mark keeps it in the notebook" {
-  var player = Player.new(voyage_77([("kipi", "what?"), ("huwi", "what color?")]))
+  var player = Player.new(watched(77, usual_guesses + [("kipi", "what?"), ("huwi", "what color?")]))
   screen = player.press("swhat ")
   expect screen.contains("│kipi    what? ") and screen.contains("│huwi    what color? ")
   _ = player.press("you\r")
@@ -282,7 +273,10 @@ test "a guess that's typed without its question mark keeps it in the notebook" {
 }
 
 test "Space doesn't wait after any other whole guess or part, or the arrows" {
-  played = voyage_77([("hika", "take"), ("have", "take away"), ("lawi", "Show,  to hold up")])
+  played = watched(
+    77,
+    usual_guesses + [("hika", "take"), ("have", "take away"), ("lawi", "Show,  to hold up")],
+  )
   (keys, expected) = each(
     ("take away ", "have"),
     ("take\x1b[B ", "have"),
@@ -297,19 +291,16 @@ test "Space doesn't wait after any other whole guess or part, or the arrows" {
 }
 
 test "a guess that's made of spellings doesn't take their place" {
-  var player = Player.new(voyage_77([("lewa", "loo mei")]))
+  var player = Player.new(watched(77, usual_guesses + [("lewa", "loo mei")]))
   _ = player.press("sloo mei-wu wai puo-ik\r")
   expect player.last_said() == "loo mei-wu wai puo-ik"
 }
 
 test "an ending's spelling outranks a guess, which the arrows reach" {
-  var player = Player.new(playing.guessing(46, [("-ah", "to")]))
+  var player = Player.new(watched(46, [("-ah", "to")]))
   _ = player.press("svei-to vei-to{down} ")
   expect player.drafted() == "vei-to vei-ah"
 }
-
-// Voyage 77, with every scene watched and each local's first errand heard. You're at the beach.
-fn newcomer() -> Player { Player.new(playing.guessing(77, [])) }
 
 test "the left and right arrows add what you've typed, and then move" {
   (keys, expected) = each(
@@ -319,34 +310,34 @@ test "the left and right arrows add what you've typed, and then move" {
     ("loo mei-wu wai puo-ik{left.repeat(4)}vape{right}", "vape loo mei-wu wai puo-ik"),
   )
 
-  var player = newcomer()
+  var player = Player.new(watched(77))
   screen = player.press("s{keys}\r")
   expect player.last_said() == expected
   expect screen.contains("2 plain shells") == expected.starts_with("vape")
 }
 
 test "the left arrow adds a piece that was only chosen with the arrows, and then moves" {
-  var player = newcomer()
+  var player = Player.new(watched(77))
   _ = player.press("s{down}{left}vili\r")
   expect player.last_said() == "vili have"
 }
 
 test "an ending that's typed twice is said once" {
-  var player = newcomer()
+  var player = Player.new(watched(77))
   _ = player.press("sloo mei-wu-wu wai puo-ik\r")
   expect player.last_said() == "loo mei-wu wai puo-ik"
 }
 
 test "r opens the sentence that you've begun only if there's nothing to rework" {
   (earlier_keys, expected) = each(("", "loo"), ("svili\r", "vili"))
-  var player = newcomer()
+  var player = Player.new(watched(77))
   _ = player.press("{earlier_keys}sloo {escape}")
   _ = player.press("r\r")
   expect player.said_here() == expected and player.state.screen is :exploring
 }
 
 test "the cursor stays with what can't be added" {
-  var player = newcomer()
+  var player = Player.new(watched(77))
   expect player.press("sloo lx{left}").contains("│  loo  lx ")
   _ = player.press("\x7f\x7fvape\r")
   expect player.last_said() == "loo vape"
@@ -356,7 +347,7 @@ test "the cursor stays with what can't be added" {
 }
 
 test "Backspace mends a sentence on a terminal where it sends Ctrl-H" {
-  var player = newcomer()
+  var player = Player.new(watched(77))
   _ = player.press("sloo lx\x08\x08\x08vili\r")
   expect player.last_said() == "vili"
 }
@@ -380,7 +371,7 @@ data Typing { word: u8, has_space: Bool, arrows: List<Arrow> }
 test "wherever the arrows take you, each word stays whole and where you typed it" (
   steps: List<Typing>,
 ) {
-  var player = Player.new(voyage_77()), expected = List<Str>(), cursor = 0
+  var player = Player.new(watched(77, usual_guesses)), expected = List<Str>(), cursor = 0
   _ = player.press("s")
   for step in steps.first_items(6) {
     (typed, word) = typings[step.word % typings.size]
@@ -428,7 +419,7 @@ fn Player.compare(edit self, spelling: Str) -> Text {
 }
 
 test "x crosses out your sentences one by one, from the page, from comparing and for r" {
-  var player = newcomer()
+  var player = Player.new(watched(77))
   expect player.compare("helu").contains("13 sentences with helu")
   page = player.press("")
   _ = player.press("shelu-le\rshelu\r")
@@ -448,7 +439,7 @@ test "x crosses out your sentences one by one, from the page, from comparing and
 }
 
 test "x leaves what you said at another stall, which r then reworks" {
-  var player = newcomer()
+  var player = Player.new(watched(77))
   _ = player.press("svili\r2shelu\r")
   _ = player.press("1xx")
   expect player.said_here() == ""
@@ -460,7 +451,7 @@ test "x leaves what you said at another stall, which r then reworks" {
 }
 
 test "a sentence that's crossed out is gone after reopening, and can be said again" {
-  var player = newcomer()
+  var player = Player.new(watched(77))
   _ = player.press("shelu\rsvili\rshelu\rx")
   expect player.said_here() == "vili"
 
@@ -471,7 +462,7 @@ test "a sentence that's crossed out is gone after reopening, and can be said aga
 }
 
 test "crossing out leaves your bag, and the errand that a local told again" {
-  var player = newcomer()
+  var player = Player.new(watched(77))
   expect player.press("svape loo mei-wu wai puo-ik\rx").contains("1 plain coin  2 plain shells")
   expect player.said_here() == ""
 
@@ -482,7 +473,7 @@ test "crossing out leaves your bag, and the errand that a local told again" {
 }
 
 test "a question is crossed out with its answer, and can be asked again" {
-  var player = newcomer()
+  var player = Player.new(watched(77))
   _ = player.press("2")
   before = ["wuhu", "peo"].map(spelling => player.compare(spelling))
   page = player.press("")
@@ -495,7 +486,7 @@ test "a question is crossed out with its answer, and can be asked again" {
 }
 
 test "Tab picks from the latest sentence that's still on the page" {
-  var player = newcomer()
+  var player = Player.new(watched(77))
   scene = player.state.game.entries_here().last() else panic("the page is empty")
   _ = player.press("svili\rx")
   for _ in 0..2 {
@@ -537,7 +528,7 @@ test "a word that you met only in a crossed-out answer can still be compared and
 }
 
 test "x does nothing while you compare, and is a letter wherever you type" {
-  var player = newcomer()
+  var player = Player.new(watched(77))
   _ = player.press("shelu\r")
   _ = player.press("c")
   screen = player.press("")  // The scroll bar settles a frame after a list opens.
@@ -557,7 +548,7 @@ test "x does nothing on the way home" {
 }
 
 test "x brings you back from scrolling up, unless there's nothing to cross out" {
-  var player = newcomer()
+  var player = Player.new(watched(77))
   page = player.press("")
   _ = player.press("shelu\r")
   _ = player.press(page_up.repeat(each(1, 9)))
@@ -597,7 +588,7 @@ test "the help for a voyage from before questions names the ship home, as does w
 
 // It's the same in every cell, and so in every color too.
 test "the help screen doesn't depend on the ship home, whatever you need" {
-  var played = voyage_77()
+  var played = watched(77, usual_guesses)
   if each(false, true) { get_ready_to_sail(edit played) }
   text = saves.encode(played).replace(`"home":"green"`, `"home":"red"`)
   frames = [played, saves.decode_complete(text)].map(voyage => {
@@ -630,8 +621,7 @@ test "the way home sets the language beside your guesses" {
 }
 
 test "a whole voyage can be typed, and the screen keeps up with your needs and your bag" {
-  var played = Game.new(each(1..=6))
-  watch_everything(edit played)
+  var played = watched(each(1..=6))
   var player = Player.new(played, (200, 30))
   for _ in 0..22 {
     before = copy player.state.game.progress
@@ -665,13 +655,13 @@ test "a whole voyage can be typed, and the screen keeps up with your needs and y
 }
 
 test "one of a thing shows in the bag" {
-  var player = listener()
+  var player = Player.new(watched(1))
   text = player.spelled(request(:give, :speaker, Goods { noun: :shell, color: :red }))
   expect player.press("s{text}\r").contains("Bag:  1 plain coin  1 red shell")
 }
 
 test "a bag that's too long for its line wraps between items" {
-  var player = newcomer()
+  var player = Player.new(watched(77))
   for color in [none, some(Color.red), some(Color.green)] {
     shells = Goods { noun: :shell, count: 3, color }
     _ = player.press("s{player.spelled(request(:give, :speaker, shells))}\r")
@@ -707,20 +697,20 @@ test "whatever is in your bag, each item is whole on one line, in order" (
 }
 
 test "what you said at one stall can be reworked at another" {
-  var player = listener()
+  var player = Player.new(watched(1))
   _ = player.press("2s{player.spelled(request(:give, :speaker, three_blue_shells))}\r")
   expect player.press("1r\r").contains("3 blue shells")
 }
 
 test "the answer is shown after you've scrolled back to copy a sentence" {
-  var player = listener()
+  var player = Player.new(watched(1))
   text = player.spelled(request(:give, :speaker, Goods { noun: :fish }))
   _ = player.press("2{page_up.repeat(2)}")
   expect player.press("s{text}\r").contains("The fishwife won't hand a plain fish to you yet")
 }
 
 test "the answer is shown after a sentence that fills the panel" {
-  var player = listener()
+  var player = Player.new(watched(1))
   word = Text(player.state.game.lexicon.spell(shell))
   expect player.press("s{"{word} ".repeat(45)}\r").contains("The child shrugs")
 }
@@ -729,7 +719,7 @@ type Move = watch | walk | ask(Noun) | repeat
 
 // The screen is wide, so that no caption wraps.
 test "however far you've scrolled back, you see what comes of each move" (moves: List<(u8, Move)>) {
-  var player = Player.new(listener().state.game, (200, 24))
+  var player = Player.new(watched(1), (200, 24))
   _ = player.press("s{player.spelled(request(:give, :speaker, three_blue_shells))}\r")
   for (pages, move) in moves.first_items(8) {
     _ = player.press(page_up.repeat(pages % 4))
@@ -798,7 +788,7 @@ test "no keys at any size panic, or lose a note that isn't being edited" (
 test "after any keys, Backspace does the same whichever byte it sends" (picks: List<u8>) {
   set_time_limit(120s)
   opening = each("", "sloo mei-wu the ", "gclam", "nverb last")
-  played = voyage_77()
+  played = watched(77, usual_guesses)
   var one = Player.new(played), other = Player.new(played)
   expect one.press(opening) == other.press(opening)
   for pick in picks.first_items(8) {
@@ -819,7 +809,7 @@ test "whatever sentence is added to a save, it's refused or every key works on i
   question: Question,
   answer: Answer?,
 ) {
-  played = voyage_77()
+  played = watched(77, usual_guesses)
   said: List<Word> =
     each(words, played.grammar.speak(meaning), played.grammar.speak_question(question))
   reaction: Reaction = match hearing.hear(played.grammar, said) {
@@ -845,7 +835,7 @@ test "whatever sentence is added to a save, it's refused or every key works on i
 }
 
 test "a save that's edited to have a huge bag plays on, and opens again" {
-  var player = newcomer()
+  var player = Player.new(watched(77))
   _ = player.press("svili loo mei-wu wai puo-ik\r")
   edited = saves.encode(player.state.game)
     .replace(`{"noun":"shell"},3]`, `{"noun":"shell"},72057594037927935]`)
@@ -860,7 +850,7 @@ test "a save that's edited to have a huge bag plays on, and opens again" {
 const digits = ascii_set("0123456789")
 
 test "whichever number in a save is made extreme, it's refused or plays on and opens again" {
-  var played = playing.guessing(77, [])
+  var played = watched(77)
   played.say(playing.spelled(played, "vili loo mei-wu wai puo-ik"))
   text = saves.encode(played)
   extreme = each(-1, 0, Size.largest() - 4, Size.largest() - 3, Size.largest(), Int.max_value())
