@@ -1,22 +1,19 @@
 import ./game { Game }
 import ./glosses { like_english, sentence }
 import ./hearing
-import ./journal { Entry }
 import ./meaning { Act, Deed, Noun }
-import ./playing { request, say_at, watched }
+import ./playing { latest, latest_caption, read_sentence, request, say_at, watched }
 import ./saves
 import ./story
-
-fn latest(played: Game) -> Entry { played.journal.last() else panic("the journal is empty") }
 
 // Returns the answer as it's spelled, or "" if the question was understood and had none.
 fn ask(edit played: Game, place: Place, text: Str) -> Text {
   played.walk_to(place)
   before = copy played.progress
-  words = playing.spelled(played, text)
+  words = read_sentence(played, text)
   played.say(words)
 
-  caption = story.caption(played, latest(played))
+  caption = latest_caption(played)
   expect caption.action.contains("understands the question") and caption.goods is none
   expect caption.action.ends_with("has no answer.") == (latest(played).answer() is none)
   expect played.progress == before
@@ -26,39 +23,39 @@ fn ask(edit played: Game, place: Place, text: Str) -> Text {
 test "a local answers about their errand, and the caption doesn't translate that" {
   var played = watched(77)
   (question, answer) = each(
-    ("WHAT mei-al puo wai-ik", "loo"),
-    ("WHAT hika-wu wai puo-ik", "loo"),
-    ("HOWMANY loo mei-al puo wai-ik", "wuhu"),
-    ("HOWMANY loo mua-lu mei-al puo wai-ik", "wuhu"),
-    ("loo WHICH-lu mei-al puo wai-ik", "mua-lu"),
+    ("kipi mei-al puo wai-ik", "loo"),
+    ("kipi hika-wu wai puo-ik", "loo"),
+    ("peo loo mei-al puo wai-ik", "wuhu"),
+    ("peo loo mua-lu mei-al puo wai-ik", "wuhu"),
+    ("loo huwi-lu mei-al puo wai-ik", "mua-lu"),
   )
 
   expect ask(edit played, :fish_stall, question) == answer
-  action = story.caption(played, latest(played)).action
+  action = latest_caption(played).action
   expect not action.contains("four") and action.contains("green") == question.contains("mua")
   expect action.contains("shell") == question.contains("loo")
 }
 
 test "comparing an answer shows the question that it answered" {
   var played = watched(77)
-  _ = ask(edit played, :fish_stall, "HOWMANY loo mei-al puo wai-ik")
+  _ = ask(edit played, :fish_stall, "peo loo mei-al puo wai-ik")
   expect played.entries_with(:stem(:number(4))).has(latest(played))
-  expect story.caption(played, latest(played)).action
+  expect latest_caption(played).action
     == "The fishwife understands the question: you will hand how many shells to her? She answers:"
 }
 
 test "a question that doesn't fit the errand is understood, and has no answer" {
   var played = watched(77)
   question = each(
-    "HOWMANY lewa mei-al puo wai-ik",
-    "HOWMANY loo helu-lu mei-al puo wai-ik",
-    "vili loo WHICH-lu mei-al puo wai-ik",
-    "WHAT mei-al-la puo wai-ik",
-    "WHAT lawi-al puo wai-ik",
-    "WHAT mei-al puo wiu-ik",
-    "WHAT mei-wu wai wiu-ik",
-    "WHAT mei-wu-la wai puo-ik",
-    "HOWMANY lewa mei-wu wai puo-ik",
+    "peo lewa mei-al puo wai-ik",
+    "peo loo helu-lu mei-al puo wai-ik",
+    "vili loo huwi-lu mei-al puo wai-ik",
+    "kipi mei-al-la puo wai-ik",
+    "kipi lawi-al puo wai-ik",
+    "kipi mei-al puo wiu-ik",
+    "kipi mei-wu wai wiu-ik",
+    "kipi mei-wu-la wai puo-ik",
+    "peo lewa mei-wu wai puo-ik",
   )
 
   expect ask(edit played, :fish_stall, question) == ""
@@ -68,18 +65,18 @@ test "a local names their wares, unless those are beds or ships" {
   var played = watched(77)
   (place, wares): (Place, Str) =
     each((:fish_stall, "lewa"), (:beach, "loo"), (:bank, "voa"), (:inn, ""), (:pier, ""))
-  expect ask(edit played, place, each("WHAT mei-wu wai puo-ik", "WHAT hika-al puo wai-ik")) == wares
+  expect ask(edit played, place, each("kipi mei-wu wai puo-ik", "kipi hika-al puo wai-ik")) == wares
   expect played.progress.bag == Game.new(77).progress.bag
 }
 
 test "the captain tells the color of the ship home, and nobody else does" {
   var played = watched(77)
   passenger = each("puo-ik", "wiu-ik")
-  expect ask(edit played, :pier, "nohi WHICH-lu have-wu wai {passenger}") == "mua-lu"
+  expect ask(edit played, :pier, "nohi huwi-lu have-wu wai {passenger}") == "mua-lu"
   expect not played.progress.cat_has_berth
-  expect ask(edit played, :pier, "HOWMANY nohi have-wu wai {passenger}") == ""
-  expect ask(edit played, :pier, "vili nohi WHICH-lu have-wu wai {passenger}") == ""
-  expect ask(edit played, :bank, "nohi WHICH-lu have-wu wai {passenger}") == ""
+  expect ask(edit played, :pier, "peo nohi have-wu wai {passenger}") == ""
+  expect ask(edit played, :pier, "vili nohi huwi-lu have-wu wai {passenger}") == ""
+  expect ask(edit played, :bank, "nohi huwi-lu have-wu wai {passenger}") == ""
 }
 
 test "an answer is a word that you've then met" {
@@ -87,7 +84,7 @@ test "an answer is a word that you've then met" {
   for _ in 0..8 { played.watch() }
   played.walk_to(:cookshop)
   expect not played.met.has(:stem(:noun(:fish)))
-  expect ask(edit played, :cookshop, "WHAT mei-al puo wai-ik") == "lewa"
+  expect ask(edit played, :cookshop, "kipi mei-al puo wai-ik") == "lewa"
   expect played.met.has(:stem(:noun(:fish)))
 }
 
@@ -110,7 +107,7 @@ test "a secret errand is said with \"what\", and three answers tell its goods" {
   var (played, errand) = playing.voyage_with(:cookshop, :secret)
   wish = Question { act: Act { doer: :hearer, verb: :give, other: :speaker }, topic: :what }
   expect played.words_of(latest(played)) == played.grammar.speak_question(wish)
-  expect story.caption(played, latest(played)) == story.Caption {
+  expect latest_caption(played) == story.Caption {
     heading: "The cook, to you:",
     action: "He wants something of you, and waits to be asked about it.",
   }
@@ -138,7 +135,7 @@ test "a secret errand's sentence doesn't depend on its goods" (deed: Deed, goods
 test "a local's question is put again until you answer it, and they won't answer it for you" {
   var (played, errand) = playing.voyage_with(:cookshop, :question(:how_many))
   shown = errand.deed.goods
-  caption = story.caption(played, latest(played))
+  caption = latest_caption(played)
   expect latest(played) == :asked(errand) and caption.goods == shown
   expect played.words_of(latest(played)) == played.grammar.speak_question(Question {
     act: Act { doer: :speaker, verb: :show, other: :hearer },
@@ -163,7 +160,7 @@ test "a local's question is put again until you answer it, and they won't answer
   echo = request(:show, :speaker, shown)
   say_at(edit played, :cookshop, echo)
   played.say(played.grammar.speak_question(echo.question(:how_many)))
-  expect story.caption(played, latest(played)).action.ends_with("He has no answer.")
+  expect latest_caption(played).action.ends_with("He has no answer.")
   expect played.progress == before
 
   if each(false, true) { played = saves.decode_complete(saves.encode(played)) }
@@ -175,7 +172,7 @@ test "a local's question is put again until you answer it, and they won't answer
     )
   )
 
-  expect story.caption(played, latest(played)).action.ends_with("that's the right answer!")
+  expect latest_caption(played).action.ends_with("that's the right answer!")
   expect played.progress.errand_at(:cookshop) is none and played.progress.bag == before.bag
   expect saves.decode_complete(saves.encode(played)) == played
 }

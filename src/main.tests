@@ -5,7 +5,7 @@ import extra/tui
 import server/scenarios {
   HostProcess, becomes_true, read_file, run_command, start_command, write_file,
 }
-import ./playing { usual_guesses, watched }
+import ./playing { read_sentence, usual_guesses, watched, write_deed }
 
 const save_folder = "/home/ann/.local/share/stranded"
 const voyage_1_file = "{save_folder}/voyage-1.json"
@@ -286,7 +286,7 @@ test "Alt and a letter never leaves a screen, or runs a command" with scenarios 
   )
 
   var played = watched(77)
-  played.say(playing.spelled(played, "helu"))
+  played.say(read_sentence(played, "helu"))
   on_machine(() => {
     quit(start("--voyage 77"))
     write_file(voyage_77_file, saves.encode(played))
@@ -374,7 +374,7 @@ test "a new voyage opens with help, and one that's under way doesn't" with scena
 test "once you're home, v begins another voyage and keeps the last" with scenarios {
   var played = Game.new(1)
   playing.get_ready_to_sail(edit played)
-  request = played.lexicon.write(played.grammar.speak(:deed(playing.passage_home(played))))
+  request = write_deed(played, playing.passage_home(played))
   on_machine(() => {
     quit(start("--voyage 1"))
     write_file(voyage_1_file, saves.encode(played))

@@ -1,9 +1,20 @@
 // Ways for tests to play a game.
+//
+// Many tests use voyage 77, whose spellings never change. Its order is goods, verb, doer, other.
+//   nouns      loo shell, lewa fish, voa coin, lua bed, nohi ship
+//   numbers    vape two, vili three, wuhu four
+//   colors     helu red, mua green, monu blue, each with -lu or -le for its noun's class
+//   verbs      mei give, hika take, lawi show, pole lodge, have ferry
+//   people     puo me, wai you, wiu the cat
+//   questions  kipi what, peo how many, huwi what color
+//   endings    -al I do it, -wu you do it, -la not, -ik the person who isn't the doer
 import ./game { Game }
 import ./grammar { Word }
+import ./journal { Entry }
 import ./meaning { Deed, Goods, Person, Verb }
 import ./progress
 import ./saves
+import ./story { Caption }
 import ./town { Errand, ErrandKind, Place }
 import ./way_home
 
@@ -19,13 +30,19 @@ pub fn say_at(edit played: Game, place: Place, deed: Deed) {
   played.say(played.grammar.speak(:deed(deed)))
 }
 
-// Reads a sentence as it's spelled. WHAT, HOWMANY and WHICH stand for the question words.
-pub fn spelled(played: Game, text: Str) -> List<Word> {
-  written = text
-    .replace("WHAT", played.lexicon.spell(:stem(:question(:what))))
-    .replace("HOWMANY", played.lexicon.spell(:stem(:question(:how_many))))
-    .replace("WHICH", played.lexicon.spell(:stem(:question(:what_color))))
-  written.words().map(word => {
+// The latest thing that you heard or said.
+pub fn latest(played: Game) -> Entry { played.journal.last() else panic("the journal is empty") }
+
+pub fn latest_caption(played: Game) -> Caption { story.caption(played, latest(played)) }
+
+// Spells a deed as a local would put it.
+pub fn write_deed(played: Game, deed: Deed) -> Text {
+  played.lexicon.write(played.grammar.speak(:deed(deed)))
+}
+
+// Reads a sentence from its spelling.
+pub fn read_sentence(played: Game, text: Str) -> List<Word> {
+  text.words().map(word => {
     pieces = word.replace("-", " -").words().map(spelling => {
       copy played.met.first_where(piece => played.lexicon.spell(piece) == spelling)
         else panic("you haven't met {spelling}")

@@ -1,7 +1,7 @@
 import clock { FakeRandom }
 import sim
 import system { FakeDisk }
-import ./playing { usual_guesses, watched }
+import ./playing { read_sentence, usual_guesses, watched }
 
 with Fs, Disk, FileInfo, FileControl = FakeDisk.new()
 
@@ -45,7 +45,7 @@ fn field_paths(node: json.Node, above: [Text]) -> List<List<Text>> {
 // Its journal ends with a question and its answer.
 fn save_with_questions(is_crossed_out: Bool = false) -> Text {
   var played = watched(77, usual_guesses)
-  played.say(playing.spelled(played, "WHAT mei-wu wai puo-ik"))
+  played.say(read_sentence(played, "kipi mei-wu wai puo-ik"))
   if is_crossed_out { expect played.cross_out() }
   encode(played)
 }
@@ -177,7 +177,7 @@ test "a save whose scenes don't show each kind of question twice, with an answer
 test "a save in which a local's answer isn't true is refused" {
   var played = watched(77, usual_guesses)
   played.walk_to(:fish_stall)
-  played.say(playing.spelled(played, "HOWMANY loo mei-al puo wai-ik"))
+  played.say(read_sentence(played, "peo loo mei-al puo wai-ik"))
   if each(false, true) { expect played.cross_out() }
   expect decode_complete(encode(played)) == played
   expect decode_complete(

@@ -1,6 +1,6 @@
 import ./glosses { sentence }
 import ./meaning { Meaning }
-import ./playing { request, say_at, watched }
+import ./playing { latest_caption, read_sentence, request, say_at, watched }
 
 const two_red_fish = Goods { noun: :fish, count: 2, color: :red }
 
@@ -11,10 +11,6 @@ fn overheard(deed: Deed) -> Caption {
     speaker: :visitor,
     meaning: :deed(deed),
   })
-}
-
-fn last_action(played: Game) -> Text {
-  caption(played, played.journal.last() else panic("empty")).action
 }
 
 test "a scene says who speaks, and then what happens" {
@@ -62,18 +58,19 @@ test "changing one part of a deed changes what you see" (deed: Deed, from: Deed)
 test "a local shows what they took you to mean" {
   var played = watched(1)
   say_at(edit played, :beach, request(:give, :speaker, Goods { noun: :shell, count: 3 }))
-  expect last_action(played) == "The child hands three plain shells to you."
+  expect latest_caption(played).action == "The child hands three plain shells to you."
 
   say_at(edit played, :beach, request(:give, :speaker, two_red_fish))
-  expect last_action(played)
+  expect latest_caption(played).action
     == "The child can't hand two red fish to you, and points to the fish stall."
 
   say_at(edit played, :beach, request(:cook, :hearer, two_red_fish))
-  expect last_action(played)
+  expect latest_caption(played).action
     == "The child laughs at the news that he would fry two red fish for himself."
 
   played.say(sentence("give egg"))
-  expect last_action(played) == "The child frowns at the jumble, and catches only a plain egg."
+  expect latest_caption(played).action
+    == "The child frowns at the jumble, and catches only a plain egg."
 }
 
 test "every answer to a deed names its goods" (place: Place, deed: Deed, outcome: Outcome) {
@@ -102,13 +99,14 @@ test "each kind of confusion looks different" {
   played.walk_to(:pier)
   played.say(sentence("give fish-not"))
   odd = played.lexicon.write(sentence("fish-not"))
-  expect last_action(played) == "The captain repeats \"{odd}\", and winces at how it ends."
+  expect latest_caption(played).action
+    == "The captain repeats \"{odd}\", and winces at how it ends."
 
   played.say(sentence("fish me you give"))
-  expect last_action(played).ends_with("who does it to whom?")
+  expect latest_caption(played).action.ends_with("who does it to whom?")
 
   played.say(sentence("give"))
-  expect last_action(played) == "The captain shrugs, and makes nothing of it."
+  expect latest_caption(played).action == "The captain shrugs, and makes nothing of it."
 }
 
 test "a number or a color is mimed when it's said alone" {
@@ -119,8 +117,8 @@ test "a number or a color is mimed when it's said alone" {
     ("helu", "The child shrugs, and makes nothing of it."),
   )
 
-  played.say(playing.spelled(played, said))
-  expect last_action(played) == action
+  played.say(read_sentence(played, said))
+  expect latest_caption(played).action == action
 }
 
 test "the cat drops a shell that it's given, and yawns at one that it's shown" {
@@ -133,15 +131,16 @@ test "the cat drops a shell that it's given, and yawns at one that it's shown" {
     ),
   )
 
-  played.say(playing.spelled(played, said))
-  expect last_action(played) == action
+  played.say(read_sentence(played, said))
+  expect latest_caption(played).action == action
 }
 
 test "the innkeeper agrees to a promise that's made too soon, but it doesn't count" {
   var played = watched(77)
   played.walk_to(:inn)
-  played.say(playing.spelled(played, "lua monu-le pole-al-la puo wiu-ik"))
-  expect last_action(played).ends_with("agrees that you won't tuck the cat into a blue bed.")
+  played.say(read_sentence(played, "lua monu-le pole-al-la puo wiu-ik"))
+  expect latest_caption(played).action
+    .ends_with("agrees that you won't tuck the cat into a blue bed.")
   expect played.progress.errands.count(errand => errand.place is :inn) == 3
 }
 
@@ -154,18 +153,18 @@ test "a faulty question isn't followed, and costs you nothing" {
 
   not_followed = "The fishwife can tell that it's a question, but doesn't follow it."
   (said, ending) = each(
-    ("loo HOWMANY mua-lu mei-al puo wiu-ik", not_followed),
-    ("wuhu loo WHICH-le mei-al puo wiu-ik", not_followed),
-    ("HOWMANY loo WHICH-lu mei-al puo wai-ik", not_followed),
-    ("WHAT", not_followed),
-    ("WHAT mei-wu puo wai-ik", "who does it to whom?"),
+    ("loo peo mua-lu mei-al puo wiu-ik", not_followed),
+    ("wuhu loo huwi-le mei-al puo wiu-ik", not_followed),
+    ("peo loo huwi-lu mei-al puo wai-ik", not_followed),
+    ("kipi", not_followed),
+    ("kipi mei-wu puo wai-ik", "who does it to whom?"),
     (
-      "wuhu loo WHICH-lu mei-al puo wiu-ik",
+      "wuhu loo huwi-lu mei-al puo wiu-ik",
       "four shells of what color to the cat? She has no answer.",
     ),
   )
 
-  played.say(playing.spelled(played, said))
-  expect last_action(played).ends_with(ending) and played.progress == before
+  played.say(read_sentence(played, said))
+  expect latest_caption(played).action.ends_with(ending) and played.progress == before
   expect played.progress.held(progress.item_of(shells)) == 4
 }

@@ -8,7 +8,10 @@ import ./lexicon
 import ./progress { Outcome }
 import ./saves
 import ./meaning { Answer, Color, Deed, Goods, Meaning, Noun, Query, Question }
-import ./playing { get_ready_to_sail, passage_home, request, usual_guesses, watched }
+import ./playing {
+  get_ready_to_sail, latest, latest_caption, passage_home, read_sentence, request, usual_guesses,
+  watched, write_deed,
+}
 import ./town { Place }
 import ./way_home
 
@@ -53,12 +56,6 @@ test "digits and arrows walk along the quay, and stop at its ends" {
   expect not player.state.is_walking()
 }
 
-// The end of the journal, as it should appear.
-fn Player.latest_action(self) -> Text {
-  played = @state.game
-  story.caption(played, played.journal[played.journal.size - 1]).action
-}
-
 test "Space shows the next scene, even after you've scrolled back" {
   var player = Player.new(Game.new(1), (120, 24))
   expect player.press("").contains("Beach: 1 of 9 scenes")
@@ -66,7 +63,8 @@ test "Space shows the next scene, even after you've scrolled back" {
   expect player.press(page_up.repeat(5)).contains("points at a plain shell")
 
   screen = player.press(" ")
-  expect screen.contains("Beach: 7 of 9 scenes") and screen.contains(player.latest_action())
+  expect screen.contains("Beach: 7 of 9 scenes")
+    and screen.contains(latest_caption(player.state.game).action)
 }
 
 const shell: Piece = :stem(:noun(:shell))
@@ -166,15 +164,16 @@ test "the notes take any keys, on several lines" {
   expect player.press("n").contains("verb last?")
 }
 
-fn Player.spelled(self, deed: Deed) -> Text {
-  @state.game.lexicon.write(@state.game.grammar.speak(:deed(deed)))
+// Spells "you give me" these goods.
+fn Player.write_request(self, goods: Goods) -> Text {
+  write_deed(@state.game, request(:give, :speaker, goods))
 }
 
 const three_blue_shells = Goods { noun: :shell, count: 3, color: :blue }
 
 test "a request that's typed or pasted is acted on" {
   var player = Player.new(watched(1))
-  text = player.spelled(request(:give, :speaker, three_blue_shells))
+  text = player.write_request(three_blue_shells)
   screen = player.press(each("s{text}\r", "s\x1b[200~{text}\n\x1b[201~\r"))
   expect screen.contains("The child hands three blue shells to you.")
   expect screen.contains("3 blue shells")
@@ -184,7 +183,7 @@ test "a request that's typed or pasted is acted on" {
 
 test "an answer is shown under your question, where Tab reaches it" {
   var player = Player.new(watched(77, usual_guesses + [("wuhu", "lots")]))
-  question = playing.spelled(player.state.game, "HOWMANY loo mei-al puo wai-ik")
+  question = read_sentence(player.state.game, "peo loo mei-al puo wai-ik")
   rows = player.press("2s{player.state.game.lexicon.write(question)}\r").lines()
   at = rows.find_last_where(row => row.contains("She answers:")) else panic("it isn't shown")
   expect rows[at + 1].starts_with("│  wuhu ") and rows[at + 2].starts_with("│  lots ")
@@ -197,7 +196,7 @@ test "an answer is shown under your question, where Tab reaches it" {
 
 test "a draft waits while you look something up" {
   var player = Player.new(watched(1))
-  _ = player.press("s{player.spelled(request(:give, :speaker, three_blue_shells))}{escape}")
+  _ = player.press("s{player.write_request(three_blue_shells)}{escape}")
   _ = player.press("c{down}{escape}")
   expect player.press("s\r").contains("3 blue shells")
 }
@@ -212,7 +211,7 @@ test "nothing is said while a word is unknown, or if there are no words" {
 fn Player.drafted(self) -> Text { @state.game.lexicon.write(@state.draft.words) }
 
 fn Player.last_said(self) -> Text {
-  some(:tried(attempt)) = @state.game.journal.last() else panic("nothing was said")
+  :tried(attempt) = latest(@state.game) else panic("nothing was said")
   @state.game.lexicon.write(attempt.words)
 }
 
@@ -607,7 +606,7 @@ test "the way home sets the language beside your guesses" {
   get_ready_to_sail(edit played)
   played.set_guess(shell, "clam")
   var player = Player.new(played, (80, 60))
-  screen = player.press("s{player.spelled(passage_home(played))}\r")
+  screen = player.press("s{write_deed(played, passage_home(played))}\r")
   expect screen.lines().any(line => line.contains("shell") and line.contains("clam"))
   for (query, meant) in [
     (Query.what, "what "),
@@ -656,7 +655,7 @@ test "a whole voyage can be typed, and the screen keeps up with your needs and y
 
 test "one of a thing shows in the bag" {
   var player = Player.new(watched(1))
-  text = player.spelled(request(:give, :speaker, Goods { noun: :shell, color: :red }))
+  text = player.write_request(Goods { noun: :shell, color: :red })
   expect player.press("s{text}\r").contains("Bag:  1 plain coin  1 red shell")
 }
 
@@ -664,7 +663,7 @@ test "a bag that's too long for its line wraps between items" {
   var player = Player.new(watched(77))
   for color in [none, some(Color.red), some(Color.green)] {
     shells = Goods { noun: :shell, count: 3, color }
-    _ = player.press("s{player.spelled(request(:give, :speaker, shells))}\r")
+    _ = player.press("s{player.write_request(shells)}\r")
   }
 
   rows = player.press("").lines().map(row => Text(row.trim_end()))
@@ -698,13 +697,13 @@ test "whatever is in your bag, each item is whole on one line, in order" (
 
 test "what you said at one stall can be reworked at another" {
   var player = Player.new(watched(1))
-  _ = player.press("2s{player.spelled(request(:give, :speaker, three_blue_shells))}\r")
+  _ = player.press("2s{player.write_request(three_blue_shells)}\r")
   expect player.press("1r\r").contains("3 blue shells")
 }
 
 test "the answer is shown after you've scrolled back to copy a sentence" {
   var player = Player.new(watched(1))
-  text = player.spelled(request(:give, :speaker, Goods { noun: :fish }))
+  text = player.write_request(Goods { noun: :fish })
   _ = player.press("2{page_up.repeat(2)}")
   expect player.press("s{text}\r").contains("The fishwife won't hand a plain fish to you yet")
 }
@@ -720,13 +719,13 @@ type Move = watch | walk | ask(Noun) | repeat
 // The screen is wide, so that no caption wraps.
 test "however far you've scrolled back, you see what comes of each move" (moves: List<(u8, Move)>) {
   var player = Player.new(watched(1), (200, 24))
-  _ = player.press("s{player.spelled(request(:give, :speaker, three_blue_shells))}\r")
+  _ = player.press("s{player.write_request(three_blue_shells)}\r")
   for (pages, move) in moves.first_items(8) {
     _ = player.press(page_up.repeat(pages % 4))
     screen = player.press(match move {
       :watch => " "
       :walk => if player.state.game.place is :beach { "2" } else { "1" }
-      :ask(noun) => "s{player.spelled(request(:give, :speaker, Goods { noun }))}\r"
+      :ask(noun) => "s{player.write_request(Goods { noun })}\r"
       :repeat => "r\r"
     })
 
@@ -851,7 +850,7 @@ const digits = ascii_set("0123456789")
 
 test "whichever number in a save is made extreme, it's refused or plays on and opens again" {
   var played = watched(77)
-  played.say(playing.spelled(played, "vili loo mei-wu wai puo-ik"))
+  played.say(read_sentence(played, "vili loo mei-wu wai puo-ik"))
   text = saves.encode(played)
   extreme = each(-1, 0, Size.largest() - 4, Size.largest() - 3, Size.largest(), Int.max_value())
   for at in 1..text.size {
