@@ -1,38 +1,15 @@
-// A Session runs the view with no terminal.
-
-import json { Json }
-import ./hearing
-import ./journal { Attempt, Reaction }
 import ./grammar { Word }
 import ./lexicon
-import ./progress { Outcome }
-import ./saves
-import ./meaning { Answer, Color, Deed, Goods, Meaning, Noun, Query, Question }
+import ./meaning { Color, Goods, Noun, Query }
+import ./player { Player, down, escape, left, page_up, right, shell, three_blue_shells, up }
 import ./playing {
-  get_ready_to_sail, latest, latest_caption, passage_home, read_sentence, request, usual_guesses,
-  watched, write_deed,
+  before_questions, get_ready_to_sail, latest_caption, passage_home, read_sentence, request, say_at,
+  usual_guesses, watched, write_deed,
 }
+import ./progress
+import ./saves
 import ./town { Place }
 import ./way_home
-
-const escape = "\x1b"
-const up = "\x1b[A"
-const down = "\x1b[B"
-const left = "\x1b[D"
-const right = "\x1b[C"
-const page_up = "\x1b[5~"
-
-type Player { state: App, session: ui.Session }
-
-fn Player.new(take played: Game, size: (Int, Int) = (80, 24)) -> Player {
-  Player { state: App.new(played), session: ui.Session.new(size) }
-}
-
-// Types the keys, and returns the text on the screen.
-fn Player.press(edit self, keys: Str) -> Text {
-  @session.send_keys(keys)
-  @session.render((edit provider) => with ui.View = edit provider { show(edit @state) }).text()
-}
 
 test "the first screen has the harbor, what you need and what you have" {
   var player = Player.new(Game.new(1))
@@ -66,8 +43,6 @@ test "Space shows the next scene, even after you've scrolled back" {
   expect screen.contains("Beach: 7 of 9 scenes")
     and screen.contains(latest_caption(player.state.game).action)
 }
-
-const shell: Piece = :stem(:noun(:shell))
 
 test "a guess appears in the notebook and beneath its word, and can be changed" {
   var player = Player.new(Game.new(1))
@@ -164,13 +139,6 @@ test "the notes take any keys, on several lines" {
   expect player.press("n").contains("verb last?")
 }
 
-// Spells "you give me" these goods.
-fn Player.write_request(self, goods: Goods) -> Text {
-  write_deed(@state.game, request(:give, :speaker, goods))
-}
-
-const three_blue_shells = Goods { noun: :shell, count: 3, color: :blue }
-
 test "a request that's typed or pasted is acted on" {
   var player = Player.new(watched(1))
   text = player.write_request(three_blue_shells)
@@ -206,13 +174,6 @@ test "nothing is said while a word is unknown, or if there are no words" {
   before = copy player.state.game
   expect player.press("sqqq\r").contains("Nothing in your notebook")
   expect player.press("\x15\r").contains("Say to the child") and player.state.game == before
-}
-
-fn Player.drafted(self) -> Text { @state.game.lexicon.write(@state.draft.words) }
-
-fn Player.last_said(self) -> Text {
-  :tried(attempt) = latest(@state.game) else panic("nothing was said")
-  @state.game.lexicon.write(attempt.words)
 }
 
 test "guesses of several words can be typed or pasted whole" {
@@ -388,18 +349,6 @@ test "wherever the arrows take you, each word stays whole and where you typed it
   }
 }
 
-// What's listed of your own sentences at this stall.
-fn Player.said_here(self) -> Text {
-  played = @state.game
-  played.entries_here()
-    .filter_map(entry => if entry is :tried(said) {
-      played.lexicon.write(said.words)
-    } else {
-      none
-    })
-    .join(", ")
-}
-
 fn Player.pick(edit self, spelling: Str) {
   for _ in copy @state.game.met {
     if @state.game.lexicon.spell(@state.marked) == spelling { return }
@@ -541,7 +490,7 @@ test "x does nothing while you compare, and is a letter wherever you type" {
 test "x does nothing on the way home" {
   var played = Game.new(1)
   get_ready_to_sail(edit played)
-  playing.say_at(edit played, :pier, passage_home(played))
+  say_at(edit played, :pier, passage_home(played))
   var player = Player.new(played)
   expect player.press("x").contains("Homeward bound") and player.state.game == played
 }
@@ -575,7 +524,7 @@ test "the help fits a small terminal, and explains asking and answering" {
 }
 
 test "the help for a voyage from before questions names the ship home, as does what you need" {
-  var played = playing.before_questions()
+  var played = before_questions()
   get_ready_to_sail(edit played)
   var player = Player.new(played)
   screen = player.press("?")
@@ -593,9 +542,7 @@ test "the help screen doesn't depend on the ship home, whatever you need" {
   frames = [played, saves.decode_complete(text)].map(voyage => {
     var player = Player.new(voyage)
     _ = player.press("?")
-    player.session.render((edit provider) => with ui.View = edit provider {
-      show(edit player.state)
-    })
+    player.draw("")
   })
 
   expect frames[0].runs() == frames[1].runs() and not frames[0].text().contains("green s")
@@ -678,7 +625,7 @@ test "whatever is in your bag, each item is whole on one line, in order" (
   var played = Game.new(1)
   get_ready_to_sail(edit played)
   for goods in wanted.first_items(30) {
-    playing.say_at(edit played, town.seller_of(goods.noun), request(:give, :speaker, goods))
+    say_at(edit played, town.seller_of(goods.noun), request(:give, :speaker, goods))
   }
 
   var expected = List<Text>()
@@ -794,72 +741,5 @@ test "after any keys, Backspace does the same whichever byte it sends" (picks: L
     key = some_keys[pick % some_keys.size]
     expect one.press("\x7f{key}") == other.press("\x08{key}")
     expect one.state.game == other.state.game
-  }
-}
-
-data Addition { entry: Entry }
-
-Addition is Json
-
-test "whatever sentence is added to a save, it's refused or every key works on it" (
-  words: List<Word>,
-  meaning: Meaning,
-  outcome: Outcome,
-  question: Question,
-  answer: Answer?,
-) {
-  played = watched(77, usual_guesses)
-  said: List<Word> =
-    each(words, played.grammar.speak(meaning), played.grammar.speak_question(question))
-  reaction: Reaction = match hearing.hear(played.grammar, said) {
-    :understood(:naming(goods)) => :named(goods)
-    :understood(:deed(deed)) => :acted(deed, outcome)
-    :question(heard) => :questioned(heard, answer)
-    :lone(lone) => :mimed(lone)
-    :confused(confusion) => :confused(confusion)
-  }
-
-  entry: Entry = :tried(Attempt { place: played.place, words: said, reaction })
-  record = json.encode(Addition { entry })
-  written = record.trim_prefix(`{"entry":`).trim_suffix("}")
-  edited = saves.encode(played).replace(`],"met":`, ",{written}],\"met\":")
-  expect json.parse(edited) succeeds
-
-  var player = Player.new(saves.decode_complete(edited) catch _ { return })
-  expect player.state.game.journal.last() == entry
-  _ = player.press("\t")
-  expect lexicon.has_piece(played.words_of(entry), player.state.marked)
-  for key in ["g", "\t", "\r", "c", escape, "r", "\r"] { _ = player.press(key) }
-  expect player.state.moves == 1
-}
-
-test "a save that's edited to have a huge bag plays on, and opens again" {
-  var player = Player.new(watched(77))
-  _ = player.press("svili loo mei-wu wai puo-ik\r")
-  edited = saves.encode(player.state.game)
-    .replace(`{"noun":"shell"},3]`, `{"noun":"shell"},72057594037927935]`)
-  player = Player.new(saves.decode_complete(edited))
-
-  screen = player.press("svape loo mei-wu wai puo-ik\r")
-  expect player.last_said() == "vape loo mei-wu wai puo-ik"
-  expect screen.contains("two plain shells") and screen.contains("72057594037927935 plain shells")
-  expect saves.decode_complete(saves.encode(player.state.game)) == player.state.game
-}
-
-const digits = ascii_set("0123456789")
-
-test "whichever number in a save is made extreme, it's refused or plays on and opens again" {
-  var played = watched(77)
-  played.say(read_sentence(played, "vili loo mei-wu wai puo-ik"))
-  text = saves.encode(played)
-  extreme = each(-1, 0, Size.largest() - 4, Size.largest() - 3, Size.largest(), Int.max_value())
-  for at in 1..text.size {
-    if not text[at].is_digit() or text[at - 1].is_digit() { continue }
-    end = text.bytes.skip(at, digits)
-    edited = "{text[..at]}{extreme}{text[end..]}"
-    var player = Player.new(saves.decode_complete(edited) catch _ { continue })
-    _ = player.press("swuhu loo mei-wu wai puo-ik\rr\rsloo mei-al puo wiu-ik\r 2 3 4 5 6 7 ")
-    expect player.state.moves == 16
-    expect saves.decode_complete(saves.encode(player.state.game)) == player.state.game
   }
 }
