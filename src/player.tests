@@ -56,3 +56,20 @@ pub fn Player.said_here(self) -> Text {
     })
     .join(", ")
 }
+
+fn Player.pick(edit self, spelling: Str) {
+  for _ in copy @state.game.met {
+    if @state.game.lexicon.spell(@state.marked) == spelling { return }
+    _ = @press(down)
+  }
+
+  panic("you haven't met {spelling}")
+}
+
+// Returns the screen on which the piece is compared, and goes back.
+pub fn Player.compare(edit self, spelling: Str) -> Text {
+  @pick(spelling)
+  screen = @press("c")
+  _ = @press("c")
+  screen
+}
