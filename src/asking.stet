@@ -1,6 +1,6 @@
 // What a local answers when you ask a question. You're its speaker, and the local is its hearer.
 import ./meaning { Answer, Color, Goods, Question, Topic }
-import ./progress { Progress, answers, as_giving, asks, passes, reply_to }
+import ./progress { Progress, fulfills, as_giving, asks, passes, fulfillment_of }
 import ./town { Errand, Place }
 
 // Whether the answer is the part of the goods that was asked for, and all else that was said of
@@ -23,7 +23,7 @@ fn is_true_of(goods: Goods, topic: Topic, answer: Answer) -> Bool {
 pub fn tells_of(errand: Errand, question: Question, answer: Answer) -> Bool {
   goods = errand.deed.goods
   errand.kind is not :question(_)
-    and answers(question.act.on(goods), errand.deed)
+    and fulfills(question.act.on(goods), errand.deed)
     and is_true_of(goods, question.topic, answer)
 }
 
@@ -51,7 +51,7 @@ pub fn answer_at(so_far: Progress, place: Place, question: Question) -> Answer? 
   Question { act, topic } = question
   if so_far.errand_at(place) is some(errand)
       and errand.kind is not :question(_)
-      and as_giving(act.on(errand.deed.goods)) == as_giving(reply_to(errand)) {
+      and as_giving(act.on(errand.deed.goods)) == as_giving(fulfillment_of(errand)) {
     return fill_in(topic, errand.deed.goods)
   }
 

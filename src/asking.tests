@@ -132,7 +132,7 @@ test "a secret errand's sentence doesn't depend on its goods" (deed: Deed, goods
   expect played.words_of(:asked(other)) == played.words_of(:asked(errand))
 }
 
-test "a local's question is put again until you answer it, and they won't answer it for you" {
+test "a local's question is put again until you reply rightly, and they won't answer it for you" {
   var (played, errand) = playing.voyage_with(:cookshop, :question(:how_many))
   shown = errand.deed.goods
   caption = latest_caption(played)

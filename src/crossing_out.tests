@@ -14,7 +14,7 @@ fn voyage_with_unmet_answer() -> (Game, List<Word>) {
     var played = Game.new(number)
     for _ in 1..9 { played.watch() }
     played.walk_to(:fish_stall)
-    wanted = progress.reply_to(played.town.errands[0])
+    wanted = progress.fulfillment_of(played.town.errands[0])
     words = played.grammar.speak_question(wanted.question(:how_many))
     if lexicon.pieces_of(words).all(piece => played.met.has(piece))
         and not played.met.has(:stem(:number(wanted.goods.count))) {

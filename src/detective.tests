@@ -198,7 +198,7 @@ fn Theory.compose(self, idea: Idea) -> Sentence {
 }
 
 // Reads an errand, and turns its "you" and "me" around.
-fn Theory.reply_to(self, sentence: Sentence) -> Idea {
+fn Theory.read_errand(self, sentence: Sentence) -> Idea {
   var idea = Idea { noun: "" }, people = List<Text>()
   for word in sentence {
     fact = @meaning_of(word[0])
@@ -266,27 +266,27 @@ test "someone who only watches can get home" (number: Size) {
   for place in Place.all {
     played.walk_to(place)
     while played.is_awaited_at(place) {
-      var reply = theory.reply_to(last_sentence(played))
+      var errand = theory.read_errand(last_sentence(played))
       if last_caption(played).action.contains("waits for your answer") {
-        answer = theory.answer(read_caption(last_caption(played)), reply.asked)
+        answer = theory.answer(read_caption(last_caption(played)), errand.asked)
         expect say(edit played, place, [answer]).contains("beams")
         continue
       }
 
       if last_caption(played).action.contains("waits to be asked") {
-        expect reply.asked == "what"
-        reply.noun = theory.ask(edit played, place, reply, "what")
-        reply.count = theory.ask(edit played, place, reply, "how many")
-        reply.color = theory.ask(edit played, place, reply, "what color")
+        expect errand.asked == "what"
+        errand.noun = theory.ask(edit played, place, errand, "what")
+        errand.count = theory.ask(edit played, place, errand, "how many")
+        errand.color = theory.ask(edit played, place, errand, "what color")
       }
 
-      if not reply.is_negated {
-        request = Idea { ..reply, doer: "you", verb: "hand", other: "me" }
-        seller = sellers.get(reply.noun) else panic("nobody sells that")
+      if not errand.is_negated {
+        request = Idea { ..errand, doer: "you", verb: "hand", other: "me" }
+        seller = sellers.get(errand.noun) else panic("nobody sells that")
         expect say(edit played, seller, theory.compose(request)).ends_with("to you.")
       }
 
-      expect say(edit played, place, theory.compose(reply)).contains("beams")
+      expect say(edit played, place, theory.compose(errand)).contains("beams")
     }
   }
 

@@ -79,7 +79,7 @@ pub fn Game.new(number: Size) -> Game {
 
 // The sentence, and then any answer.
 pub fn Game.words_of(self, entry: Entry) -> List<Word> {
-  entry.sentence(@grammar) + entry.response(@grammar)
+  entry.sentence(@grammar) + entry.answer_words(@grammar)
 }
 
 // Records what you've watched or been told.
@@ -272,7 +272,7 @@ pub fn Game.cross_out(edit self) -> Bool {
     == journal.listed(old @journal).size - if result { 1 } else { 0 }
   claim every entry in old @journal { @journal.has(entry) or is_said_at(entry, @place) }
 
-  // It isn't an undo, and `say` claims a response that doesn't depend on the journal.
+  // It isn't an undo, and `say` claims a reaction that doesn't depend on the journal.
   claim identical(self, Game { ..old self, journal: @journal })
 
   at = @journal.find_last_where(entry => entry is :tried(attempt) and attempt.place == @place)
@@ -300,7 +300,7 @@ pub fn Game.entries_with(self, piece: Piece) -> List<Entry> {
     result.has(entry)
       == (entry is not :crossed_out(_)
         and (has_piece(entry.sentence(@grammar), piece)
-          or has_piece(entry.response(@grammar), piece)))
+          or has_piece(entry.answer_words(@grammar), piece)))
   }
 
   claim every entry in result { @journal.has(entry) }

@@ -61,12 +61,12 @@ pub fn Entry.answer(self) -> Answer? {
 }
 
 // The answer's one word, if there was an answer.
-pub fn Entry.response(self, grammar: Grammar) -> List<Word> {
+pub fn Entry.answer_words(self, grammar: Grammar) -> List<Word> {
   if @answer() is some(answer) { [grammar.speak_answer(answer)] } else { [] }
 }
 
 pub fn Entry.has(self, piece: Piece, grammar: Grammar) -> Bool {
-  has_piece(@sentence(grammar), piece) or has_piece(@response(grammar), piece)
+  has_piece(@sentence(grammar), piece) or has_piece(@answer_words(grammar), piece)
 }
 
 pub fn Entry.could_happen(self, grammar: Grammar, town: Town) -> Bool {
@@ -118,7 +118,7 @@ fn was_heard(piece: Piece, entries: [Entry], grammar: Grammar) -> Bool {
 // Whether `met` has just the words and endings of the entries, once each.
 pub spec fn is_notebook_of(met: [Piece], entries: [Entry], grammar: Grammar) -> Bool {
   (every entry in entries {
-    has_all_of(met, entry.sentence(grammar)) and has_all_of(met, entry.response(grammar))
+    has_all_of(met, entry.sentence(grammar)) and has_all_of(met, entry.answer_words(grammar))
   })
     and every piece in met {
       met.count(each => each == piece) == 1 and was_heard(piece, entries, grammar)
@@ -136,7 +136,7 @@ pub fn is_feat(entry: Entry, feat: Feat) -> Bool {
       outcome is not :refused(_) and progress.asks(deed, :ferry, :cat)
     (:acted(deed, :errand_done), :errand(errand)) => attempt.place == errand.place
       and errand.kind is not :question(_)
-      and progress.answers(deed, errand.deed)
+      and progress.fulfills(deed, errand.deed)
     (:replied(_, :right), :errand(errand)) =>
       attempt.place == errand.place and errand.kind is :question(_)
     else => false
@@ -174,7 +174,7 @@ pub fn record(edit entries: List<Entry>, edit met: List<Piece>, grammar: Grammar
   }
 
   meet(edit met, entry.sentence(grammar))
-  meet(edit met, entry.response(grammar))
+  meet(edit met, entry.answer_words(grammar))
   entries.retain(earlier => earlier != entry)
   entries.push(entry)
 }

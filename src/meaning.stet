@@ -49,7 +49,7 @@ pub fn Deed.question(self, query: Query) -> Question {
   Question { act: @act(), topic }
 }
 
-// An answer is one word. A color's ending depends on its noun.
+// A local answers a question with one word. A color's ending depends on its noun.
 pub type Answer = noun(Noun) | number(Numeral) | color(Color, Noun)
 
 // There's no word for one, or for plain.

@@ -1,7 +1,7 @@
 // The pages that open and close a voyage.
 import extra/term_ui as ui
 import extra/tui { Run, Style }
-import ./answers
+import ./explanation
 import ./game { Game }
 import ./harbor
 import ./notebook
@@ -85,7 +85,7 @@ pub fn homecoming(played: Game) {
     )
 
     ui.label("")
-    ui.text("The word order was: {answers.word_order(played.grammar)}.")
+    ui.text("The word order was: {explanation.word_order(played.grammar)}.")
     ui.label("")
     ui.label("{"".pad_end(9)}{"It meant".pad_end(34)}You guessed", style: Style { dim: true })
     for piece in notebook.index(played) {
@@ -94,7 +94,7 @@ pub fn homecoming(played: Game) {
           text: played.lexicon.spell(piece).pad_end(9),
           style: Style { color: :yellow, bold: true },
         },
-        Run { text: answers.meaning_of(played.grammar, piece).pad_end(34) },
+        Run { text: explanation.meaning_of(played.grammar, piece).pad_end(34) },
         Run { text: played.guess(piece), style: passages.guess_style },
       ])
     }

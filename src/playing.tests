@@ -58,7 +58,7 @@ pub fn request(verb: Verb, other: Person, goods: Goods) -> Deed {
   Deed { doer: :hearer, verb, other, goods }
 }
 
-// Does everything but ask for your own passage, by looking at the answers.
+// Does everything but ask for your own passage, by looking inside the game.
 pub fn get_ready_to_sail(edit played: Game) {
   watch_everything(edit played)
   while played.progress.errands.min_by(errand => Int(errand.place)) is some(first) {
@@ -71,7 +71,7 @@ pub fn get_ready_to_sail(edit played: Game) {
 
     seller = Place.all.first_where(place => place.wares == errand.deed.goods.noun)
     say_at(edit played, seller else panic("unsold"), request(:give, :speaker, errand.deed.goods))
-    say_at(edit played, errand.place, progress.reply_to(errand))
+    say_at(edit played, errand.place, progress.fulfillment_of(errand))
   }
 
   say_at(edit played, :cookshop, request(:cook, :speaker, Goods { noun: :egg }))

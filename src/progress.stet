@@ -80,7 +80,7 @@ table from_other_side(person: Person) -> Person {
 }
 
 // What you'd say to carry out an errand: "you give me" becomes "I give you".
-pub fn reply_to(errand: Errand) -> Deed {
+pub fn fulfillment_of(errand: Errand) -> Deed {
   asked = errand.deed
   Deed { ..asked, doer: from_other_side(asked.doer), other: from_other_side(asked.other) }
 }
@@ -89,7 +89,7 @@ pub fn Progress.judge(self, place: Place, said: Deed) -> Outcome {
   deed = as_giving(said)
   is_errand = @errand_at(place) is some(errand)
     and errand.kind is not :question(_)
-    and as_giving(reply_to(errand)) == deed
+    and as_giving(fulfillment_of(errand)) == deed
 
   if deed.doer == deed.other { return :refused(:pointless) }
   if not meaning.makes_sense(deed.verb, deed.goods) { return :refused(:absurd) }
@@ -164,7 +164,7 @@ fn is_same_person(yours: Person, theirs: Person) -> Bool {
 }
 
 // Whether you said what the local asked for, from your own side.
-pub fn answers(said: Deed, asked: Deed) -> Bool {
+pub fn fulfills(said: Deed, asked: Deed) -> Bool {
   said.goods == asked.goods
     and said.is_negated == asked.is_negated
     and if said.verb == asked.verb {
@@ -259,12 +259,12 @@ pub fn Progress.respond(edit self, place: Place, said: Deed) -> Outcome {
   }
 
   // A deed does an errand only if it's the one that was asked for, said to its own local, and with
-  // its goods in your bag unless it's a promise. No deed answers a question. No other errand goes
-  // with it.
+  // its goods in your bag unless it's a promise. No deed is a reply to a question. No other errand
+  // goes with it.
   claim if result is :errand_done {
     (old @errands).find_where(errand => errand.place == place) is some(at)
       and (old @errands)[at].kind is not :question(_)
-      and answers(said, (old @errands)[at].deed)
+      and fulfills(said, (old @errands)[at].deed)
       and (said.is_negated or has_goods(old self, said.goods))
       and @errands == (old @errands).without(at)
   } else {
@@ -274,7 +274,7 @@ pub fn Progress.respond(edit self, place: Place, said: Deed) -> Outcome {
   // And that sentence always does it, whether you put it as giving or as taking.
   claim if (old @errands).first_where(errand => errand.place == place) is some(errand)
       and errand.kind is not :question(_)
-      and answers(said, errand.deed)
+      and fulfills(said, errand.deed)
       and (said.is_negated or has_goods(old self, said.goods)) {
     result is :errand_done
   }
@@ -363,7 +363,7 @@ pub fn Progress.take_reply(edit self, grammar: Grammar, place: Place, reply: Rep
     else => result is none
   }
 
-  // A right answer does just that errand, and nothing else that you say this way changes anything.
+  // A right reply does just that errand, and nothing else that you say this way changes anything.
   claim if result is some(:right) {
     (old @errands).find_where(errand => errand.place == place) is some(at)
       and @errands == (old @errands).without(at)

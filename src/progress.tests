@@ -132,7 +132,7 @@ fn Progress.advance(edit self) {
       goods,
     })
 
-    expect @respond(errand.place, reply_to(errand)) == :errand_done
+    expect @respond(errand.place, fulfillment_of(errand)) == :errand_done
     return
   }
 

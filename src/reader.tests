@@ -172,13 +172,13 @@ test "any question reads back as the one that was heard, and its answer isn't to
 }
 
 // What every form of sentence would come to, at every stall and at every stage of a voyage.
-fn all_answers(played: Game) -> Set<(Place, Deed, Outcome)> {
-  var answers = Set<(Place, Deed, Outcome)>(), so_far = copy played.progress
+fn all_outcomes(played: Game) -> Set<(Place, Deed, Outcome)> {
+  var outcomes = Set<(Place, Deed, Outcome)>(), so_far = copy played.progress
   while so_far.need is not :nothing {
     step = way_home.next_step(so_far)
     for place in Place.all {
       for goods in [step.meaning.goods(), Goods { noun: place.wares }] {
-        for deed in deeds_with(goods) { answers.add((place, deed, so_far.judge(place, deed))) }
+        for deed in deeds_with(goods) { outcomes.add((place, deed, so_far.judge(place, deed))) }
       }
     }
 
@@ -187,11 +187,11 @@ fn all_answers(played: Game) -> Set<(Place, Deed, Outcome)> {
 
   // Only an edited save has a full bag.
   shells = playing.request(:give, :speaker, Goods { noun: :shell, count: 2 })
-  answers.add((:beach, shells, :refused(:bag_full)))
-  answers
+  outcomes.add((:beach, shells, :refused(:bag_full)))
+  outcomes
 }
 
-// What tells you which answer it was.
+// What tells you which outcome it was.
 fn telltale(outcome: Outcome) -> Text {
   match outcome {
     :done => ""
@@ -216,10 +216,10 @@ fn telltale(outcome: Outcome) -> Text {
   }
 }
 
-test "any answer reads back as the deed that was heard, and says whether it happened and why" {
+test "any outcome reads back as the deed that was heard, and says whether it happened and why" {
   played = Game.new(1)
   var telltales = Set<Text>()
-  for (place, deed, outcome) in all_answers(played) {
+  for (place, deed, outcome) in all_outcomes(played) {
     caption = caption_of(played, place, :acted(deed, outcome))
     ["you", "to", "the", local] = words_in(caption.heading) else panic("{caption.heading}")
     expect place.local.ends_with(local)

@@ -73,7 +73,7 @@ test "a local shows what they took you to mean" {
     == "The child frowns at the jumble, and catches only a plain egg."
 }
 
-test "every answer to a deed names its goods" (place: Place, deed: Deed, outcome: Outcome) {
+test "every outcome of a deed names its goods" (place: Place, deed: Deed, outcome: Outcome) {
   expect describe_outcome(place, deed, outcome).contains(describe_goods(deed.goods))
 }
 
@@ -88,7 +88,7 @@ test "an errand is shown as done once it is, and no other is" {
   var played = watched(1)
   first = copy played.town.errands[0]
   say_at(edit played, :beach, request(:give, :speaker, first.deed.goods))
-  say_at(edit played, first.place, progress.reply_to(first))
+  say_at(edit played, first.place, progress.fulfillment_of(first))
   for errand in played.town.errands {
     expect caption(played, :asked(errand)).action.contains("You've done") == (errand == first)
   }

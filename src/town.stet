@@ -47,7 +47,7 @@ pub fn Scene.answer(self) -> Answer? { @meaning.goods().answer(try @query) }
 pub type ErrandKind =
   | plain
   | secret           // It's said with "what" for its goods.
-  | question(Query)  // The local shows you the goods, and you only have to answer.
+  | question(Query)  // The local shows you the goods, and you only have to reply.
 
 // A local asks for this before they'll serve you. They're the deed's speaker, and you its hearer.
 pub data Errand { place: Place, deed: Deed, kind: ErrandKind = :plain }

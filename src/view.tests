@@ -145,14 +145,14 @@ test "Space shows the next scene, even after you've scrolled back" {
     and screen.contains(latest_caption(player.state.game).action)
 }
 
-test "the answer is shown after you've scrolled back to copy a sentence" {
+test "the local's reaction is shown after you've scrolled back to copy a sentence" {
   var player = Player.new(watched(1))
   text = player.write_request(Goods { noun: :fish })
   _ = player.press("2{page_up.repeat(2)}")
   expect player.press("s{text}\r").contains("The fishwife won't hand a plain fish to you yet")
 }
 
-test "the answer is shown after a sentence that fills the panel" {
+test "the local's reaction is shown after a sentence that fills the panel" {
   var player = Player.new(watched(1))
   word = Text(player.state.game.lexicon.spell(shell))
   expect player.press("s{"{word} ".repeat(45)}\r").contains("The child shrugs")

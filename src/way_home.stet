@@ -35,7 +35,7 @@ pub fn next_step(so_far: Progress) -> Step {
     return if errand.kind is :question(_) {
       Step { place: errand.place, meaning: :naming(goods) }
     } else if is_ready_for(so_far, errand) {
-      Step { place: errand.place, meaning: :deed(progress.reply_to(errand)) }
+      Step { place: errand.place, meaning: :deed(progress.fulfillment_of(errand)) }
     } else {
       request(town.seller_of(goods.noun), :give, :speaker, goods)
     }
