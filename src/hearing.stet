@@ -84,12 +84,12 @@ pub fn hear(grammar: Grammar, words: [Word]) -> Hearing {
 
   if words.first_where(word => is_odd(word)) is some(odd) { return :confused(:odd_word(odd)) }
   if words.any(word => is_question_word(word)) {
-    return hear_question(grammar, words) else :confused(:bad_question)
+    return hear_clause(grammar, words) else :confused(:bad_question)
   }
 
   if hear_lone(grammar, words) is some(lone) { return :lone(lone) }
   if hear_goods(grammar, words) is some(goods) { return :understood(:naming(goods)) }
-  if hear_deed(grammar, words) is some(heard) { return heard }
+  if hear_clause(grammar, words) is some(heard) { return heard }
 
   caught = hear_goods(grammar, words.filter(word => describes_goods(word)))
   :confused(if caught is some(goods) { :jumbled(goods) } else { :nonsense })
@@ -107,22 +107,28 @@ fn hear_lone(grammar: Grammar, words: [Word]) -> Lone? {
   }
 }
 
+// A phrase's noun, and the words on the sides of it where a number and a color belong.
+data Sides { noun: Noun, is_plural: Bool, number: [Word], color: [Word] }
+
+fn split_at_noun(grammar: Grammar, words: [Word]) -> Sides? {
+  at = try words.find_where(word => word.stem is :noun(_))
+  :noun(noun) = words[at].stem else return none
+  Sides {
+    noun,
+    is_plural: words[at].endings.has(:plural),
+    number: if grammar.number_leads { words[..at] } else { words[at + 1..] },
+    color: if grammar.color_leads { words[..at] } else { words[at + 1..] },
+  }
+}
+
 // Reads one noun with at most one number and one color. Either of those goes unheard if it's on the
 // wrong side of the noun.
 fn hear_goods(grammar: Grammar, words: [Word]) -> Goods? {
   claim if result is some(goods) { has_goods(words, goods) }
 
   if not is_phrase(words) { return none }
-  at = try words.find_where(word => word.stem is :noun(_))
-  :noun(noun) = words[at].stem else return none
-
-  number_side = if grammar.number_leads { words[..at] } else { words[at + 1..] }
-  color_side = if grammar.color_leads { words[..at] } else { words[at + 1..] }
-  Goods {
-    noun,
-    count: hear_count(grammar, words[at], number_side),
-    color: hear_color(grammar, noun, color_side),
-  }
+  sides = try split_at_noun(grammar, words)
+  Goods { noun: sides.noun, count: hear_count(grammar, sides), color: hear_color(grammar, sides) }
 }
 
 // Reads goods with just one question word, which has to be in its place.
@@ -131,17 +137,14 @@ fn hear_topic(grammar: Grammar, words: [Word]) -> Topic? {
 
   if words is [word] and word.stem is :question(:what) { return :what }
   if words.count(word => is_question_word(word)) != 1 { return none }
-  at = try words.find_where(word => word.stem is :noun(_))
-  :noun(noun) = words[at].stem else return none
-
-  number_side = if grammar.number_leads { words[..at] } else { words[at + 1..] }
-  color_side = if grammar.color_leads { words[..at] } else { words[at + 1..] }
-  if number_side.any(word => word.stem is :question(:how_many)) {
-    return :how_many(noun, hear_color(grammar, noun, color_side))
+  sides = try split_at_noun(grammar, words)
+  if sides.number.any(word => word.stem is :question(:how_many)) {
+    return :how_many(sides.noun, hear_color(grammar, sides))
   }
 
-  asking = try color_side.first_where(word => word.stem is :question(:what_color))
-  if agrees(grammar, asking, noun) { :what_color(noun, hear_number(number_side)) } else { none }
+  asking = try sides.color.first_where(word => word.stem is :question(:what_color))
+  if not agrees(grammar, asking, sides.noun) { return none }
+  :what_color(sides.noun, hear_number(sides))
 }
 
 // A question word counts as the kind of word that it asks for.
@@ -154,48 +157,42 @@ fn is_phrase(words: [Word]) -> Bool {
 
 // Where there's a plural, a noun without it is one thing whatever the number says, and a plural
 // with no number is a couple.
-fn hear_count(grammar: Grammar, noun: Word, side: [Word]) -> Count {
-  if grammar.has_plural and not noun.endings.has(:plural) { return 1 }
-  if hear_number(side) is some(number) { return number }
+fn hear_count(grammar: Grammar, sides: Sides) -> Count {
+  if grammar.has_plural and not sides.is_plural { return 1 }
+  if hear_number(sides) is some(number) { return number }
   if grammar.has_plural { 2 } else { 1 }
 }
 
-fn hear_number(side: [Word]) -> Numeral? {
-  word = try side.first_where(each => each.stem is :number(_))
+fn hear_number(sides: Sides) -> Numeral? {
+  word = try sides.number.first_where(each => each.stem is :number(_))
   if word.stem is :number(number) { number } else { none }
 }
 
 // Where colors agree with their nouns, one that doesn't goes unheard.
-fn hear_color(grammar: Grammar, noun: Noun, side: [Word]) -> Color? {
-  word = try side.first_where(each => each.stem is :color(_))
+fn hear_color(grammar: Grammar, sides: Sides) -> Color? {
+  word = try sides.color.first_where(each => each.stem is :color(_))
   :color(color) = word.stem else return none
-  if agrees(grammar, word, noun) { color } else { none }
+  if agrees(grammar, word, sides.noun) { color } else { none }
 }
 
 fn agrees(grammar: Grammar, color: Word, noun: Noun) -> Bool {
   not grammar.color_agrees or has_only(color, :class(grammar.class_of(noun)))
 }
 
-// Returns none unless the verb, the two people and the goods are each where they belong.
-fn hear_deed(grammar: Grammar, words: [Word]) -> Hearing? {
-  if words.size < 4 { return none }
-  goods_end = grammar.goods_at + words.size - 3
-  goods = try hear_goods(grammar, words[grammar.goods_at..goods_end])
-  match try hear_core(grammar, words[..grammar.goods_at] + words[goods_end..]) {
-    :clear(act) => :understood(:deed(act.on(goods)))
-    :unclear => :confused(:unclear_roles)
-  }
-}
-
-// Likewise, and the question word too, unless the roles are unclear.
-fn hear_question(grammar: Grammar, words: [Word]) -> Hearing? {
+// Reads a deed, or a question about one. Returns none unless the verb, the two people and the goods
+// are each where they belong. A question word has to be too, unless the roles are unclear.
+fn hear_clause(grammar: Grammar, words: [Word]) -> Hearing? {
   if words.size < 4 { return none }
   goods_end = grammar.goods_at + words.size - 3
   phrase = words[grammar.goods_at..goods_end]
   if not is_phrase(phrase) { return none }
   match try hear_core(grammar, words[..grammar.goods_at] + words[goods_end..]) {
-    :clear(act) => :question(Question { act, topic: try hear_topic(grammar, phrase) })
     :unclear => :confused(:unclear_roles)
+    :clear(act) => if phrase.any(word => is_question_word(word)) {
+      :question(Question { act, topic: try hear_topic(grammar, phrase) })
+    } else {
+      :understood(:deed(act.on(try hear_goods(grammar, phrase))))
+    }
   }
 }
 
