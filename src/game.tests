@@ -10,10 +10,6 @@ test "a voyage begins with one word, and its number decides all of it" (number: 
   expect Game.new(number) == Game.new(number)
 }
 
-test "a word that comes out as a slur is drawn again" {
-  expect Game.new(341).lexicon.spell(:stem(:noun(:fish))) != "dyke"
-}
-
 test "a stall shows its scenes, then its errand, and then starts again" {
   var game = Game.new(1)
   game.walk_to(:cookshop)

@@ -2,6 +2,7 @@
 import json { Json }
 import random { Rng }
 import ./grammar { Class, Ending, Stem, Word }
+import ./kept_out { is_kept_out, is_skipped }
 import ./meaning { Color, Noun, Person, Query, Verb }
 
 // One entry in the notebook.
@@ -74,26 +75,6 @@ table Accent | onsets: Str              | vowels: Str   | codas: Str {
   highland   | "ch k l m p r s t y x"   | "a e i o u"   | "k l n p t"
 }
 
-// A word that's spelled like one of these would pass for a guess, or be rude. These are
-// passed over as words are drawn, so adding one would change the rest of some voyages.
-const english = Set.of(
-  (
-    "red two you bed not give take show four fish hat man men one see has had him her his "
-      + "fuk fuc fag kum cum kok dik tit tits shit rape nazi homo paki dago gay wop fuku niga nigo kike kyke"
-      + " dike dyke"
-  ).words().list()
-)
-
-// These are respelled once every word has been drawn, which changes nothing else in the voyage.
-const rude_beginnings: List<Str> = ["nig", "neg", "fag", "fuk", "kyk", "dyk"]
-const rude_words: List<Str> = ["hore", "pedo", "puta", "puto"]
-
-fn is_kept_out(spelling: Str) -> Bool {
-  english.has(spelling)
-    or rude_words.has(spelling)
-    or rude_beginnings.any(beginning => spelling.starts_with(beginning))
-}
-
 fn sound(edit rng: Rng, sounds: Str) -> Text {
   rng.choice(sounds.words().list()) else panic("an accent has sounds of each kind")
 }
@@ -152,7 +133,7 @@ fn unused_spelling(edit rng: Rng, accent: Accent, piece: Piece, taken: Map<Piece
   loop {
     spelling = invent_spelling(edit rng, accent, piece)
     is_taken = taken.any((_, other) => opening(other) == opening(spelling))
-    if not english.has(spelling) and not is_taken { return spelling }
+    if not is_skipped(spelling) and not is_taken { return spelling }
   }
 }
 

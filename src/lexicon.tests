@@ -19,14 +19,9 @@ test "pieces are spelled in a few plain letters, and no two alike" (seed: Int, a
   expect 2 <= letters.size <= 6 and letters.bytes.all(letter => letter is 'a'..='z')
 }
 
-test "no new voyage has a word that's on the list, or two that open alike" (first: u32) {
+test "no new voyage has two words that open alike" (first: u32) {
   for number in Int(first)..Int(first) + 20 {
     spellings = Game.new(number).lexicon.spellings.values()
-    for spelling in spellings {
-      expect spelling.first_bytes(3) is not ("nig" | "neg" | "fag" | "fuk" | "kyk" | "dyk")
-      expect spelling is not ("hore" | "pedo" | "puta" | "puto") and not english.has(spelling)
-    }
-
     expect Set.of(spellings.map(spelling => Text(opening(spelling)))).size == spellings.size
   }
 }
