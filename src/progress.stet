@@ -1,5 +1,9 @@
 // How far you've got, and what a local does about a deed that you've put to them. You're the deed's
 // speaker here, and the local is its hearer.
+//
+// This file has the game's code, and its two parts have what the claims on that code call.
+part progress_spec, progress_plain
+
 import json { Json }
 import ./grammar { Grammar }
 import ./hearing { Lone }
@@ -31,6 +35,11 @@ pub type Outcome =
   | errand_done
   | need_met(Need)
   | refused(Refusal)
+
+// What you might say to a local's question.
+pub type Reply = goods(Goods) | lone(Lone)
+
+pub type Verdict = right | wrong
 
 // A kind of thing in your bag.
 pub data Item { noun: Noun, color: Color? }
@@ -149,92 +158,6 @@ table need_after(need: Need) -> Need {
   :passage or :nothing => :nothing
 }
 
-// Whether you asked the local to do `verb` for `other`.
-pub fn asks(said: Deed, verb: Verb, other: Person) -> Bool {
-  said.doer is :hearer and said.verb == verb and said.other == other and not said.is_negated
-}
-
-spec fn is_open(progress: Progress, place: Place) -> Bool {
-  every errand in progress.errands { errand.place != place }
-}
-
-// Whether a word of yours and a word of the local's are for the same person.
-fn is_same_person(yours: Person, theirs: Person) -> Bool {
-  (yours, theirs) is (:speaker, :hearer) | (:hearer, :speaker) | (:cat, :cat)
-}
-
-// Whether you said what the local asked for, from your own side.
-pub fn fulfills(said: Deed, asked: Deed) -> Bool {
-  said.goods == asked.goods
-    and said.is_negated == asked.is_negated
-    and if said.verb == asked.verb {
-      is_same_person(said.doer, asked.doer) and is_same_person(said.other, asked.other)
-    } else {
-      (said.verb, asked.verb) is (:give, :collect) | (:collect, :give)
-        and is_same_person(said.doer, asked.other)
-        and is_same_person(said.other, asked.doer)
-    }
-}
-
-// Whether the deed's goods go from one person to the other, by giving or by taking.
-pub fn passes(deed: Deed, from: Person, to: Person) -> Bool {
-  not deed.is_negated and match deed.verb {
-    :give => deed.doer == from and deed.other == to
-    :collect => deed.doer == to and deed.other == from
-    else => false
-  }
-}
-
-spec fn stock(progress: Progress, noun: Noun, color: Color?) -> Int {
-  progress.bag.get(Item { noun, color }) else 0
-}
-
-spec fn has_goods(progress: Progress, goods: Goods) -> Bool {
-  stock(progress, goods.noun, goods.color) >= goods.count
-}
-
-// How many of a sentence's goods go into your bag, or if it's negative, come out.
-spec fn gain(before: Progress, place: Place, said: Deed, outcome: Outcome) -> Int {
-  goods = said.goods
-  if goods.noun is :bed | :ship { return 0 }
-
-  // An open stall never runs out of its own wares, though a bag can only count to 2^56.
-  if passes(said, :hearer, :speaker) and goods.noun == place.wares and is_open(before, place) {
-    return if stock(before, goods.noun, goods.color) + goods.count <= 1 << 56 {
-      goods.count
-    } else {
-      0
-    }
-  }
-
-  // The cat takes anything that you have, and a local only what their errand is for.
-  if passes(said, :speaker, :cat) and has_goods(before, goods) { return -goods.count }
-  if passes(said, :speaker, :hearer) and outcome is :errand_done { -goods.count } else { 0 }
-}
-
-// Whether you asked the captain, on the morning that the ships sail, to take someone home.
-spec fn books_passage(before: Progress, place: Place, said: Deed, passenger: Person) -> Bool {
-  place is :pier
-    and is_open(before, :pier)
-    and before.need is :passage | :nothing
-    and asks(said, :ferry, passenger)
-    and said.goods == Goods { noun: :ship, count: 1, color: before.home }
-}
-
-// Whether you asked the right local for what you need next, once their errands were done.
-spec fn meets_need(before: Progress, place: Place, said: Deed) -> Bool {
-  is_open(before, place) and match before.need {
-    :supper =>
-      place is :cookshop and asks(said, :cook, :speaker) and said.goods.noun is :fish | :egg
-    :bed => place is :inn
-      and asks(said, :lodge, :speaker)
-      and said.goods.noun is :bed
-      and said.goods.count == 1
-    :passage => books_passage(before, place, said, :speaker) and before.cat_has_berth
-    :nothing => false
-  }
-}
-
 pub fn Progress.respond(edit self, place: Place, said: Deed) -> Outcome {
   // Every deed gets a response, whatever is in your bag.
   claim never panics
@@ -320,18 +243,6 @@ pub fn Progress.respond(edit self, place: Place, said: Deed) -> Outcome {
   outcome
 }
 
-// What `respond` would leave and return, for claims that can't call it.
-pub fn Progress.after(self, place: Place, said: Deed) -> (Progress, Outcome) {
-  var next = copy self
-  outcome = next.respond(place, said)
-  (next, outcome)
-}
-
-// What you might say to a local's question.
-pub type Reply = goods(Goods) | lone(Lone)
-
-pub type Verdict = right | wrong
-
 fn is_right(grammar: Grammar, shown: Goods, query: Query, reply: Reply) -> Bool {
   match (query, reply) {
     (_, :goods(named)) => named.noun == shown.noun and named.answer(query) == shown.answer(query)
@@ -339,19 +250,6 @@ fn is_right(grammar: Grammar, shown: Goods, query: Query, reply: Reply) -> Bool 
     (:what_color, :lone(:color(color, class))) =>
       shown.color == color and (not grammar.color_agrees or class == grammar.class_of(shown.noun))
     else => false
-  }
-}
-
-// Whether the part that was asked about, and the noun if you said one, were heard as they are.
-spec fn describes(grammar: Grammar, reply: Reply, shown: Goods, query: Query) -> Bool {
-  match reply {
-    :goods(named) => named.noun == shown.noun
-      and (query is not :how_many or named.count == shown.count)
-      and (query is not :what_color or named.color == shown.color)
-    :lone(:number(number)) => query is :how_many and number == shown.count
-    :lone(:color(color, class)) => query is :what_color
-      and shown.color == color
-      and if grammar.color_agrees { class == grammar.class_of(shown.noun) } else { true }
   }
 }
 
@@ -379,16 +277,4 @@ pub fn Progress.take_reply(edit self, grammar: Grammar, place: Place, reply: Rep
   if not is_right(grammar, @errands[at].deed.goods, query, reply) { return :wrong }
   _ = @errands.remove(at)
   :right
-}
-
-// What `take_reply` would leave and return, for claims that can't call it.
-pub fn Progress.after_reply(
-  self,
-  grammar: Grammar,
-  place: Place,
-  reply: Reply,
-) -> (Progress, Verdict?) {
-  var next = copy self
-  verdict = next.take_reply(grammar, place, reply)
-  (next, verdict)
 }
