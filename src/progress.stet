@@ -162,62 +162,18 @@ pub fn Progress.respond(edit self, place: Place, said: Deed) -> Outcome {
   // Every deed gets a response, whatever is in your bag.
   claim never panics
 
-  // Each need is met in its turn, just when you ask for it rightly, and the result says so.
-  claim if meets_need(old self, place, said) {
-    result == :need_met(old @need)
-      and (old @need, @need) is (:supper, :bed) | (:bed, :passage) | (:passage, :nothing)
-  } else {
-    @need == old @need
-      and (result is not :need_met(_) or (@need, result) is (:nothing, :need_met(:passage)))
-  }
-
-  // The cat gets its berth just when you ask for that rightly, and then keeps it.
+  // Needs, the cat's berth, your bag and errands change just as the port's rules say.
+  claim follows_rule_of_needs(old self, place, said, result, self)
   claim @cat_has_berth == (old @cat_has_berth or books_passage(old self, place, said, :cat))
+  claim follows_rule_of_goods(old self, place, said, result, self)
+  claim follows_rule_of_errands(old self, place, said, result, self)
+  claim @home == old @home
 
-  // Just the goods that you named change hands, and just as many.
-  claim every item: Item {
-    is_named = item.noun == said.goods.noun and item.color == said.goods.color
-    stock(self, item.noun, item.color) - stock(old self, item.noun, item.color)
-      == if is_named { gain(old self, place, said, result) } else { 0 }
-  }
-
-  // A deed does an errand only if it's the one that was asked for, said to its own local, and with
-  // its goods in your bag unless it's a promise. No deed is a reply to a question. No other errand
-  // goes with it.
-  claim if result is :errand_done {
-    (old @errands).find_where(errand => errand.place == place) is some(at)
-      and (old @errands)[at].kind is not :question(_)
-      and fulfills(said, (old @errands)[at].deed)
-      and (said.is_negated or has_goods(old self, said.goods))
-      and @errands == (old @errands).without(at)
+  // A refusal costs nothing, and whatever you're told was done has happened.
+  claim if result is :refused(_) {
+    identical(self, old self)
   } else {
-    @errands == old @errands
-  }
-
-  // And that sentence always does it, whether you put it as giving or as taking.
-  claim if (old @errands).first_where(errand => errand.place == place) is some(errand)
-      and errand.kind is not :question(_)
-      and fulfills(said, errand.deed)
-      and (said.is_negated or has_goods(old self, said.goods)) {
-    result is :errand_done
-  }
-
-  // No sentence sets you back, and one that's refused costs nothing.
-  claim @need is not :supper or old @need is :supper
-  claim if old @need is :passage { @need is :passage | :nothing }
-  claim every errand in @errands { (old @errands).has(errand) }
-  claim @home == old @home and (@cat_has_berth or not old @cat_has_berth)
-  claim if result is :refused(_) { identical(self, old self) }
-
-  // What you're told was done has happened: nobody is seen to hand over goods that then don't
-  // move, or to row the cat out to a berth that it doesn't get.
-  claim if result is not :refused(_) {
-    moves_goods = passes(said, :hearer, :speaker)
-      or passes(said, :speaker, :hearer)
-      or passes(said, :speaker, :cat)
-    (gain(old self, place, said, result) != 0) == moves_goods
-      and not passes(said, :cat, :speaker)
-      and (@cat_has_berth or not asks(said, :ferry, :cat))
+    has_happened(old self, place, said, result, self)
   }
 
   outcome = @judge(place, said)
@@ -269,8 +225,6 @@ pub fn Progress.take_reply(edit self, grammar: Grammar, place: Place, reply: Rep
   } else {
     identical(self, old self)
   }
-
-  claim every errand in @errands { (old @errands).has(errand) }
 
   at = try @errands.find_where(errand => errand.place == place)
   :question(query) = @errands[at].kind else return none

@@ -56,6 +56,79 @@ spec fn meets_need(before: Progress, place: Place, said: Deed) -> Bool {
   }
 }
 
+// Each need is met in its turn, just when you ask for it rightly, and the outcome says so.
+spec fn follows_rule_of_needs(
+  before: Progress,
+  place: Place,
+  said: Deed,
+  outcome: Outcome,
+  after: Progress,
+) -> Bool {
+  if meets_need(before, place, said) {
+    outcome == :need_met(before.need)
+      and (before.need, after.need) is (:supper, :bed) | (:bed, :passage) | (:passage, :nothing)
+  } else {
+    after.need == before.need
+      and (outcome is not :need_met(_) or (after.need, outcome) is (:nothing, :need_met(:passage)))
+  }
+}
+
+// Just the goods that you named change hands, and just as many.
+spec fn follows_rule_of_goods(
+  before: Progress,
+  place: Place,
+  said: Deed,
+  outcome: Outcome,
+  after: Progress,
+) -> Bool {
+  every item: Item {
+    is_named = item.noun == said.goods.noun and item.color == said.goods.color
+    stock(after, item.noun, item.color) - stock(before, item.noun, item.color)
+      == if is_named { gain(before, place, said, outcome) } else { 0 }
+  }
+}
+
+// Whether you said what the errand asks for, as giving or as taking, with its goods in your bag
+// unless it's a promise. No deed is a reply to a question.
+spec fn does_errand(before: Progress, said: Deed, errand: Errand) -> Bool {
+  errand.kind is not :question(_)
+    and fulfills(said, errand.deed)
+    and (said.is_negated or has_goods(before, said.goods))
+}
+
+// The local's next errand is done just when you do it there, and no other errand goes with it.
+spec fn follows_rule_of_errands(
+  before: Progress,
+  place: Place,
+  said: Deed,
+  outcome: Outcome,
+  after: Progress,
+) -> Bool {
+  if before.errands.find_where(errand => errand.place == place) is some(at)
+      and does_errand(before, said, before.errands[at]) {
+    outcome is :errand_done and after.errands == before.errands.without(at)
+  } else {
+    outcome is not :errand_done and after.errands == before.errands
+  }
+}
+
+// Nobody is seen to hand over goods that then don't move, or to row the cat out to a berth that it
+// doesn't get.
+spec fn has_happened(
+  before: Progress,
+  place: Place,
+  said: Deed,
+  outcome: Outcome,
+  after: Progress,
+) -> Bool {
+  moves_goods = passes(said, :hearer, :speaker)
+    or passes(said, :speaker, :hearer)
+    or passes(said, :speaker, :cat)
+  (gain(before, place, said, outcome) != 0) == moves_goods
+    and not passes(said, :cat, :speaker)
+    and (after.cat_has_berth or not asks(said, :ferry, :cat))
+}
+
 // Whether the part that was asked about, and the noun if you said one, were heard as they are.
 spec fn describes(grammar: Grammar, reply: Reply, shown: Goods, query: Query) -> Bool {
   match reply {
