@@ -43,6 +43,29 @@ fn saved_voyage() -> Game {
   json.decode<Game>(read_file(voyage_1_file) else panic("it wasn't saved"))
 }
 
+test "README.md's example gets the first shells" with scenarios {
+  on_machine(() => {
+    process = start_command("--voyage 77", has_terminal: true)
+    press(process, "", "put ashore")
+    press(process, " ", "The child points at a plain shell.")
+    press(process, "gshell\r", "│loo     shell ")
+    press(process, "    ", "The child hands four blue shells to the priest.")
+    for earlier in ["wuhu  loo    monu-lu  mei-wu  wai  puo-ik", "points at two plain shells"] {
+      expect screen(process).contains(earlier)
+    }
+
+    press(process, "svape loo mei-wu wai puo-ik\r", "Bag:  1 plain coin  2 plain shells")
+    for row in [
+      "You, to the child:                              @) @)",
+      "  vape  loo    mei-wu  wai  puo-ik ",
+      "  ?     shell  ?-?     ?    ?-? ",
+      "The child hands two plain shells to you.",
+    ] {
+      expect screen(process).contains("│{row}")
+    }
+  })
+}
+
 test "the language, the place and every note come back" with scenarios {
   on_machine(() => {
     first = start("--voyage 1")
