@@ -3,7 +3,7 @@
 This is a terminal game about working out a language. You've been put ashore with the ship's cat, in a port where nobody speaks yours. The locals say things and then do them, so you watch, write down your guesses and try sentences of your own. You win by talking your way to a supper, a bed and a ship home. Every voyage has a new vocabulary, word order and set of endings.
 
 ## Your first shells
-You need a terminal of 80 by 24 or more. Build the game, and begin voyage 77:
+You need a terminal of 80 by 24 or more. Build the game, and begin voyage 77 for the first time:
 
     stet build
     tmp/main --voyage 77
@@ -67,7 +67,7 @@ The proofs are about the game's rules, and take a sentence as the words and endi
 **These things are proved.**
 - **You're understood.** Under every grammar, a correct sentence or question is heard, acted on and recorded as just what it means. How any other is heard depends only on the grammar and its words, and nobody hears a noun, color, verb or person that you didn't say.
 - **You can't be stranded.** From any game that can be played or opened, there's a way home by watching the scenes and saying only what you've met.
-- **The port keeps its rules.** An errand is done just when you say that you'll do it, with any goods in your bag, or give the right reply to its question. Supper, a bed and passage come in that order. Your bag changes only by the goods that you named, and holds at most 2^56 of one item.
+- **The port keeps its rules.** A local's next errand is done just when you say that you'll do it, with its goods in your bag unless it's a promise, or when you give the right reply to its question. Supper, a bed and passage come in that order. Your bag changes only by the goods that you named, and holds at most 2^56 of one item.
 - **Trying is safe.** No sentence undoes a meal, a night's sleep, an errand or the cat's berth. A question, a refusal or a sentence that confuses a local costs you nothing.
 - **You're told the truth.** Every answer that a local gives is true. The caption of a scene, or of a statement of yours whose goods were heard, names their number, color and noun.
 - **Your records are kept.** Playing never changes the language or the town, or drops a word that you've met. Comparing finds just the sentences and answers that have the word, but for those crossed out. Crossing out takes only your latest sentence at that stall, and changes nothing else.
@@ -82,11 +82,11 @@ The proofs are about the game's rules, and take a sentence as the words and endi
 
 **Everything else is only tested,** including these.
 - Such scenes are always found, and they're enough to find the way home. A test player reads only the sentences and captions, works out the language, the secret errands and the ship, and gets home without a wrong sentence.
-- An errand's words ask for that errand, and a caption says who did what to whom, whether it happened, and why not. Nothing on the screen gives a secret away.
+- An errand's words ask for that errand, and a caption says who did what to whom, whether it happened, and why not. A secret errand's words, a question's caption and the help give nothing away.
 - Each kind of mistake is heard as it should be, a refusal gives the right reason, and a local repeats an errand or a question when they should.
 - The screen, spelling and typing work as described, including when `Space` waits, what `x` and `r` do, and how a terminal's Alt is read. The game as a whole doesn't crash.
 - A save reaches the disk whole and in time, through signals, a power cut, a failing disk and a second copy of the game. It then passes the check for missing fields. A refused save is reported, and nothing overwrites it.
-- Older saves still open, and a number gives the voyage that it always has, but for rude words and what questions added. The list of rude words has the words that it should.
+- Older saves still open, and a number gives the voyage that it always has, but for rude words and what questions added. The right words are on the list of rude ones.
 
 ## The code
 Everything is in src/. NOTES.md has the rules that must always hold, and the finer ones that this page leaves out.
